@@ -1,0 +1,53 @@
+// autopsy IMAGE --overwritten START..END [--base ADDRESS]
+import cli
+import io
+import system
+import ./ram { Address, Ram, Region, address_space, hex, parse_address }
+import ./report
+
+// Explains what a drone controller was doing before it reset, from an image of its RAM.
+data Options {
+  image: cli.File,
+  overwritten: Regions,  // hex addresses that startup code wrote, up to but not including END
+  base: Base = Base { address: 0x2000_0000 },  // the hex address of the image's first byte
+}
+
+Options is cli.Cli {
+  image as "IMAGE", overwritten as "--overwritten START..END", base as "--base ADDRESS"
+}
+
+// There's no default, since forgetting the option would turn overwritten bytes into evidence.
+type Regions = List<Region> where it.size > 0
+
+data Base { address: Address }
+
+Base is Shown {
+  fn text(self) -> Text { hex(@address) }
+}
+
+Base is FromText {
+  misfit = "must be a 32-bit hex address that's a multiple of 8"
+
+  fn read(text: Str) -> Base? {
+    address = try parse_address(text)
+    if address % 8 == 0 and address < address_space { Base { address } } else { none }
+  }
+}
+
+fn load(options: Options) -> Ram {
+  base = options.base.address
+  image = io.read(options.image.path(), max_bytes: address_space - base)
+  Ram.load(base, image, options.overwritten)
+}
+
+fn report_error(exit_code: u8, message: Str) -> u8 {
+  io.report(exit_code, "autopsy: {system.unquoted_line(message)}")
+}
+
+fn main() -> u8 {
+  options = cli.read<Options>("autopsy") catch e { return cli.report(e) }
+  memory = load(options) catch e { return report_error(2, "{e}") }
+  io.write_stdout(report.write(memory)) catch e { return report_error(3, "output was lost: {e}") }
+
+  0
+}

@@ -1,0 +1,46 @@
+// These tests run the real main on a simulated machine.
+import server/scenarios { CommandResult, run_command }
+
+fn autopsy(image: [u8], arguments: Str) -> CommandResult {
+  var result = CommandResult {}
+  scenarios.run(main, autostart: false, files: [("ram.bin", image)], () => {
+    result = run_command(arguments)
+  })
+
+  result
+}
+
+fn refusal(message: Str) -> CommandResult {
+  CommandResult { exit_code: 2, stderr: "autopsy: {message}\n" }
+}
+
+test "addresses are hex, with or without 0x" with scenarios {
+  expect autopsy(
+    [0; 256],
+    "ram.bin --base 1000 --overwritten 0x1010..0X10A0 --overwritten 10f0..1100",
+  ).stdout
+    .starts_with(
+      "RAM 0x00001000..0x00001100, overwritten 0x00001010..0x000010a0, 0x000010f0..0x00001100\n"
+    )
+}
+
+test "the overwritten region has to be named, and be inside the image" with scenarios {
+  expect autopsy([0; 16], "ram.bin") == refusal("--overwritten is needed (see --help)")
+  expect autopsy([0; 16], "ram.bin --overwritten 0..8")
+    == refusal("the region 0x00000000..0x00000008 isn't inside the image, 0x20000000..0x20000010")
+}
+
+test "a malformed region is refused" with scenarios {
+  region = each("9..8", "8", "..8", "8..", "g..h", "0..100000001", "0..ffffffffffffffffff")
+  expect autopsy([0; 16], "ram.bin --base 0 --overwritten {region}") == refusal(
+    "--overwritten must be two 32-bit hex addresses in order, as in 0x20000000..0x20000400 (see --help)"
+  )
+}
+
+test "a bad base or file is refused" with scenarios {
+  expect autopsy([0; 16], "ram.bin --base {each("4", "100000000", "z")} --overwritten 8..8")
+    == refusal("--base must be a 32-bit hex address that's a multiple of 8 (see --help)")
+  expect autopsy([0; 16], "ram.bin --base fffffff8 --overwritten 0..8")
+    == refusal("\"ram.bin\": it's too large")
+  expect autopsy([], "x --overwritten 0..8") == refusal("\"x\": no such file or folder")
+}

@@ -1,0 +1,108 @@
+// The RAM image, and the only way to read it. Overwritten bytes are erased as the image is loaded,
+// and reading one gives none, so no other module can use them as evidence.
+must not panic
+
+pub const address_space = 1 << 32
+
+// The upper bound is included so that a region can end where the address space does.
+pub type Address = Int where 0 <= it <= address_space
+
+// The addresses from start up to end, which isn't included.
+pub data Region { start: Address, end: Address } where start <= end
+
+pub fn Region.has(self, address: Int) -> Bool { @start <= address < @end }
+
+pub Region is Shown {
+  fn text(self) -> Text { "{hex(@start)}..{hex(@end)}" }
+}
+
+pub Region is FromText {
+  misfit = "must be two 32-bit hex addresses in order, as in 0x20000000..0x20000400"
+
+  fn read(text: Str) -> Region? {
+    (first, rest) = text.cut_text("..")
+    start = try parse_address(first)
+    end = try parse_address(try rest)
+    if start <= end { Region { start, end } } else { none }
+  }
+}
+
+pub fn hex(number: Int) -> Text { "0x{number.hex(8)}" }
+
+// An address is always hex, with or without its 0x.
+pub fn parse_address(text: Str) -> Address? {
+  Address.of(try text.lower_ascii().trim_prefix("0x").parse_digits(16))
+}
+
+pub type Ram {
+  pub readonly extent: Region,
+  pub readonly overwritten: List<Region>,
+  bytes: List<u8>,
+} where bytes.size == extent.end - extent.start
+
+pub type BadImage = past_address_space | region_outside(Region, Region)
+
+pub BadImage is Shown {
+  fn text(self) -> Text {
+    match self {
+      :past_address_space => "the image runs past the end of the 32-bit address space"
+      :region_outside(region, extent) => "the region {region} isn't inside the image, {extent}"
+    }
+  }
+}
+
+pub spec fn is_overwritten(regions: [Region], address: Int) -> Bool {
+  any region in regions { region.start <= address < region.end }
+}
+
+// A region outside the image is refused. It's probably a file offset or a slip, and ignoring it
+// would turn the bytes that were meant into evidence.
+pub fn Ram.load(base: Address, take image: List<u8>, overwritten: [Region]) -> Ram fails BadImage {
+  claim succeeds
+    == (base + (old image).size <= address_space
+      and overwritten.all(region => base <= region.start and region.end <= base + (old image).size))
+  claim if succeeds {
+    result.extent.start == base
+      and result.bytes.size == (old image).size
+      and result.overwritten == overwritten
+  }
+
+  claim if succeeds {
+    every at, byte in result.bytes {
+      byte == if is_overwritten(overwritten, base + at) { 0 } else { (old image)[at] }
+    }
+  }
+
+  end = Address.of(base + image.size) else fail :past_address_space
+  extent = Region { start: base, end }
+  for region in overwritten {
+    if region.start < base or region.end > end { fail :region_outside(region, extent) }
+    image[region.start - base..region.end - base].fill(0)
+  }
+
+  Ram { extent, overwritten: copy overwritten, bytes: image }
+}
+
+// Whether the `size` bytes at an address are all in the image, and none of them was overwritten.
+fn Ram.survives(self, address: Int, size: Size) -> Bool {
+  @extent.start <= address <= @extent.end - size
+    and @overwritten.all(region => max(region.start, address) >= min(region.end, address + size))
+}
+
+pub fn Ram.byte(self, address: Int) -> u8? {
+  claim (result is not none) == (@extent.has(address) and not is_overwritten(@overwritten, address))
+
+  if @survives(address, 1) { @bytes[address - @extent.start] } else { none }
+}
+
+// A word is lost if any of its bytes is.
+pub fn Ram.word(self, address: Int) -> u32? {
+  claim (result is not none)
+    == (@extent.start <= address <= @extent.end - 4
+      and not is_overwritten(@overwritten, address)
+      and not is_overwritten(@overwritten, address + 1)
+      and not is_overwritten(@overwritten, address + 2)
+      and not is_overwritten(@overwritten, address + 3))
+
+  if @survives(address, 4) { @bytes.load_le32(address - @extent.start) } else { none }
+}
