@@ -1,5 +1,6 @@
 // These tests run the real main on a simulated machine.
 import server/scenarios { CommandResult, run_command }
+import ./firmware { Firmware }
 
 fn autopsy(image: [u8], arguments: Str) -> CommandResult {
   var result = CommandResult {}
@@ -15,8 +16,9 @@ fn refusal(message: Str) -> CommandResult {
 }
 
 test "addresses are hex, with or without 0x" with scenarios {
+  image = Firmware.new(256, base: 0x1000).bytes
   expect autopsy(
-    [0; 256],
+    image,
     "ram.bin --base 1000 --overwritten 0x1010..0X10A0 --overwritten 10f0..1100",
   ).stdout
     .starts_with(
@@ -43,4 +45,9 @@ test "a bad base or file is refused" with scenarios {
   expect autopsy([0; 16], "ram.bin --base fffffff8 --overwritten 0..8")
     == refusal("\"ram.bin\": it's too large")
   expect autopsy([], "x --overwritten 0..8") == refusal("\"x\": no such file or folder")
+}
+
+test "an image with no records is refused, as when the base is wrong" with scenarios {
+  expect autopsy(each(Firmware.new(256).bytes, []), "ram.bin --base 0 --overwritten 0..0")
+    == refusal("none of the kernel's records survives: check --base and --overwritten")
 }

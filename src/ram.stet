@@ -3,6 +3,7 @@
 must not panic
 
 pub const address_space = 1 << 32
+const block_size = 512
 
 // The upper bound is included so that a region can end where the address space does.
 pub type Address = Int where 0 <= it <= address_space
@@ -105,4 +106,30 @@ pub fn Ram.word(self, address: Int) -> u32? {
       and not is_overwritten(@overwritten, address + 3))
 
   if @survives(address, 4) { @bytes.load_le32(address - @extent.start) } else { none }
+}
+
+// Returns the addresses of the surviving aligned words that pass a test, in order. The test is
+// given a word's address and its value.
+pub simd fn Ram.find_words(self, is_wanted: fn(u32, u32) -> Bool) -> List<Int> {
+  var found = List<Int>()
+  for start in 0..@bytes.size by block_size {
+    block = @bytes[start..min(start + block_size, @bytes.size)]
+    first = @extent.start + start
+
+    // Most of RAM isn't records. This loop is vectorized, and rules out most blocks.
+    var hits = u32(0)
+    for i in 0..block.size / 4 {
+      hits |= u32(is_wanted(u32.wrap(first) +% u32.wrap(4 * i), block.load_le32(4 * i)))
+    }
+
+    if hits == 0 { continue }
+    for i in 0..block.size / 4 {
+      address = first + 4 * i
+      if is_wanted(u32.wrap(address), block.load_le32(4 * i)) and @survives(address, 4) {
+        found.push(address)
+      }
+    }
+  }
+
+  found
 }

@@ -1,0 +1,44 @@
+import ./firmware { Firmware, ram_start }
+
+fn labels(ram: Ram) -> Text { find_records(ram).map(record => record.label(ram)).join(" ") }
+
+test "each kind of record is found, once" {
+  var board = Firmware.new(512)
+  board.add_task("nav", :ready)
+  queue = board.add_queue("imu")
+  board.add_timer("watchdog", queue, 5)
+  board.post(queue)
+  expect labels(board.after_reset())
+    == "kernel nav@20000048 imu@20000080 watchdog@200000b0 message@200000e0"
+}
+
+test "a record is found by either seal, and keeps what survives of its name" {
+  var board = Firmware.new(256)
+  task = board.add_task("navigation", :ready)
+  expect labels(board.after_reset([(ram_start, task + 19)])) == "kernel ???igation@20000048"
+  expect labels(board.after_reset([(ram_start, task + 52)])) == "kernel task@20000048"
+  expect labels(board.after_reset([(task + 19, task + 56)])) == "kernel nav?????????@20000048"
+  expect find_records(board.after_reset([(ram_start, task + 53)])) fails NoRecords {}
+}
+
+test "a record is found wherever it lies among the scan's blocks, even at the image's end" {
+  padding = 8 * each(0..140)
+  var board = Firmware.new(72 + padding + 48 + each(0, 3))
+  board.next_free += padding
+  queue = board.add_queue("q")
+  expect labels(board.after_reset([each((queue, queue + 4), (queue + 44, queue + 48))]))
+    == "kernel q@{queue.hex(8)}"
+}
+
+test "a stray copy of a record isn't a record" {
+  var board = Firmware.new(256)
+  task = board.add_task("nav", :ready)
+  board.bytes.copy_items(task - ram_start, 128 + each(0, 4, 8), 56)
+  expect labels(board.after_reset()) == "kernel nav@20000048"
+}
+
+test "a name can't carry control characters into the report" {
+  var board = Firmware.new(256)
+  board.add_task([0x1b, 'a', '\n', '?', 0xff], :ready)
+  expect labels(board.after_reset()) == `kernel \x1ba\x0a\x3f\xff@20000048`
+}
