@@ -20,6 +20,77 @@ pub table Kind | tag: u32    | size: Offset | name_offset: Offset? {
 
 pub data Record { kind: Kind, address: Address }
 
+// The words of each record, apart from its seals, its name and its list nodes.
+pub table Field | owner: Kind | offset: Offset | points_to: Kind? {
+  tick          | :kernel     | 4              | none
+  current       | :kernel     | 20             | :task
+  state         | :task       | 28             | none
+  priority      | :task       | 32             | none
+  inbox         | :task       | 36             | :queue
+  wake          | :task       | 40             | none
+  stack_limit   | :task       | 44             | none
+  stack_pointer | :task       | 48             | none
+  due           | :timer      | 28             | none
+  period        | :timer      | 32             | none
+  queue         | :timer      | 36             | :queue
+  capacity      | :queue      | 28             | none
+  sender        | :message    | 16             | :task
+  sent          | :message    | 20             | none
+  code          | :message    | 24             | none
+  value         | :message    | 28             | none
+}
+
+pub fn kernel(ram: Ram) -> Record { Record { kind: :kernel, address: ram.extent.start } }
+
+pub fn Record.get(self, ram: Ram, field: Field) -> u32? {
+  require field.owner == @kind
+
+  ram.word(@address + field.offset)
+}
+
+// The list nodes that records hold. `member` is the kind of record that such a list is made of.
+// A lost queue could seem to be anywhere, so the kernel's heads come first and are tried first.
+pub table Role | owner: Kind | offset: Offset | member: Kind {
+  ready        | :kernel     | 8              | :task
+  sleeping     | :kernel     | 24             | :task
+  suspended    | :kernel     | 40             | :task
+  timers       | :kernel     | 56             | :timer
+  messages     | :queue      | 16             | :message
+  waiters      | :queue      | 32             | :task
+  task_link    | :task       | 4              | :task
+  timer_link   | :timer      | 4              | :timer
+  message_link | :message    | 4              | :message
+}
+
+pub data Node { record: Record, role: Role }
+
+pub table Side | offset: Offset {
+  next         | 0
+  prev         | 4
+}
+
+pub fn Side.opposite(self) -> Side {
+  if self is :next { :prev } else { :next }
+}
+
+// A node's last word is the count in a head, and the home in a link.
+pub const count_offset = 8
+pub const home_offset = 8
+
+pub fn each_node(record: Record, visit: fn(Node)) {
+  for role in Role.all {
+    if role.owner == record.kind { visit(Node { record, role }) }
+  }
+}
+
+pub fn Node.address(self) -> Int { @record.address + @role.offset }
+
+pub fn Node.is_head(self) -> Bool { @role.owner != @role.member }
+
+pub fn Node.label(self, ram: Ram) -> Text {
+  if @is_head() { "{@record.label(ram)}.{@role.name}" } else { @record.label(ram) }
+}
+
 pub type Seal = intact | broken | lost
 
 pub fn Record.opening_seal(self, ram: Ram) -> Seal { seal_at(ram, @kind, @address) }
@@ -31,6 +102,18 @@ pub fn Record.closing_seal(self, ram: Ram) -> Seal {
 fn seal_at(ram: Ram, kind: Kind, address: Int) -> Seal {
   word = ram.word(address) else return :lost
   if word ^ u32.wrap(address) == kind.tag { :intact } else { :broken }
+}
+
+// Whether none of the record, some of it or all of it is left.
+pub table Condition | text: Str {
+  lost              | "lost"
+  partial           | "partly lost"
+  whole             | "whole"
+}
+
+pub fn Record.condition(self, ram: Ram) -> Condition {
+  if ram.survives(@address, @kind.size) { return :whole }
+  if any at in @address..@address + @kind.size { ram.survives(at, 1) } { :partial } else { :lost }
 }
 
 // Returns the record of this kind at an address, if the kernel could have put one there.

@@ -85,7 +85,7 @@ pub fn Ram.load(base: Address, take image: List<u8>, overwritten: [Region]) -> R
 }
 
 // Whether the `size` bytes at an address are all in the image, and none of them was overwritten.
-fn Ram.survives(self, address: Int, size: Size) -> Bool {
+pub fn Ram.survives(self, address: Int, size: Size) -> Bool {
   @extent.start <= address <= @extent.end - size
     and @overwritten.all(region => max(region.start, address) >= min(region.end, address + size))
 }

@@ -5,7 +5,9 @@ import ./ram { Ram }
 pub fn write(ram: Ram, records: [Record]) -> Text {
   var out = "RAM {ram.extent}, overwritten {ram.overwritten.map(region => "{region}").join(", ")}\n"
   counts = [Kind.task, Kind.timer, Kind.queue, Kind.message].map(kind => {
-    records.count(record => record.kind == kind).with_noun(kind.name, "{kind.name}s")
+    all = records.count(record => record.kind == kind).with_noun(kind.name, "{kind.name}s")
+    lost = records.count(record => record.kind == kind and record.condition(ram) is :lost)
+    if lost == 0 { all } else { "{all} ({lost} lost)" }
   })
 
   out.add("Found {counts.join(", ")}.\n")

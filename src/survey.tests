@@ -42,3 +42,31 @@ test "a name can't carry control characters into the report" {
   board.add_task([0x1b, 'a', '\n', '?', 0xff], :ready)
   expect labels(board.after_reset()) == `kernel \x1ba\x0a\x3f\xff@20000048`
 }
+
+test "a lost record is known by any surviving pointer to it" {
+  var board = Firmware.new(512)
+  queue = board.add_queue("imu")
+  running = board.add_task("nav", :running)
+  sender = board.add_task("gyro", :suspended)
+  message = board.post(queue, sender)
+
+  // The message names its queue and its sender, and the kernel's lists name both tasks.
+  expect labels(board.after_reset([(ram_start, message)]))
+    == "kernel queue@20000048 task@200000b0 message@200000e8"
+  expect labels(board.after_reset([(running, message + 40)]))
+    == "kernel imu@20000048 task@20000078 task@200000b0 message@200000e8"
+}
+
+test "the pointers in the middle of a record with no seals are followed" {
+  var board = Firmware.new(512)
+  queue = board.add_queue("imu")
+  task = board.add_task("nav", :ready, inbox: queue)
+  expect labels(board.after_reset([(queue, task + 16), (task + 52, task + 56)]))
+    == "kernel queue@20000048 nav@20000078"
+}
+
+test "a pointer to surviving bytes, or to no possible place, makes no record" {
+  var board = Firmware.new(512)
+  board.set(ram_start + 20, ram_start + each(-56, 8, 128, 260, 512))
+  expect labels(board.after_reset([(ram_start + 256, ram_start + 512)])) == "kernel"
+}
