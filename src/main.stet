@@ -2,9 +2,9 @@
 import cli
 import io
 import system
+import ./autopsy
 import ./ram { Address, Ram, Region, address_space, hex, parse_address }
 import ./report
-import ./survey
 
 // Explains what a drone controller was doing before it reset, from an image of its RAM.
 data Options {
@@ -48,8 +48,8 @@ fn report_error(exit_code: u8, message: Str) -> u8 {
 fn main() -> u8 {
   options = cli.read<Options>("autopsy") catch e { return cli.report(e) }
   memory = load(options) catch e { return report_error(2, "{e}") }
-  records = survey.find_records(memory) catch e { return report_error(2, "{e}") }
-  io.write_stdout(report.write(memory, records)) catch e {
+  findings = autopsy.examine(memory) catch e { return report_error(2, "{e}") }
+  io.write_stdout(report.write(memory, findings)) catch e {
     return report_error(3, "output was lost: {e}")
   }
 

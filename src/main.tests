@@ -2,7 +2,7 @@
 import server/scenarios { CommandResult, run_command }
 import ./firmware { Firmware }
 
-fn autopsy(image: [u8], arguments: Str) -> CommandResult {
+fn run_on(image: [u8], arguments: Str) -> CommandResult {
   var result = CommandResult {}
   scenarios.run(main, autostart: false, files: [("ram.bin", image)], () => {
     result = run_command(arguments)
@@ -17,7 +17,7 @@ fn refusal(message: Str) -> CommandResult {
 
 test "addresses are hex, with or without 0x" with scenarios {
   image = Firmware.new(256, base: 0x1000).bytes
-  expect autopsy(
+  expect run_on(
     image,
     "ram.bin --base 1000 --overwritten 0x1010..0X10A0 --overwritten 10f0..1100",
   ).stdout
@@ -27,27 +27,27 @@ test "addresses are hex, with or without 0x" with scenarios {
 }
 
 test "the overwritten region has to be named, and be inside the image" with scenarios {
-  expect autopsy([0; 16], "ram.bin") == refusal("--overwritten is needed (see --help)")
-  expect autopsy([0; 16], "ram.bin --overwritten 0..8")
+  expect run_on([0; 16], "ram.bin") == refusal("--overwritten is needed (see --help)")
+  expect run_on([0; 16], "ram.bin --overwritten 0..8")
     == refusal("the region 0x00000000..0x00000008 isn't inside the image, 0x20000000..0x20000010")
 }
 
 test "a malformed region is refused" with scenarios {
   region = each("9..8", "8", "..8", "8..", "g..h", "0..100000001", "0..ffffffffffffffffff")
-  expect autopsy([0; 16], "ram.bin --base 0 --overwritten {region}") == refusal(
+  expect run_on([0; 16], "ram.bin --base 0 --overwritten {region}") == refusal(
     "--overwritten must be two 32-bit hex addresses in order, as in 0x20000000..0x20000400 (see --help)"
   )
 }
 
 test "a bad base or file is refused" with scenarios {
-  expect autopsy([0; 16], "ram.bin --base {each("4", "100000000", "z")} --overwritten 8..8")
+  expect run_on([0; 16], "ram.bin --base {each("4", "100000000", "z")} --overwritten 8..8")
     == refusal("--base must be a 32-bit hex address that's a multiple of 8 (see --help)")
-  expect autopsy([0; 16], "ram.bin --base fffffff8 --overwritten 0..8")
+  expect run_on([0; 16], "ram.bin --base fffffff8 --overwritten 0..8")
     == refusal("\"ram.bin\": it's too large")
-  expect autopsy([], "x --overwritten 0..8") == refusal("\"x\": no such file or folder")
+  expect run_on([], "x --overwritten 0..8") == refusal("\"x\": no such file or folder")
 }
 
 test "an image with no records is refused, as when the base is wrong" with scenarios {
-  expect autopsy(each(Firmware.new(256).bytes, []), "ram.bin --base 0 --overwritten 0..0")
+  expect run_on(each(Firmware.new(256).bytes, []), "ram.bin --base 0 --overwritten 0..0")
     == refusal("none of the kernel's records survives: check --base and --overwritten")
 }
