@@ -74,7 +74,7 @@ pub fn Side.opposite(self) -> Side {
 }
 
 // A node's last word is the count in a head, and the home in a link.
-pub const count_offset = 8
+const count_offset = 8
 pub const home_offset = 8
 
 pub fn each_node(record: Record, visit: fn(Node)) {
@@ -86,6 +86,17 @@ pub fn each_node(record: Record, visit: fn(Node)) {
 pub fn Node.address(self) -> Int { @record.address + @role.offset }
 
 pub fn Node.is_head(self) -> Bool { @role.owner != @role.member }
+
+// Returns the node's next, prev, and count or home.
+pub fn Node.words(self, ram: Ram) -> [u32?; 3] {
+  [ram.word(@address()), ram.word(@address() + 4), ram.word(@address() + 8)]
+}
+
+pub fn Node.count(self, ram: Ram) -> u32? {
+  require @is_head()
+
+  ram.word(@address() + count_offset)
+}
 
 pub fn Node.label(self, ram: Ram) -> Text {
   if @is_head() { "{@record.label(ram)}.{@role.name}" } else { @record.label(ram) }

@@ -1,13 +1,28 @@
 // Words the findings for a person to read.
 import ./autopsy { Findings }
 import ./graph { Graph }
-import ./layout { Kind, Record, Side }
+import ./layout { Kind, Node, Record, Side }
+import ./lists { Piece }
 import ./mend { Slot }
 import ./ram { Ram, hex }
+
+const gap = "    (gap)\n"
 
 pub fn write(ram: Ram, findings: Findings) -> Text {
   var out = ""
   add_summary(edit out, ram, findings.records)
+  add_section(edit out, "Task lists", (edit body) => add_lists(edit body, ram, findings, :task))
+  add_section(
+    edit out,
+    "Pending messages",
+    (edit body) => add_lists(edit body, ram, findings, :message),
+  )
+  add_section(edit out, "Timers", (edit body) => add_lists(edit body, ram, findings, :timer))
+  add_section(
+    edit out,
+    "Not placed on any list",
+    (edit body) => add_unplaced(edit body, ram, findings),
+  )
   add_section(
     edit out,
     "Repaired links",
@@ -32,6 +47,66 @@ fn add_summary(edit out: Text, ram: Ram, records: [Record]) {
   })
 
   out.add("Found {counts.join(", ")}.\n")
+}
+
+fn add_lists(edit out: Text, ram: Ram, findings: Findings, member: Kind) {
+  for head, _ in findings.lists.by_head {
+    if head.role.member == member { add_list(edit out, ram, findings, head) }
+  }
+}
+
+fn add_list(edit out: Text, ram: Ram, findings: Findings, head: Node) {
+  listing = findings.lists.by_head[head]
+  out.add("  {head.label(ram)}: ")
+  if listing.is_complete {
+    out.add(if listing.size == 0 { "empty" } else { "{listing.size}, complete" })
+  } else if head.count(ram) is some(count) {
+    out.add("{listing.size} of {count} found")
+  } else {
+    out.add("{listing.size} found, count lost")
+  }
+
+  floating = listing.pieces.count(number => findings.lists.pieces[number].is_floating())
+  if floating > 1 { out.add(", with {floating} pieces in unknown order") }
+  add_repair_marks(edit out, findings.graph, findings.graph.number(head))
+  out.add("\n")
+
+  var reaches_head = listing.is_complete
+  for number in listing.pieces {
+    piece = findings.lists.pieces[number]
+    if piece.after != head { out.add(gap) }
+    add_piece(edit out, ram, findings.graph, piece)
+    reaches_head = piece.before == head
+  }
+
+  if not reaches_head { out.add(gap) }
+}
+
+// Free messages and stopped timers are meant to be on no list, so they're left out.
+fn add_unplaced(edit out: Text, ram: Ram, findings: Findings) {
+  for piece in findings.lists.pieces {
+    if piece.list is not none { continue }
+    kind = findings.graph.node(piece.members[0]).record.kind
+    if kind is not :task and piece.is_unlinked(ram, findings.graph) { continue }
+    out.add("  {piece.members.size.with_noun(kind.name, "linked {kind.name}s")}\n")
+    add_piece(edit out, ram, findings.graph, piece)
+  }
+}
+
+fn add_piece(edit out: Text, ram: Ram, graph: Graph, piece: Piece) {
+  for member in piece.members {
+    out.add("    {graph.node(member).label(ram)}")
+    add_repair_marks(edit out, graph, member)
+    out.add("\n")
+  }
+
+  if piece.is_loop { out.add("    (loops back)\n") }
+}
+
+fn add_repair_marks(edit out: Text, graph: Graph, node: Int) {
+  for side in Side.all {
+    if graph.links[node].on(side) is :repaired(_) { out.add(" [{side.name} repaired]") }
+  }
 }
 
 fn add_repairs(edit out: Text, ram: Ram, graph: Graph) {

@@ -18,3 +18,68 @@ test "each repair names the surviving link that supports it, and where that is" 
     task@20000080.prev -> nav@20000048, supported by nav@20000048.next at 0x2000004c
     """
 }
+
+// Returns a board with a ready task for each letter, and the tasks' addresses.
+fn with_ready_tasks(letters: Str) -> (Firmware, List<Int>) {
+  var board = Firmware.new(1024)
+  tasks = letters.bytes.map(letter => board.add_task([letter], :ready))
+  (board, tasks)
+}
+
+fn ready_list(ram: Ram) -> Text { section(ram, "Task lists").cut_text("\nkernel.sleeping").0 }
+
+test "a list closes again over a lost task and a lost head" {
+  (board, tasks) = with_ready_tasks("abc")
+  expect ready_list(board.after_reset([(ram_start, tasks[0]), (tasks[1], tasks[2])])) == """
+    kernel.ready: 3, complete [next repaired] [prev repaired]
+      a@20000048
+      task@20000080 [next repaired] [prev repaired]
+      c@200000b8
+    """
+}
+
+test "pieces between gaps are placed by their homes, and no link is made up" {
+  (board, tasks) = with_ready_tasks("abcdefghi")
+  ram = board.after_reset([(tasks[0], tasks[2]), (tasks[3], tasks[6]), (tasks[7], tasks[8] + 56)])
+  expect ready_list(ram) == """
+    kernel.ready: 8 of 9 found, with 2 pieces in unknown order
+      task@20000048 [prev repaired]
+      (gap)
+      task@20000080 [next repaired]
+      c@200000b8
+      task@200000f0 [prev repaired]
+      (gap)
+      task@20000160 [next repaired]
+      g@20000198
+      task@200001d0 [prev repaired]
+      (gap)
+      task@20000208 [next repaired]
+    """
+}
+
+test "a loop that's cut off from a complete list is shown once, apart from it" {
+  var (board, tasks) = with_ready_tasks("ab")
+  for at in [0, 4] {
+    board.set(ram_start + firmware.ready + at, ram_start + firmware.ready)
+    board.set(tasks[0] + 4 + at, tasks[1] + 4)
+    board.set(tasks[1] + 4 + at, tasks[0] + 4)
+  }
+
+  expect ready_list(board.after_reset()) == "kernel.ready: empty"
+  expect section(board.after_reset(), "Not placed on any list") == """
+    2 linked tasks
+      a@20000048
+      b@20000080
+      (loops back)
+    """
+}
+
+test "a floating piece goes where most of its homes say, and nowhere on a tie" {
+  var (board, tasks) = with_ready_tasks("abcdefg")
+  lost = [(ram_start, tasks[2]), (tasks[5], tasks[6] + 56)]
+  board.set(tasks[2] + 12, ram_start + firmware.sleeping)
+  expect ready_list(board.after_reset(lost)).starts_with("kernel.ready: 5 found, count lost\n")
+  tied = board.after_reset(lost + [(tasks[3] + 12, tasks[3] + 16)])
+  expect ready_list(tied) == "kernel.ready: 0 found, count lost\n  (gap)"
+  expect section(tied, "Not placed on any list").starts_with("5 linked tasks\n")
+}
