@@ -48,6 +48,13 @@ pub fn Record.get(self, ram: Ram, field: Field) -> u32? {
   ram.word(@address + field.offset)
 }
 
+// Returns how far a tick is ahead of the kernel's, allowing for the counter wrapping around.
+pub fn Record.ticks_until(self, ram: Ram, field: Field) -> Int? {
+  require field.owner == @kind
+
+  Int(i32.wrap((try @get(ram, field)) -% (try kernel(ram).get(ram, :tick))))
+}
+
 // The list nodes that records hold. `member` is the kind of record that such a list is made of.
 // A lost queue could seem to be anywhere, so the kernel's heads come first and are tried first.
 pub table Role | owner: Kind | offset: Offset | member: Kind {

@@ -1,5 +1,6 @@
 // Words the findings for a person to read.
 import ./autopsy { Findings }
+import ./details
 import ./graph { Graph }
 import ./layout { Kind, Node, Record, Side }
 import ./lists { Piece }
@@ -17,7 +18,11 @@ pub fn write(ram: Ram, findings: Findings) -> Text {
     "Pending messages",
     (edit body) => add_lists(edit body, ram, findings, :message),
   )
-  add_section(edit out, "Timers", (edit body) => add_lists(edit body, ram, findings, :timer))
+  add_section(edit out, "Timers", (edit body) => {
+    add_lists(edit body, ram, findings, :timer)
+    add_stopped_timers(edit body, ram, findings)
+  })
+
   add_section(
     edit out,
     "Not placed on any list",
@@ -67,6 +72,10 @@ fn add_list(edit out: Text, ram: Ram, findings: Findings, head: Node) {
   }
 
   floating = listing.pieces.count(number => findings.lists.pieces[number].is_floating())
+  if head.role is :messages {
+    out.add(", capacity {details.number(ram, head.record, :capacity)}")
+  }
+
   if floating > 1 { out.add(", with {floating} pieces in unknown order") }
   add_repair_marks(edit out, findings.graph, findings.graph.number(head))
   out.add("\n")
@@ -82,6 +91,15 @@ fn add_list(edit out: Text, ram: Ram, findings: Findings, head: Node) {
   if not reaches_head { out.add(gap) }
 }
 
+fn add_stopped_timers(edit out: Text, ram: Ram, findings: Findings) {
+  for piece in findings.lists.pieces {
+    record = findings.graph.node(piece.members[0]).record
+    if record.kind is :timer and piece.is_unlinked(ram, findings.graph) {
+      out.add("  stopped: {record.label(ram)}\n")
+    }
+  }
+}
+
 // Free messages and stopped timers are meant to be on no list, so they're left out.
 fn add_unplaced(edit out: Text, ram: Ram, findings: Findings) {
   for piece in findings.lists.pieces {
@@ -95,7 +113,9 @@ fn add_unplaced(edit out: Text, ram: Ram, findings: Findings) {
 
 fn add_piece(edit out: Text, ram: Ram, graph: Graph, piece: Piece) {
   for member in piece.members {
-    out.add("    {graph.node(member).label(ram)}")
+    record = graph.node(member).record
+    out.add("    {record.label(ram)}")
+    if details.of_member(ram, record) is some(text) { out.add(": {text}") }
     add_repair_marks(edit out, graph, member)
     out.add("\n")
   }

@@ -83,3 +83,36 @@ test "a floating piece goes where most of its homes say, and nowhere on a tie" {
   expect ready_list(tied) == "kernel.ready: 0 found, count lost\n  (gap)"
   expect section(tied, "Not placed on any list").starts_with("5 linked tasks\n")
 }
+
+test "pending messages are shown oldest first, with what survives of each" {
+  var board = Firmware.new(1024)
+  queue = board.add_queue("imu", capacity: 4)
+  gyro = board.add_task("gyro", :ready)
+  board.post(queue, gyro, code: 7, value: 300, age: 12)
+  board.add_free_message()
+  cut = board.post(queue, code: 8, age: 1)
+  lost = board.post(queue)
+  expect section(board.after_reset([(cut + 28, lost + 40)]), "Pending messages") == """
+    imu@20000048.messages: 3, complete, capacity 4
+      message@200000b0: code 7, value 300, from gyro@20000078, sent 12 ticks ago
+      message@20000100: code 8, value ?, from a timer or interrupt, sent 1 tick ago
+      message@20000128: lost [next repaired] [prev repaired]
+    """
+  expect section(board.after_reset(), "Not placed on any list") == "none"
+}
+
+test "timers are timed across the tick's wraparound, or by tick if the kernel's is lost" {
+  var board = Firmware.new(1024, tick: 0xffff_fffe)
+  queue = board.add_queue("imu")
+  board.add_timer("poll", queue, 5, period: 20)
+  board.add_timer("off", queue, none)
+  board.add_timer("kick", 0, 0)
+  expect section(board.after_reset(), "Timers") == """
+    kernel.timers: 2, complete
+      poll@20000078: due in 5 ticks, period 20, posts to imu@20000048
+      kick@200000d8: due this tick, once, posts to nothing
+    stopped: off@200000a8
+    """
+  expect section(board.after_reset([(ram_start, ram_start + 8)]), "Timers")
+    .contains("due at tick 3,")
+}
