@@ -5,6 +5,10 @@ import ./ram { Ram }
 // A wild pointer survives, but leads to nothing of the kind that it should.
 pub type Pointer<T> = lost | null | wild(u32) | to(T)
 
+pub fn Pointer.target<T: Copy>(self) -> T? {
+  if self is :to(target) { target } else { none }
+}
+
 pub fn follow(ram: Ram, record: Record, field: Field) -> Pointer<Record> {
   kind = field.points_to else panic("only pointer fields are followed")
   resolve(record.get(ram, field), address => record_at(ram, kind, address))

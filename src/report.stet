@@ -1,17 +1,22 @@
 // Words the findings for a person to read.
+import unicode
 import ./autopsy { Findings }
 import ./details
 import ./graph { Graph }
 import ./layout { Kind, Node, Record, Side }
 import ./lists { Piece }
 import ./mend { Slot }
+import ./pointers
 import ./ram { Ram, hex }
+import ./states { Task }
 
 const gap = "    (gap)\n"
 
 pub fn write(ram: Ram, findings: Findings) -> Text {
   var out = ""
   add_summary(edit out, ram, findings.records)
+  add_last_moment(edit out, ram, findings.tasks)
+  add_section(edit out, "Tasks", (edit body) => add_tasks(edit body, ram, findings))
   add_section(edit out, "Task lists", (edit body) => add_lists(edit body, ram, findings, :task))
   add_section(
     edit out,
@@ -52,6 +57,64 @@ fn add_summary(edit out: Text, ram: Ram, records: [Record]) {
   })
 
   out.add("Found {counts.join(", ")}.\n")
+}
+
+fn add_last_moment(edit out: Text, ram: Ram, tasks: [Task]) {
+  kernel = layout.kernel(ram)
+  out.add(
+    if kernel.get(ram, :tick) is some(tick) { "At tick {tick}, " } else { "At an unknown tick, " }
+  )
+  running = tasks.filter(task => task.state is :running)
+  out.add(match running {
+    [task] => "{task.record.label(ram)} was running.\n"
+    [] if kernel.get(ram, :current) == 0 => "the processor was idle.\n"
+    else => "it isn't known which task was running.\n"
+  })
+}
+
+fn add_tasks(edit out: Text, ram: Ram, findings: Findings) {
+  if findings.tasks.is_empty() { return }
+  var rows: List<List<Text>> = [
+    ["task", "record", "priority", "likely state", "evidence", "pending"],
+  ]
+  for task in findings.tasks {
+    evidence = task.witnesses.behind(task.state)
+    rows.push([
+      task.record.label(ram),
+      task.record.condition(ram).text,
+      details.number(ram, task.record, :priority),
+      state_text(ram, task),
+      if evidence.is_empty() { "none" } else { evidence.join("+") },
+      pending_text(ram, findings, task),
+    ])
+  }
+
+  for line in unicode.format_table(rows, []).lines() { out.add("  {line}\n") }
+}
+
+fn state_text(ram: Ram, task: Task) -> Text {
+  if task.state is :sleeping and task.record.get(ram, :wake) is not none {
+    return "sleeping, wakes {details.time(ram, task.record, :wake)}"
+  }
+
+  task.state.text
+}
+
+// A task can only wait on its inbox, so a lost inbox is known if the task was waiting.
+fn pending_text(ram: Ram, findings: Findings, task: Task) -> Text {
+  inbox = pointers.follow(ram, task.record, :inbox)
+  if inbox is :null { return "no inbox" }
+  queue = inbox.target() else task.witnesses.awaited_queue() else return "?"
+  head = Node { record: queue, role: :messages }
+  listing = findings.lists.by_head[head]
+  amount = match head.count(ram) {
+    _ if listing.is_complete => "{listing.size}"
+    some(count) if count >= listing.size => "{count}"
+    _ if listing.size > 0 => "at least {listing.size}"
+    else => "?"
+  }
+
+  "{amount} in {queue.label(ram)}"
 }
 
 fn add_lists(edit out: Text, ram: Ram, findings: Findings, member: Kind) {

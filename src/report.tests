@@ -116,3 +116,52 @@ test "timers are timed across the tick's wraparound, or by tick if the kernel's 
   expect section(board.after_reset([(ram_start, ram_start + 8)]), "Timers")
     .contains("due at tick 3,")
 }
+
+test "each task has a row, with its state, the evidence for it and its pending messages" {
+  var board = Firmware.new(1024)
+  imu = board.add_queue("imu")
+  radio = board.add_queue("radio")
+  board.add_task("nav", :running, priority: 7, inbox: imu)
+  board.add_task("led", :sleeping)
+  cut = board.add_task("log", :suspended)
+  lost = board.add_task("link", :waiting, inbox: radio)
+  board.post(imu)
+  expect section(board.after_reset([(cut + 12, lost + 56)]), "Tasks") == """
+    task           record       priority  likely state                 evidence                 pending
+    nav@200000a8   whole        7         running                      kernel+links+home+state  1 in imu@20000048
+    led@200000e0   whole        1         sleeping, wakes in 10 ticks  links+home+state         no inbox
+    task@20000118  partly lost  ?         suspended                    links                    ?
+    task@20000150  lost         ?         waiting                      links                    0 in radio@20000078
+    """
+}
+
+test "a task's own home isn't counted as its links too" {
+  (board, tasks) = with_ready_tasks("a")
+  expect section(board.after_reset([(ram_start, tasks[0] + 12)]), "Tasks")
+    .contains("ready         home+state")
+}
+
+test "a broken queue's pending messages are its count, or else a lower limit" {
+  var board = Firmware.new(1024)
+  imu = board.add_queue("imu")
+  board.add_task("nav", :ready, inbox: imu)
+  messages = List.filled_by(4, _ => board.post(imu))
+  lost = [(messages[1], messages[3] + 40)]
+  expect section(board.after_reset(lost), "Tasks").ends_with("  4 in imu@20000048")
+  expect section(board.after_reset(lost + [(imu, imu + 48)]), "Tasks")
+    .ends_with("  at least 2 in queue@20000048")
+  expect section(board.after_reset([(messages[0], messages[3] + 40), (imu, imu + 48)]), "Tasks")
+    .ends_with("  ? in queue@20000048")
+}
+
+fn last_moment(ram: Ram) -> Text { write(ram, autopsy.examine(ram)).lines()[2] }
+
+test "the summary says who was running, if anything shows it" {
+  var (board, tasks) = with_ready_tasks("a")
+  no_kernel = [(ram_start, tasks[0])]
+  expect last_moment(board.after_reset()) == "At tick 1000, the processor was idle."
+  expect last_moment(board.after_reset(no_kernel))
+    == "At an unknown tick, it isn't known which task was running."
+  board.add_task("b", :running)
+  expect last_moment(board.after_reset(no_kernel)) == "At an unknown tick, b@20000080 was running."
+}

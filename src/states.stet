@@ -1,0 +1,104 @@
+// Works out what each task was most likely doing.
+import ./graph { Graph }
+import ./layout { Node, Record, Role }
+import ./lists { Lists }
+import ./pointers
+import ./ram { Ram }
+
+// The values of a task's state word, and the sort of list that goes with each.
+pub table StateWord | value: u32 | list: Role {
+  running           | 1          | :ready
+  ready             | 2          | :ready
+  sleeping          | 3          | :sleeping
+  waiting           | 4          | :waiters
+  suspended         | 5          | :suspended
+}
+
+pub fn StateWord.of(value: u32) -> StateWord? {
+  StateWord.all.first_where(word => word.value == value)
+}
+
+pub table State | text: Str          | list: Role? {
+  running       | "running"          | :ready
+  ready         | "ready"            | :ready
+  runnable      | "ready or running" | :ready
+  sleeping      | "sleeping"         | :sleeping
+  waiting       | "waiting"          | :waiters
+  suspended     | "suspended"        | :suspended
+  unknown       | "unknown"          | none
+}
+
+// What each separate source says about one task, or none if it's lost or makes no sense.
+pub data Witnesses {
+  is_current: Bool?,  // whether the kernel's `current` is this task
+  links: Node?,       // the list that its neighbors put it on
+  home: Node?,        // the list that it says it's on
+  word: StateWord?,
+}
+
+pub fn Witnesses.of(ram: Ram, graph: Graph, lists: Lists, task: Record) -> Witnesses {
+  link = Node { record: task, role: :task_link }
+  home = pointers.home(ram, link).target()
+  piece = lists.piece_of(graph.number(link))
+
+  // A task that was placed by its own home alone mustn't have that counted twice.
+  is_placed_by_others = not piece.is_floating() or piece.namers > Int(home == piece.list)
+  Witnesses {
+    is_current: match pointers.follow(ram, layout.kernel(ram), :current) {
+      :to(current) => current == task
+      :null => false
+      :lost | :wild(_) => none
+    },
+    links: if is_placed_by_others { piece.list } else { none },
+    home,
+    word: if task.get(ram, :state) is some(value) { StateWord.of(value) } else { none },
+  }
+}
+
+// The kernel decides who was running. Otherwise two witnesses beat one, and if no two agree, the
+// links are believed first, since they're what the scheduler acts on.
+pub fn Witnesses.likely_state(self) -> State {
+  if @is_current == true { return :running }
+  own_list = @word?.list
+  list = if own_list is not none and own_list == @home?.role {
+    own_list
+  } else {
+    @links?.role else @home?.role else own_list
+  }
+
+  match list {
+    some(:ready) if @is_current == false or @word == :ready => :ready
+    some(:ready) if @word == :running => :running
+    some(:ready) => :runnable
+    some(:sleeping) => :sleeping
+    some(:waiters) => :waiting
+    some(:suspended) => :suspended
+    else => :unknown
+  }
+}
+
+// Returns the names of the witnesses that agree with a state.
+pub fn Witnesses.behind(self, state: State) -> List<Str> {
+  var names = List<Str>()
+  list = state.list else return names
+  if @is_current == true { names.push("kernel") }
+  if @links?.role == list { names.push("links") }
+  if @home?.role == list { names.push("home") }
+  if @word?.name == state.name { names.push("state") }
+  names
+}
+
+// Returns the queue that the task was waiting on, by its links or its home.
+pub fn Witnesses.awaited_queue(self) -> Record? {
+  if @links is some(head) and head.role is :waiters { return head.record }
+  if @home is some(head) and head.role is :waiters { head.record } else { none }
+}
+
+pub data Task { record: Record, witnesses: Witnesses, state: State }
+
+pub fn assess(ram: Ram, records: [Record], graph: Graph, lists: Lists) -> List<Task> {
+  records.filter(record => record.kind is :task).map(record => {
+    witnesses = Witnesses.of(ram, graph, lists, record)
+    Task { record, witnesses, state: witnesses.likely_state() }
+  })
+}

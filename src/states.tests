@@ -1,0 +1,22 @@
+fn head(role: Role?) -> Node? {
+  Node { record: Record { kind: :kernel, address: 0 }, role: try role }
+}
+
+fn likely(is_current: Bool?, links: Role?, home: Role?, word: StateWord?) -> State {
+  Witnesses { is_current, links: head(links), home: head(home), word }.likely_state()
+}
+
+test likely {
+  none, none, none, none                 => :unknown
+  false, none, none, none                => :unknown
+  true, :sleeping, :sleeping, :sleeping  => :running
+  false, :ready, :ready, :running        => :ready
+  none, :ready, :ready, :running         => :running
+  none, :ready, none, :ready             => :ready
+  none, :ready, none, none               => :runnable
+  none, none, none, :waiting             => :waiting
+  false, :ready, :sleeping, :sleeping    => :sleeping
+  false, :sleeping, :ready, :sleeping    => :sleeping
+  false, :suspended, :sleeping, :waiting => :suspended
+  false, none, :sleeping, :waiting       => :sleeping
+}
