@@ -20,6 +20,8 @@ pub table Kind | tag: u32    | size: Offset | name_offset: Offset? {
 
 pub data Record { kind: Kind, address: Address }
 
+pub fn Record.end(self) -> Int { @address + @kind.size }
+
 // The words of each record, apart from its seals, its name and its list nodes.
 pub table Field | owner: Kind | offset: Offset | points_to: Kind? {
   tick          | :kernel     | 4              | none
@@ -113,9 +115,7 @@ pub type Seal = intact | broken | lost
 
 pub fn Record.opening_seal(self, ram: Ram) -> Seal { seal_at(ram, @kind, @address) }
 
-pub fn Record.closing_seal(self, ram: Ram) -> Seal {
-  seal_at(ram, @kind, @address + @kind.size - 4)
-}
+pub fn Record.closing_seal(self, ram: Ram) -> Seal { seal_at(ram, @kind, @end() - 4) }
 
 fn seal_at(ram: Ram, kind: Kind, address: Int) -> Seal {
   word = ram.word(address) else return :lost
@@ -131,7 +131,7 @@ pub table Condition | text: Str {
 
 pub fn Record.condition(self, ram: Ram) -> Condition {
   if ram.survives(@address, @kind.size) { return :whole }
-  if any at in @address..@address + @kind.size { ram.survives(at, 1) } { :partial } else { :lost }
+  if any at in @address..@end() { ram.survives(at, 1) } { :partial } else { :lost }
 }
 
 // Returns the record of this kind at an address, if the kernel could have put one there.

@@ -1,4 +1,6 @@
 // autopsy IMAGE --overwritten START..END [--base ADDRESS]
+//
+// Exits with 1 if there are contradictions, 2 if the input can't be used, and 3 if output was lost.
 import cli
 import io
 import system
@@ -53,5 +55,5 @@ fn main() -> u8 {
     return report_error(3, "output was lost: {e}")
   }
 
-  0
+  if findings.contradictions.is_empty() { 0 } else { 1 }
 }

@@ -51,3 +51,13 @@ test "an image with no records is refused, as when the base is wrong" with scena
   expect run_on(each(Firmware.new(256).bytes, []), "ram.bin --base 0 --overwritten 0..0")
     == refusal("none of the kernel's records survives: check --base and --overwritten")
 }
+
+test "the exit code says whether there are contradictions" with scenarios {
+  var board = Firmware.new(256, base: 0)
+  healthy = run_on(board.bytes, "ram.bin --base 0 --overwritten 0..0")
+  expect healthy.exit_code == 0 and healthy.stdout.ends_with("\nContradictions\n  none\n")
+  board.set(firmware.ready + 8, 1)
+  damaged = run_on(board.bytes, "ram.bin --base 0 --overwritten 0..0")
+  expect damaged.exit_code == 1
+  expect damaged.stdout.ends_with("\nContradictions\n  kernel.ready.count is 1, but it has 0\n")
+}

@@ -38,6 +38,10 @@ pub fn write(ram: Ram, findings: Findings) -> Text {
     "Repaired links",
     (edit body) => add_repairs(edit body, ram, findings.graph),
   )
+  add_section(edit out, "Contradictions", (edit body) => {
+    for contradiction in findings.contradictions { body.add("  {contradiction}\n") }
+  })
+
   out
 }
 
