@@ -3,6 +3,7 @@ import ./graph { Graph }
 import ./layout { Record }
 import ./lists { Lists }
 import ./ram { Ram }
+import ./state_checks
 import ./states { Task }
 import ./structure_checks
 import ./survey
@@ -21,5 +22,6 @@ pub fn examine(ram: Ram) -> Findings {
   lists = Lists.of(ram, graph)
   tasks = states.assess(ram, records, graph, lists)
   contradictions = structure_checks.contradictions(ram, records, graph, lists)
+    + state_checks.contradictions(ram, tasks, graph, lists)
   Findings { records, graph, lists, tasks, contradictions }
 }

@@ -103,6 +103,17 @@ pub fn Lists.piece_of(self, link: Int) -> read Piece {
   @pieces[@piece_numbers[link] else panic("every link is in a piece")]
 }
 
+// Returns the fewest links that a list can have. It's exact if the list is complete, or else if
+// its count survives and is true.
+pub fn Lists.least_size(self, ram: Ram, head: Node) -> Int {
+  listing = @by_head[head]
+  if not listing.is_complete and head.count(ram) is some(count) {
+    max(listing.size, Int(count))
+  } else {
+    listing.size
+  }
+}
+
 // Whether a piece is just a link that says it's on no list, with nothing to say otherwise.
 pub fn Piece.is_unlinked(self, ram: Ram, graph: Graph) -> Bool {
   if @members.size > 1 or not @is_floating() { return false }

@@ -110,14 +110,10 @@ fn pending_text(ram: Ram, findings: Findings, task: Task) -> Text {
   if inbox is :null { return "no inbox" }
   queue = inbox.target() else task.witnesses.awaited_queue() else return "?"
   head = Node { record: queue, role: :messages }
-  listing = findings.lists.by_head[head]
-  amount = match head.count(ram) {
-    _ if listing.is_complete => "{listing.size}"
-    some(count) if count >= listing.size => "{count}"
-    _ if listing.size > 0 => "at least {listing.size}"
-    else => "?"
-  }
-
+  least = findings.lists.least_size(ram, head)
+  is_exact =
+    findings.lists.by_head[head].is_complete or (head.count(ram) is some(count) and count == least)
+  amount = if is_exact { "{least}" } else if least > 0 { "at least {least}" } else { "?" }
   "{amount} in {queue.label(ram)}"
 }
 
