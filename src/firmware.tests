@@ -53,6 +53,16 @@ fn Firmware.append(edit self, head: Int, link: Int) {
   @set(head + 8, @get(head + 8) + 1)
 }
 
+// Moves a link to the end of its list, if it's on one.
+pub fn Firmware.requeue(edit self, link: Int) {
+  head = @get(link + 8)
+  if head == 0 { return }
+  @set(@get(link + 4), @get(link))
+  @set(@get(link) + 4, @get(link + 4))
+  @set(head + 8, @get(head + 8) - 1)
+  @append(head, link)
+}
+
 pub table TaskState | word: Int {
   running           | 1
   ready             | 2

@@ -1,0 +1,271 @@
+// Examines generated kernels, and compares the findings with what was really there.
+import random { Rng }
+import ./firmware { Firmware, TaskState, ram_start }
+import ./layout { Kind, Side }
+import ./report
+
+const image_size = 2048
+const scenes_per_seed = 10
+
+// A healthy kernel, with the kind and size of each record by its address, and each task's state.
+data Scene {
+  board: Firmware,
+  records: Map<Int, (Kind, Int)>,
+  states: Map<Int, TaskState>,
+  nodes: List<Int>,
+}
+
+fn Scene.add(edit self, address: Int, kind: Kind, nodes: [Int]) {
+  @records[address] = (kind, @board.next_free - address)
+  for offset in nodes { @nodes.push(address + offset) }
+}
+
+fn pick<T: Copy>(edit rng: Rng, items: [T]) -> T { items[rng.below(items.size)] }
+
+fn healthy_scene(edit rng: Rng) -> Scene {
+  board = Firmware.new(image_size, tick: pick(edit rng, [0, 1000, 0x7fff_ffff, 0xffff_fffe]))
+  var scene = Scene { board, records: Map(), states: Map(), nodes: [] }
+  scene.add(ram_start, :kernel, [8, 24, 40, 56])
+
+  // Messages go to the busy queue and waiters to the quiet one, as no queue has both.
+  busy = scene.board.add_queue("busy", capacity: 30)
+  scene.add(busy, :queue, [16, 32])
+  quiet = scene.board.add_queue("quiet")
+  scene.add(quiet, :queue, [16, 32])
+
+  var links = List<Int>()
+  for _ in 0..rng.below(28) {
+    scene.board.next_free += 8 * rng.below(2)
+    kind = pick(edit rng, [Kind.task, Kind.task, Kind.task, Kind.timer, Kind.message])
+    address = match kind {
+      :task => add_task(edit scene, edit rng, busy, quiet)
+      :timer =>
+        scene.board.add_timer("timer", busy, if rng.chance(0.8) { rng.below(9) } else { none })
+      _ if rng.chance(0.2) => scene.board.add_free_message()
+      else => scene.board.post(busy, rng.choice(scene.states.keys()) else 0, age: rng.below(9))
+    }
+
+    scene.add(address, kind, [4])
+    links.push(address + 4)
+    scene.board.requeue(pick(edit rng, links))
+  }
+
+  scene
+}
+
+fn add_task(edit scene: Scene, edit rng: Rng, busy: Int, quiet: Int) -> Int {
+  var state = pick(edit rng, TaskState.all)
+  if state is :running and scene.states.values().has(:running) { state = :ready }
+  inbox = if state is :waiting { quiet } else { pick(edit rng, [0, busy, quiet]) }
+  task = scene.board.add_task("t", state, inbox: inbox, wakes_in: rng.below(9))
+  scene.states[task] = state
+  task
+}
+
+// The regions start and end at any byte, and may overlap.
+fn some_regions(edit rng: Rng, scene: Scene) -> List<(Int, Int)> {
+  used = scene.board.next_free - ram_start
+  List.filled_by(rng.below(8), _ => {
+    start = if rng.chance(0.15) { 0 } else { rng.below(used) }
+    size = rng.below(pick(edit rng, [8, 64, 400]))
+    (ram_start + start, ram_start + min(start + size, image_size))
+  })
+}
+
+fn survives(regions: [(Int, Int)], word: Int) -> Bool {
+  regions.all(((start, end)) => every at in word..word + 4 { not (start <= at < end) })
+}
+
+// Points some of the nodes' words at other nodes, and spoils some other words.
+fn corrupt(edit scene: Scene, edit rng: Rng) {
+  for _ in 0..rng.below(20) {
+    node = pick(edit rng, scene.nodes)
+    other = pick(edit rng, scene.nodes)
+    anywhere = ram_start + 4 * rng.below(image_size / 4)
+    match rng.below(5) {
+      0 => scene.board.set(node + 4 * rng.below(3), other)
+      1 => scene.board.set(node + 4 * rng.below(3), pick(edit rng, [0, -1, anywhere]))
+      2 => scene.board.set(anywhere, pick(edit rng, [0, -1, other, other - 4]))
+      else => {
+        scene.board.set(node, other)
+        scene.board.set(other + 4, node)
+      }
+    }
+  }
+}
+
+fn has_a_seal(scene: Scene, regions: [(Int, Int)], record: Int) -> Bool {
+  survives(regions, record) or survives(regions, record + scene.records[record].1 - 4)
+}
+
+test "overwriting alone never makes the findings false, and all that survives is used" (seed: u64) {
+  var rng = random.new(seed)
+  for _ in 0..scenes_per_seed {
+    scene = healthy_scene(edit rng)
+    regions = some_regions(edit rng, scene)
+    ram = scene.board.after_reset(regions)
+    sealed = scene.records.keys().filter(record => has_a_seal(scene, regions, record))
+    if sealed.is_empty() {
+      expect examine(ram) fails survey.NoRecords {}
+      continue
+    }
+
+    findings = examine(ram)
+    expect findings.contradictions == []
+    for record in findings.records { expect scene.records[record.address].0 == record.kind }
+    for address in sealed {
+      expect findings.records.any(record => record.address == address)
+    }
+
+    expect_true_links(scene, regions, findings.graph)
+    expect_true_lists(scene, findings)
+    for task in findings.tasks { expect_true_state(scene, regions, task) }
+  }
+}
+
+fn expect_true_links(scene: Scene, regions: [(Int, Int)], graph: Graph) {
+  for number, links in graph.links {
+    address = graph.node(number).address()
+    for (side, at, back) in [(Side.next, 0, 4), (Side.prev, 4, 0)] {
+      truth = scene.board.get(address + at)
+      link = links.on(side)
+      if link.target() is some(target) {
+        expect graph.node(target).address() == truth
+        expect (link is :repaired(_)) == not survives(regions, address + at)
+      } else if truth != 0 {
+        expect not survives(regions, address + at)
+
+        // The other direction is no use only if nothing shows that its record is there.
+        is_known = any other in 0..graph.links.size { graph.node(other).address() == truth }
+        expect not (is_known and survives(regions, truth + back))
+      }
+    }
+  }
+}
+
+fn expect_true_lists(scene: Scene, findings: Findings) {
+  for head, listing in findings.lists.by_head {
+    var truth = List<Int>(), link = scene.board.get(head.address())
+    while link != head.address() {
+      truth.push(link)
+      link = scene.board.get(link)
+    }
+
+    shown = listing.pieces
+      .flat_map(piece => findings.lists.pieces[piece].members)
+      .map(member => findings.graph.node(member).address())
+    expect shown.all(member => truth.has(member))
+    if listing.is_complete { expect shown == truth }
+  }
+}
+
+fn expect_true_state(scene: Scene, regions: [(Int, Int)], task: Task) {
+  truth = scene.states[task.record.address]
+  has_word = survives(regions, task.record.address + 28)
+  match task.state {
+    :unknown => expect not has_word and not survives(regions, task.record.address + 12)
+    :runnable => expect truth is :ready | :running and not has_word
+    else => expect task.state.name == truth.name
+  }
+}
+
+test "one bad next or prev is always reported, and mended" (seed: u64) {
+  var rng = random.new(seed)
+  for _ in 0..scenes_per_seed {
+    var scene = healthy_scene(edit rng)
+    expected = examine(scene.board.after_reset()).lists.by_head
+    slot = pick(edit rng, scene.nodes.filter(node => scene.board.get(node) != 0)) + 4 * rng.below(2)
+    value = pick(edit rng, scene.nodes + [0, 0xdead_beef])
+    if value == scene.board.get(slot) { continue }
+    healthy = copy scene
+    scene.board.set(slot, value)
+    findings = examine(scene.board.after_reset())
+    expect not findings.contradictions.is_empty()
+    for head, listing in findings.lists.by_head { expect listing.size == expected[head].size }
+    expect_true_lists(healthy, findings)
+  }
+}
+
+fn report_on(board: Firmware, regions: [(Int, Int)]) -> Text? {
+  ram = board.after_reset(regions)
+  report.write(ram, examine(ram) catch survey.NoRecords {} { return none })
+}
+
+test "what's in the overwritten region makes no difference to the report" (seed: u64) {
+  var rng = random.new(seed)
+  var scene = healthy_scene(edit rng)
+  corrupt(edit scene, edit rng)
+  regions = some_regions(edit rng, scene)
+
+  // Another kernel's records are the most misleading thing that could be there.
+  filler = if rng.chance(0.5) { healthy_scene(edit rng).board.bytes } else { rng.bytes(image_size) }
+  var other = copy scene.board
+  for (start, end) in regions {
+    for at in start - ram_start..end - ram_start { other.bytes[at] = filler[at] }
+  }
+
+  expect report_on(other, regions) == report_on(scene.board, regions)
+}
+
+fn between(text: Str, start: Str, end: Str) -> Str {
+  (text.cut_text(start).1 else panic("the text has no such part")).cut_text(end).0
+}
+
+fn hex_number(text: Str) -> Int { text.parse_digits(16) else panic("that isn't hex") }
+
+// Returns the address of the node that's printed as a label, such as t@20000048 or kernel.ready.
+fn node_address(label: Str) -> Int {
+  (record, head) = label.cut('.')
+  offsets = Map.of_pairs([
+    ("ready", 8),
+    ("sleeping", 24),
+    ("suspended", 40),
+    ("timers", 56),
+    ("messages", 16),
+    ("waiters", 32),
+    ("", 4),
+  ])
+  start = if record.cut_last('@').1 is some(digits) { hex_number(digits) } else { ram_start }
+  start + offsets[head else ""]
+}
+
+test "however the lists are tangled, each task is printed once and each repair has its support" (
+  seed: u64,
+) {
+  var rng = random.new(seed)
+  for _ in 0..scenes_per_seed {
+    var scene = healthy_scene(edit rng)
+    corrupt(edit scene, edit rng)
+    regions = some_regions(edit rng, scene)
+    text = report_on(scene.board, regions) else continue
+    rows = between(text, "\nTasks\n", "\n\n").lines()
+    lists = between(text, "\nTask lists\n", "\nRepaired links\n")
+    members = lists.lines().filter(line => line.starts_with("    "))
+    for task in examine(scene.board.after_reset(regions)).tasks {
+      label = task.record.label(scene.board.after_reset(regions))
+      expect rows.count(row => row.words().first() == label[..]) == 1
+      expect members.count(line => line.words().first() == label[..]) == 1
+    }
+
+    repairs = between(text, "\nRepaired links\n", "\n\n").lines().filter(line => line != "  none")
+    expect repairs.size == lists.count(" repaired]")
+    for line in repairs {
+      [slot, "->", target, "supported", "by", support, "at", at] =
+        line.words().list() else panic("{line}")
+      (node, side) = slot.cut_last('.')
+      address = hex_number(at.trim_prefix("0x"))
+      expect survives(regions, address) and scene.board.get(address) == node_address(node)
+      expect support == "{target.trim_suffix(",")}.{if side == "next" { "prev" } else { "next" }}"
+      expect address == node_address(target.trim_suffix(",")) + if side == "next" { 4 } else { 0 }
+    }
+  }
+}
+
+test "an image that's cut short anywhere is still examined" {
+  var rng = random.new(7)
+  var board = healthy_scene(edit rng).board
+  for size in reverse 0..board.next_free - ram_start {
+    board.bytes.truncate(size)
+    expect (report_on(board, []) is none) == (size < 4)
+  }
+}
