@@ -61,3 +61,33 @@ test "the exit code says whether there are contradictions" with scenarios {
   expect damaged.exit_code == 1
   expect damaged.stdout.ends_with("\nContradictions\n  kernel.ready.count is 1, but it has 0\n")
 }
+
+// A crop sprayer whose nav task overran its stack, so that the nozzle's commands piled up. The
+// reset came while a tick was waking the gps task. Startup code then zeroed part of RAM.
+fn sprayer() -> List<u8> {
+  var board = Firmware.new(1024, tick: 48_210)
+  nozzle = board.add_queue("nozzle", capacity: 4)
+  radio = board.add_queue("radio")
+  nav = board.add_task("nav", :running, priority: 7)
+  gps = board.add_task("gps", :ready, priority: 5)
+  battery = board.add_task("battery", :sleeping, priority: 2, wakes_in: 90)
+  spray = board.add_task("spray", :ready, priority: 4, inbox: nozzle)
+  board.add_task("telemetry", :waiting, priority: 3, inbox: radio)
+  board.add_timer("heartbeat", radio, 40, period: 100)
+  for age in [31, 18, 2] { board.post(nozzle, nav, code: 2, value: 180 - age, age: age) }
+  board.add_free_message()
+
+  board.set(nav + 48, board.get(nav + 44) - 24)
+  board.set(gps + 28, 3)
+  board.bytes[battery - board.base..spray + 12 - board.base].fill(0)
+  board.bytes
+}
+
+const sample_image: [u8] = embed "../examples/sprayer.bin"
+const sample_report: [u8] = embed "../examples/sprayer.txt"
+
+test "the README's example" with scenarios {
+  expect sample_image == sprayer()
+  result = run_on(sample_image, "ram.bin --overwritten 0x20000118..0x2000015c")
+  expect result.exit_code == 1 and result.stdout.bytes == sample_report
+}
