@@ -18,8 +18,19 @@ expect_text() {
   grep -qF -- "$2" "$1" || { echo "expected '$2' in $1, but got: $(cat "$1")"; exit 1; }
 }
 
+examples=$(dirname "$0")/../examples
+expect_exit 1 "$PROGRAM" "$examples/sprayer.bin" --overwritten 0x20000118..0x2000015c
+diff "$examples/sprayer.txt" out
+
 expect_exit 2 "$PROGRAM" missing --overwritten 0..8
 expect_text err 'no such file or folder'
 
 expect_exit 0 "$PROGRAM" --help
 expect_text out usage
+
+if [ -w /dev/full ]; then
+  code=0
+  "$PROGRAM" "$examples/sprayer.bin" --overwritten 0x20000118..0x2000015c > /dev/full 2> err || code=$?
+  [ "$code" = 3 ] || { echo "a full disk gave exit code $code"; exit 1; }
+  expect_text err 'output was lost'
+fi
