@@ -33,13 +33,87 @@ pub fn Mended.on(self, side: Side) -> Link {
 }
 
 // The nodes that have been proposed for one slot.
-type Proposed = nobody | only(Int) | rivals
+type Proposed = nobody | only(Int) | rivals(Int, Int)
 
 fn Proposed.and_also(self, node: Int) -> Proposed {
-  if self is :nobody or self == :only(node) { :only(node) } else { :rivals }
+  match self {
+    :nobody => :only(node)
+    :only(first) if first != node => :rivals(first, node)
+    else => self
+  }
+}
+
+fn is_in_range(found: [Found]) -> Bool {
+  found.all(
+    pointers => 0 <= (pointers.next else 0) < found.size
+      and 0 <= (pointers.prev else 0) < found.size
+  )
+}
+
+spec fn points(found: [Found], node: Int, side: Side, other: Int) -> Bool {
+  0 <= node < found.size and found[node].on(side) == other
+}
+
+// Whether either of two nodes says that `other` is on this side of `node`.
+spec fn is_attested(found: [Found], node: Int, side: Side, other: Int) -> Bool {
+  points(found, node, side, other) or points(found, other, side.opposite(), node)
+}
+
+// Whether nothing that survives puts another node in either of the two places.
+spec fn is_undisputed(found: [Found], node: Int, side: Side, other: Int) -> Bool {
+  every rival: Int {
+    (rival == other or not is_attested(found, node, side, rival))
+      and (rival == node or not is_attested(found, rival, side, other))
+  }
 }
 
 pub fn mend(found: [Found]) -> List<Mended> {
+  require is_in_range(found)
+
+  claim result.size == found.size
+
+  // A link is either the node's own surviving pointer, or is marked with one that points at it.
+  claim every node, links in result {
+    every side: Side {
+      match links.on(side) {
+        :unknown => true
+        :kept(other) => points(found, node, side, other)
+        :repaired(support) => support.side == side.opposite()
+          and points(found, support.node, support.side, node)
+          and not points(found, node, side, support.node)
+      }
+    }
+  }
+
+  // The two directions always agree, so no node has two others before it, or after it.
+  claim every node, links in result {
+    every side: Side {
+      if links.on(side).target() is some(other) {
+        0 <= other < result.size and result[other].on(side.opposite()).target() == node
+      }
+    }
+  }
+
+  // One direction is enough if it's undisputed, and both are enough whatever else survives.
+  claim every node, links in result {
+    every side: Side, other: Int {
+      if (is_attested(found, node, side, other) and is_undisputed(found, node, side, other))
+          or (points(found, node, side, other) and points(found, other, side.opposite(), node)) {
+        links.on(side).target() == other
+      }
+    }
+  }
+
+  // It never chooses between rivals: one loses only if the node that it involves is confirmed to
+  // be somewhere else.
+  claim every node, links in result {
+    every side: Side, rival: Int {
+      if links.on(side) is :repaired(support) and is_attested(found, node, side, rival) {
+        rival == support.node or is_answered(found, rival, side.opposite())
+      }
+    }
+  }
+
   successors = proposals(found, :next)
   predecessors = proposals(found, :prev)
   List.filled_by(found.size, node => Mended {
@@ -58,10 +132,37 @@ fn can_join(found: [Found], node: Int, side: Side, other: Int) -> Bool {
   not is_answered(found, node, side) and not is_answered(found, other, side.opposite())
 }
 
+// Whether one of the first `seen` nodes proposes `other` for this side of `node`.
+spec fn is_proposed(found: [Found], node: Int, side: Side, other: Int, seen: Int) -> Bool {
+  0 <= node < found.size
+    and 0 <= other < found.size
+    and can_join(found, node, side, other)
+    and ((node < seen and points(found, node, side, other))
+      or (other < seen and points(found, other, side.opposite(), node)))
+}
+
+spec fn sums_up(proposed: Proposed, found: [Found], node: Int, side: Side, seen: Int) -> Bool {
+  match proposed {
+    :nobody => every other: Int { not is_proposed(found, node, side, other, seen) }
+    :only(one) => is_proposed(found, node, side, one, seen) and every other: Int {
+      other == one or not is_proposed(found, node, side, other, seen)
+    }
+    :rivals(a, b) =>
+      a != b and is_proposed(found, node, side, a, seen) and is_proposed(found, node, side, b, seen)
+  }
+}
+
 // Returns what's proposed for one side of each node, by its own pointer or by another's.
 fn proposals(found: [Found], side: Side) -> List<Proposed> {
+  proved require is_in_range(found)
+  claim result.size == found.size
+  claim every node, proposed in result { sums_up(proposed, found, node, side, found.size) }
+
   var proposed = List.filled(found.size, Proposed.nobody)
   for node, pointers in found {
+    invariant proposed.size == found.size
+    invariant every at, so_far in proposed { sums_up(so_far, found, at, side, node) }
+
     if pointers.on(side) is some(other) and can_join(found, node, side, other) {
       proposed[node] = proposed[node].and_also(other)
     }

@@ -1,6 +1,6 @@
 // Works out what a record's pointers lead to.
 import ./layout { Field, Kind, Node, Record, Role, Side }
-import ./ram { Ram }
+import ./ram { Address, Ram }
 
 // A wild pointer survives, but leads to nothing of the kind that it should.
 pub type Pointer<T> = lost | null | wild(u32) | to(T)
@@ -31,7 +31,7 @@ pub fn home(ram: Ram, link: Node) -> Pointer<Node> {
   })
 }
 
-fn resolve<T>(word: u32?, target_at: fn(Int) -> T?) -> Pointer<T> {
+fn resolve<T>(word: u32?, target_at: fn(Address) -> T?) -> Pointer<T> {
   address = word else return :lost
   if address == 0 { return :null }
   if target_at(address) is some(target) { :to(target) } else { :wild(address) }
@@ -47,7 +47,7 @@ fn record_at(ram: Ram, kind: Kind, address: Int) -> Record? {
 }
 
 // Heads and links are aligned differently, so even a lost node can't be taken for the other sort.
-fn node_at(ram: Ram, member: Kind, address: Int) -> Node? {
+fn node_at(ram: Ram, member: Kind, address: Address) -> Node? {
   for role in Role.all {
     if role.member == member and record_at(ram, role.owner, address - role.offset) is some(record) {
       return Node { record, role }

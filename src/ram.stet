@@ -84,6 +84,21 @@ pub fn Ram.load(base: Address, take image: List<u8>, overwritten: [Region]) -> R
   Ram { extent, overwritten: copy overwritten, bytes: image }
 }
 
+// Two images that differ only in overwritten bytes load as the same value, so nothing that's worked
+// out from a Ram can depend on those bytes.
+pub proof fn overwritten_bytes_are_ignored(
+  base: Address,
+  a: List<u8>,
+  b: List<u8>,
+  regions: [Region],
+) {
+  require a.size == b.size
+  require every at in 0..a.size { a[at] == b[at] or is_overwritten(regions, base + at) }
+
+  claim (Ram.load(base, a, regions) catch _ { none })
+    == (Ram.load(base, b, regions) catch _ { none })
+}
+
 // Whether the `size` bytes at an address are all in the image, and none of them was overwritten.
 pub fn Ram.survives(self, address: Int, size: Size) -> Bool {
   @extent.start <= address <= @extent.end - size
@@ -111,6 +126,8 @@ pub fn Ram.word(self, address: Int) -> u32? {
 // Returns the addresses of the surviving aligned words that pass a test, in order. The test is
 // given a word's address and its value.
 pub simd fn Ram.find_words(self, is_wanted: fn(u32, u32) -> Bool) -> List<Int> {
+  claim every address in result { @word(address) is not none }
+
   var found = List<Int>()
   for start in 0..@bytes.size by block_size {
     block = @bytes[start..min(start + block_size, @bytes.size)]
