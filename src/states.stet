@@ -58,6 +58,16 @@ pub fn Witnesses.of(ram: Ram, graph: Graph, lists: Lists, task: Record) -> Witne
 // The kernel decides who was running. Otherwise two witnesses beat one, and if no two agree, the
 // links are believed first, since they're what the scheduler acts on.
 pub fn Witnesses.likely_state(self) -> State {
+  // No state is given that no witness supports, and the kernel is never overruled.
+  claim result is :unknown
+    or @is_current == true
+    or result.list == @links?.role
+    or result.list == @home?.role
+    or result.list == @word?.list
+  claim if @is_current is some(is_current) {
+    (result is :running) == is_current and result is not :runnable
+  }
+
   if @is_current == true { return :running }
   own_list = @word?.list
   list = if own_list is not none and own_list == @home?.role {
@@ -97,6 +107,8 @@ pub fn Witnesses.awaited_queue(self) -> Record? {
 pub data Task { record: Record, witnesses: Witnesses, state: State }
 
 pub fn assess(ram: Ram, records: [Record], graph: Graph, lists: Lists) -> List<Task> {
+  claim result.map(task => task.record) == records.filter(record => record.kind is :task)
+
   records.filter(record => record.kind is :task).map(record => {
     witnesses = Witnesses.of(ram, graph, lists, record)
     Task { record, witnesses, state: witnesses.likely_state() }

@@ -15,6 +15,10 @@ pub NoRecords is Shown {
 // Returns each record once, in order of address. That includes those whose seals were both
 // overwritten, if a surviving pointer leads to them.
 pub fn find_records(ram: Ram) -> List<Record> fails NoRecords {
+  claim if succeeds {
+    every record in result { result.count(other => other == record) == 1 }
+  }
+
   sealed = scan.sealed_records(ram)
   if sealed.is_empty() { fail NoRecords {} }
 
