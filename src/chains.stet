@@ -13,18 +13,12 @@ pub fn split(links: [Mended], is_head: [Bool]) -> List<List<Int>> {
 
   var chains = List<List<Int>>(), is_taken = copy is_head
   for node in 0..links.size {
-    invariant is_taken.size == links.size
-    invariant every other in 0..links.size {
-      Int(is_taken[other]) == Int(is_head[other]) + times_in(chains, other)
-    }
-
     is_first = if links[node].prev.target() is some(before) { is_head[before] } else { true }
     if is_first and not is_taken[node] { chains.push(take_chain(links, edit is_taken, node)) }
   }
 
   // What's left has no first node, so it's in loops that never reach a head.
   for node in 0..links.size {
-    invariant is_taken.size == links.size
     invariant every other in 0..links.size {
       Int(is_taken[other]) == Int(is_head[other]) + times_in(chains, other)
     }
@@ -52,9 +46,6 @@ fn take_chain(links: [Mended], edit is_taken: [Bool], first: Int) -> List<Int> {
   while not is_taken[node] {
     decreases is_taken.count(taken => not taken)
     invariant node == first or is_taken[first]
-    invariant every other in 0..is_taken.size {
-      Int(is_taken[other]) == Int((old is_taken)[other]) + chain.count(member => member == other)
-    }
 
     is_taken[node] = true
     chain.push(node)

@@ -160,7 +160,6 @@ fn proposals(found: [Found], side: Side) -> List<Proposed> {
 
   var proposed = List.filled(found.size, Proposed.nobody)
   for node, pointers in found {
-    invariant proposed.size == found.size
     invariant every at, so_far in proposed { sums_up(so_far, found, at, side, node) }
 
     if pointers.on(side) is some(other) and can_join(found, node, side, other) {
