@@ -5,7 +5,7 @@ At tick 48210, nav@200000a8 was running.
 Tasks
   task                record       priority  likely state  evidence                 pending
   nav@200000a8        whole        7         running       kernel+links+home+state  no inbox
-  gps@200000e0        whole        5         ready         links+home               no inbox
+  gps@200000e0        whole        5         ready         kernel+links+home        no inbox
   task@20000118       lost         ?         sleeping      links                    ?
   spray@20000150      partly lost  4         ready         links+home+state         3 in nozzle@20000048
   telemetry@20000188  whole        3         waiting       links+home+state         0 in radio@20000078

@@ -91,7 +91,12 @@ pub fn Witnesses.likely_state(self) -> State {
 pub fn Witnesses.behind(self, state: State) -> List<Str> {
   var names = List<Str>()
   list = state.list else return names
-  if @is_current == true { names.push("kernel") }
+
+  // The kernel also speaks for a ready task, when it's what rules out that the task was running.
+  if @is_current == true or (@is_current == false and state is :ready and @word != :ready) {
+    names.push("kernel")
+  }
+
   if @links?.role == list { names.push("links") }
   if @home?.role == list { names.push("home") }
   if @word?.name == state.name { names.push("state") }

@@ -20,3 +20,9 @@ test likely {
   false, :suspended, :sleeping, :waiting => :suspended
   false, none, :sleeping, :waiting       => :sleeping
 }
+
+test "the kernel is evidence for a ready task whose own word doesn't say so" {
+  stale = Witnesses { is_current: false, links: none, home: none, word: :running }
+  expect stale.behind(stale.likely_state()) == ["kernel"]
+  expect Witnesses { ..stale, word: :ready }.behind(:ready) == ["state"]
+}
