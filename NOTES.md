@@ -12,3 +12,15 @@
 4. A link is mended whenever one direction survives undisputed, and never by a guess between rivals.
 5. Overwriting alone never makes the report say something false: no contradiction, no wrong state and no invented record.
 6. No image, however damaged, crashes or hangs the command.
+
+## Other rules
+- A region that isn't wholly inside the image is refused, and so is an image in which no seal survives.
+- A word is lost if any of its bytes is. A name keeps its surviving bytes, and any that isn't plainly printable is escaped.
+- One intact seal is enough to find a record. A pointer is believed if a seal bears it out, or if both seals are lost. The kernel's record is always read, even if its seals are broken.
+- If the dump stops short of the end of RAM, pointers past its end are reported as contradictions.
+- Two nodes that point at each other stay joined, whatever else points at them. A surviving pointer that's wrong can be repaired as a lost one is, and is reported as a contradiction too.
+- A gap is never closed by a count or by elimination, since no surviving link would support that.
+- A chain belongs to the head that it's linked to, and between two different heads, to the one that it follows. One that reaches no head goes on the list that more than half of its usable homes name, unless that list is complete. Otherwise it's shown as not placed.
+- A task that the kernel names as current is running, whatever else is said of it. For any other, two of links, home and state word beat the third, and with no two alike they're believed in that order.
+- A task on the ready list is "ready or running" if neither the kernel nor its state word settles which.
+- The summary counts free messages too. They aren't shown anywhere else.
