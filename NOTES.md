@@ -16,7 +16,8 @@
 ## Other rules
 - A region that isn't wholly inside the image is refused, and so is an image in which no seal survives.
 - A word is lost if any of its bytes is. A name keeps its surviving bytes, and any that isn't plainly printable is escaped.
-- One intact seal is enough to find a record. A pointer is believed if a seal bears it out, or if both seals are lost. The kernel's record is always read, even if its seals are broken.
+- One intact seal is enough to find a record, so surviving data that happens to equal a seal is shown as a record whose other seal is broken.
+- A pointer is believed if a seal bears it out, or if both seals are lost. The kernel's record is always read, even if its seals are broken.
 - If the dump stops short of the end of RAM, pointers past its end are reported as contradictions.
 - Two nodes that point at each other stay joined, whatever else points at them. A surviving pointer that's wrong can be repaired as a lost one is, and is reported as a contradiction too.
 - A gap is never closed by a count or by elimination, since no surviving link would support that.

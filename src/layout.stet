@@ -79,6 +79,8 @@ pub table Side | offset: Offset {
 }
 
 pub fn Side.opposite(self) -> Side {
+  claim result != self
+
   if self is :next { :prev } else { :next }
 }
 

@@ -59,6 +59,12 @@ spec fn is_attested(found: [Found], node: Int, side: Side, other: Int) -> Bool {
   points(found, node, side, other) or points(found, other, side.opposite(), node)
 }
 
+spec fn is_confirmed(found: [Found], node: Int, side: Side) -> Bool {
+  any other: Int {
+    points(found, node, side, other) and points(found, other, side.opposite(), node)
+  }
+}
+
 // Whether nothing that survives puts another node in either of the two places.
 spec fn is_undisputed(found: [Found], node: Int, side: Side, other: Int) -> Bool {
   every rival: Int {
@@ -109,7 +115,7 @@ pub fn mend(found: [Found]) -> List<Mended> {
   claim every node, links in result {
     every side: Side, rival: Int {
       if links.on(side) is :repaired(support) and is_attested(found, node, side, rival) {
-        rival == support.node or is_answered(found, rival, side.opposite())
+        rival == support.node or is_confirmed(found, rival, side.opposite())
       }
     }
   }
