@@ -91,3 +91,8 @@ test "the README's example" with scenarios {
   result = run_on(sample_image, "ram.bin --overwritten 0x20000118..0x2000015c")
   expect result.exit_code == 1 and result.stdout.bytes == sample_report
 }
+
+test "the sample's free message isn't said to be sent when its start is wiped" with scenarios {
+  expect run_on(sample_image, "ram.bin --overwritten 0x20000268..0x20000278").stdout
+    .contains("\nNot placed on any list\n  1 message\n    message@20000268: may be free\n\n")
+}

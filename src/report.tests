@@ -165,3 +165,87 @@ test "the summary says who was running, if anything shows it" {
   board.add_task("b", :running)
   expect last_moment(board.after_reset(no_kernel)) == "At an unknown tick, b@20000080 was running."
 }
+
+// The next few tests give each region by the last three digits of its addresses.
+const page = 0x80c2_4000
+
+fn idle_board() -> Firmware { Firmware.new(512, base: page + 0x40, tick: 10_000) }
+
+// Overwrites the regions and the kernel's opening seal, and expects no contradiction.
+fn wiped(board: Firmware, regions: List<(Int, Int)>) -> Ram {
+  ram = board.after_reset(
+    ([(0x40, 0x44)] + regions).map(((start, end)) => (page + start, page + end))
+  )
+  expect section(ram, "Contradictions") == "none"
+  ram
+}
+
+fn unplaced(ram: Ram) -> Text { section(ram, "Not placed on any list") }
+
+test "a message with no trace of its link, and no field but 0, may be free" {
+  var board = idle_board()
+  board.next_free = page + 0x100
+  board.add_free_message()
+  expect unplaced(wiped(board, [each((0x100, 0x110), (0x40, 0x124))]))
+    == "1 message\n  message@80c24100: may be free"
+
+  // Its home survives here, and says that it's free.
+  expect unplaced(wiped(board, [(0x100, 0x10c)])) == "none"
+}
+
+fn with_one_message(age: Int) -> Firmware {
+  var board = idle_board()
+  board.next_free = page + 0x100
+  board.post(board.add_queue("nozzle", capacity: 4), code: 0, age: age)
+  board
+}
+
+test "a message with no trace of its link was sent if a field isn't 0" {
+  expect unplaced(wiped(with_one_message(age: 10), [(0x100, 0x140)])) == """
+    1 message
+      message@80c24130: code 0, value 0, from a timer or interrupt, sent 10 ticks ago
+    """
+}
+
+test "a message that its queue points at is pending, even if every field is 0" {
+  ram = wiped(with_one_message(age: 10_000), [(0x12c, 0x140)])
+  expect section(ram, "Pending messages") == """
+    nozzle@80c24100.messages: 1, complete, capacity 4
+      message@80c24130: code 0, value 0, from a timer or interrupt, sent 10,000 ticks ago [next repaired] [prev repaired]
+    """
+  expect unplaced(ram) == "none"
+}
+
+fn with_stopped_failsafe() -> Firmware {
+  var board = idle_board()
+  board.add_timer("failsafe", 0, none)
+  board
+}
+
+test "a timer with no trace of its link is stopped if kernel.timers is empty" {
+  ram = wiped(with_stopped_failsafe(), [(0x88, 0x98)])
+  expect section(ram, "Timers") == "kernel.timers: empty\nstopped: failsafe@80c24088"
+  expect unplaced(ram) == "none"
+}
+
+test "a timer with no trace of its link is stopped if kernel.timers is complete without it" {
+  var board = with_stopped_failsafe()
+  board.next_free = page + 0x158
+  board.add_timer("heartbeat", 0, 40, period: 100)
+  ram = wiped(board, [(0x88, 0x98), (0x158, 0x168)])
+  expect section(ram, "Timers") == """
+    kernel.timers: 1, complete
+      heartbeat@80c24158: due in 40 ticks, period 100, posts to nothing [next repaired] [prev repaired]
+    stopped: failsafe@80c24088
+    """
+  expect unplaced(ram) == "none"
+}
+
+test "a timer with no trace of its link may be stopped or armed if kernel.timers has a gap" {
+  ram = wiped(with_stopped_failsafe(), [(0x78, 0x98)])
+  expect section(ram, "Timers") == "kernel.timers: 0 found, count lost\n  (gap)"
+  expect unplaced(ram) == """
+    1 timer
+      failsafe@80c24088: stopped, or else due 10,000 ticks ago, once, posts to nothing
+    """
+}
