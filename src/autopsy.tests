@@ -1,5 +1,6 @@
 // Examines generated kernels, and compares the findings with what was really there.
 import random { Rng }
+import ./details
 import ./firmware { Firmware, TaskState, ram_start }
 import ./layout { Kind, Side }
 import ./report
@@ -39,10 +40,9 @@ fn healthy_scene(edit rng: Rng) -> Scene {
     kind = pick(edit rng, [Kind.task, Kind.task, Kind.task, Kind.timer, Kind.message])
     address = match kind {
       :task => add_task(edit scene, edit rng, busy, quiet)
-      :timer =>
-        scene.board.add_timer("timer", busy, if rng.chance(0.8) { rng.below(9) } else { none })
+      :timer => add_timer(edit scene, edit rng, busy)
       _ if rng.chance(0.2) => scene.board.add_free_message()
-      else => scene.board.post(busy, rng.choice(scene.states.keys()) else 0, age: rng.below(9))
+      else => add_message(edit scene, edit rng, busy)
     }
 
     scene.add(address, kind, [4])
@@ -60,6 +60,20 @@ fn add_task(edit scene: Scene, edit rng: Rng, busy: Int, quiet: Int) -> Int {
   task = scene.board.add_task("t", state, inbox: inbox, wakes_in: rng.below(9))
   scene.states[task] = state
   task
+}
+
+// A stopped timer may still hold the tick at which it was last due.
+fn add_timer(edit scene: Scene, edit rng: Rng, queue: Int) -> Int {
+  if rng.chance(0.7) { return scene.board.add_timer("timer", queue, rng.below(9)) }
+  timer = scene.board.add_timer("timer", queue, none)
+  scene.board.set(timer + 28, pick(edit rng, [0, 990]))
+  timer
+}
+
+// Any of a pending message's fields can be 0, as a free one's are.
+fn add_message(edit scene: Scene, edit rng: Rng, queue: Int) -> Int {
+  sender = if rng.chance(0.5) { rng.choice(scene.states.keys()) else 0 } else { 0 }
+  scene.board.post(queue, sender, code: rng.below(2), value: rng.below(2), age: rng.below(9))
 }
 
 // The regions start and end at any byte, and may overlap.
@@ -257,6 +271,70 @@ test "however the lists are tangled, each task is printed once and each repair h
       expect survives(regions, address) and scene.board.get(address) == node_address(node)
       expect support == "{target.trim_suffix(",")}.{if side == "next" { "prev" } else { "next" }}"
       expect address == node_address(target.trim_suffix(",")) + if side == "next" { 4 } else { 0 }
+    }
+  }
+}
+
+// Adds regions over the list nodes, so that many records lose their link and keep their fields.
+fn regions_over_nodes(edit rng: Rng, scene: Scene) -> List<(Int, Int)> {
+  var regions = some_regions(edit rng, scene)
+  share = pick(edit rng, [0.2, 0.5, 0.9])
+  for node in scene.nodes {
+    if not rng.chance(share) { continue }
+    regions.push((node + pick(edit rng, [-4, 0, 3, 4]), node + pick(edit rng, [8, 9, 12, 20, 28])))
+  }
+
+  regions
+}
+
+// Where a timer or a message is printed, and what's said of it there, without any repair marks.
+type Printed = nowhere | stopped | listed(Text) | unplaced(Text)
+
+fn printed(text: Str, label: Str) -> Printed {
+  var places = List<Printed>(), is_unplaced = false
+  for line in between(text, "\nPending messages\n", "\nRepaired links\n").lines() {
+    if line == "Not placed on any list" { is_unplaced = true }
+    if line == "  stopped: {label}" { places.push(:stopped) }
+    rest = line.strip_prefix("    {label}: ") else continue
+    said = rest.cut_text(" [").0
+    places.push(if is_unplaced { :unplaced(said) } else { :listed(said) })
+  }
+
+  expect places.size <= 1
+  places.first() else :nowhere
+}
+
+fn timer_and_message_links(graph: Graph) -> List<Int> {
+  List
+    .filled_by(graph.links.size, number => number)
+    .filter(number => graph.node(number).role is :timer_link | :message_link)
+}
+
+fn details_of(ram: Ram, record: Record) -> Text {
+  details.of_member(ram, record) else panic("timers and messages have details")
+}
+
+test "overwriting alone never makes the report wrong about a timer or a message" (seed: u64) {
+  var rng = random.new(seed)
+  for _ in 0..scenes_per_seed {
+    scene = healthy_scene(edit rng)
+    ram = scene.board.after_reset(regions_over_nodes(edit rng, scene))
+    findings = examine(ram) catch survey.NoRecords {} { continue }
+    expect findings.contradictions == []
+    text = report.write(ram, findings)
+    for link in timer_and_message_links(findings.graph) {
+      record = findings.graph.node(link).record
+      shown = printed(text, record.label(ram))
+      was_on_a_list = scene.board.get(record.address + 12) != 0
+      if findings.lists.piece_of(link).list is not none {
+        expect was_on_a_list and shown == :listed(details_of(ram, record))
+      } else if was_on_a_list {
+        expect shown is :unplaced(_)
+      } else if record.kind is :message {
+        expect shown == :nowhere or shown == :unplaced("may be free")
+      } else {
+        expect shown == :stopped or shown == :unplaced("stopped, or else {details_of(ram, record)}")
+      }
     }
   }
 }
