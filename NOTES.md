@@ -12,6 +12,8 @@
 4. A link is mended whenever one direction survives undisputed, and never by a guess between rivals.
 5. Overwriting alone never makes the report say something false: no contradiction, no wrong state and no invented record.
 6. No image, however damaged, crashes or hangs the command.
+7. If the kernel was healthy, then whatever was overwritten, the report never says outright that a free message was sent, that a stopped timer was due, or that an armed timer was stopped.
+8. A message or timer that's placed on a list is shown there with its details, and never as free or stopped.
 
 ## Other rules
 - A region that isn't wholly inside the image is refused, and so is an image in which no seal survives.
@@ -24,4 +26,7 @@
 - A chain belongs to the head that it's linked to, and between two different heads, to the one that it follows. One that reaches no head goes on the list that more than half of its usable homes name, unless that list is complete. Otherwise it's shown as not placed.
 - A task that the kernel names as current is running, whatever else is said of it. For any other, two of links, home and state word beat the third, and with no two alike they're believed in that order.
 - A task on the ready list is "ready or running" if neither the kernel nor its state word settles which.
-- The summary counts free messages too. They aren't shown anywhere else.
+- The summary counts free messages too. One that's known to be free isn't shown anywhere else.
+- Stopped timers are shown in order of address.
+- Any surviving next or prev of a known record that holds a link's address counts as pointing at it, even one that's disputed or belongs to another kind of list. Such a timer or message keeps its details.
+- kernel.timers rules a timer out only if its ring closes, whatever its count says.

@@ -42,6 +42,11 @@ This is part of [the sample's report](examples/sprayer.txt), which also has each
 - *Pending* counts the messages in the task's inbox.
 - A list is *complete* if its ring closes. Otherwise each `(gap)` marks where the trail is lost, and may hide any number of records, or none.
 
+A timer or message leaves no trace of a list if its next, prev and home are all lost, and no surviving next or prev points at it. Such a timer is shown as `stopped:` if kernel.timers is complete or empty, and such a message was sent if its sender, sent, code or value survives and isn't 0. The image can't settle the rest, so they're under "Not placed on any list", and aren't contradictions:
+
+- `may be free` is a message whose surviving fields are all 0, as a free one's are. It could also have been pending.
+- `stopped, or else due …` is a timer that was either stopped, or armed and hidden by a gap in kernel.timers. The details hold only if it was armed.
+
 ## What's proved
 - **Overwritten bytes are never evidence.** Two images that differ only in those bytes load as the same value, which is all that the rest of the program is given. Reading a byte or a word gives nothing exactly when part of it is overwritten or outside the image.
 - **Every repair has its support.** Each link that mending gives is either the node's own surviving pointer, or is marked with a surviving pointer that leads back to that node. The two directions always agree.

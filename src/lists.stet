@@ -1,9 +1,12 @@
 // Rebuilds each list from the chains that belong to it.
 import ./chains
 import ./graph { Graph }
-import ./layout { Node, Side }
+import ./layout { Field, Node, Side }
 import ./pointers
 import ./ram { Ram }
+
+// A free message or a stopped timer is spare. A record is unsettled if the image can't tell.
+pub type Usage = in_use | spare | unsettled
 
 // An unbroken chain of links. `after` and `before` are the heads that its ends reach, if they do.
 // `list` is the head of the list that it belongs to, and `namers` counts the homes that say so.
@@ -14,6 +17,7 @@ pub data Piece {
   is_loop: Bool,
   list: Node? = none,
   namers: Int = 0,
+  usage: Usage = :in_use,
 }
 
 pub fn Piece.is_floating(self) -> Bool { @after is none and @before is none }
@@ -44,8 +48,10 @@ pub fn Lists.of(ram: Ram, graph: Graph) -> Lists {
   }
 
   var piece_numbers: List<Int?> = List.filled(graph.links.size, none)
+  traceless = traceless_links(ram, graph)
   for number, edit piece in pieces {
     place(edit piece, ram, graph, by_head)
+    piece.usage = usage_of(piece, ram, graph, by_head, traceless)
     for member in piece.members { piece_numbers[member] = number }
     head = piece.list else continue
     edit listing = by_head[head]
@@ -96,6 +102,53 @@ fn place(edit piece: Piece, ram: Ram, graph: Graph, by_head: Map<Node, Listing>)
       piece.list = head
       piece.namers = count
     }
+  }
+}
+
+// Returns the addresses of the timers' and messages' links whose words are all lost, and which no
+// surviving next or prev points at. The mended links won't do, as they leave out disputed pointers.
+fn traceless_links(ram: Ram, graph: Graph) -> Set<Int> {
+  var links = Set<Int>()
+  for number in 0..graph.links.size {
+    node = graph.node(number)
+    if node.role is :timer_link | :message_link and node.words(ram).all(word => word is none) {
+      links.add(node.address())
+    }
+  }
+
+  if links.is_empty() { return links }
+  for number in 0..graph.links.size {
+    for side in Side.all {
+      if ram.word(graph.node(number).address() + side.offset) is some(target) {
+        links.swap_remove(Int(target))
+      }
+    }
+  }
+
+  links
+}
+
+fn usage_of(
+  piece: Piece,
+  ram: Ram,
+  graph: Graph,
+  by_head: Map<Node, Listing>,
+  traceless: Set<Int>,
+) -> Usage {
+  link = graph.node(piece.members[0])
+  if piece.list is not none or link.record.kind is :task { return :in_use }
+  if piece.is_unlinked(ram, graph) { return :spare }
+  if not traceless.has(link.address()) { return :in_use }
+
+  // A stopped timer's fields can look like an armed one's, but a free message's are all 0.
+  if link.record.kind is :timer {
+    timers = by_head[Node { record: layout.kernel(ram), role: :timers }]
+    if timers.is_complete { :spare } else { :unsettled }
+  } else {
+    was_sent = Field.all.any(
+      field => field.owner is :message and link.record.get(ram, field) is some(word) and word != 0
+    )
+    if was_sent { :in_use } else { :unsettled }
   }
 }
 

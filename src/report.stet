@@ -157,7 +157,7 @@ fn add_list(edit out: Text, ram: Ram, findings: Findings, head: Node) {
 fn add_stopped_timers(edit out: Text, ram: Ram, findings: Findings) {
   for piece in findings.lists.pieces {
     record = findings.graph.node(piece.members[0]).record
-    if record.kind is :timer and piece.is_unlinked(ram, findings.graph) {
+    if record.kind is :timer and piece.usage is :spare {
       out.add("  stopped: {record.label(ram)}\n")
     }
   }
@@ -166,9 +166,8 @@ fn add_stopped_timers(edit out: Text, ram: Ram, findings: Findings) {
 // Free messages and stopped timers are meant to be on no list, so they're left out.
 fn add_unplaced(edit out: Text, ram: Ram, findings: Findings) {
   for piece in findings.lists.pieces {
-    if piece.list is not none { continue }
+    if piece.list is not none or piece.usage is :spare { continue }
     kind = findings.graph.node(piece.members[0]).record.kind
-    if kind is not :task and piece.is_unlinked(ram, findings.graph) { continue }
     out.add("  {piece.members.size.with_noun(kind.name, "linked {kind.name}s")}\n")
     add_piece(edit out, ram, findings.graph, piece)
   }
@@ -178,7 +177,14 @@ fn add_piece(edit out: Text, ram: Ram, graph: Graph, piece: Piece) {
   for member in piece.members {
     record = graph.node(member).record
     out.add("    {record.label(ram)}")
-    if details.of_member(ram, record) is some(text) { out.add(": {text}") }
+    if details.of_member(ram, record) is some(text) {
+      out.add(match piece.usage {
+        :unsettled if record.kind is :message => ": may be free"
+        :unsettled => ": stopped, or else {text}"
+        else => ": {text}"
+      })
+    }
+
     add_repair_marks(edit out, graph, member)
     out.add("\n")
   }

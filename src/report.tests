@@ -249,3 +249,46 @@ test "a timer with no trace of its link may be stopped or armed if kernel.timers
       failsafe@80c24088: stopped, or else due 10,000 ticks ago, once, posts to nothing
     """
 }
+
+test "any one of a message's fields shows that it was sent, unless part of it is lost" {
+  var board = idle_board()
+  message = board.add_free_message()
+  field = each(16, 20, 24, 28)
+  board.set(message + field, 1)
+  no_link = [(message, message + 16)]
+  expect unplaced(board.after_reset(no_link)).starts_with("1 message\n  message@80c24088: code ")
+  expect unplaced(board.after_reset(no_link + [(message + field + 3, message + field + 4)]))
+    == "1 message\n  message@80c24088: may be free"
+}
+
+test "stopped timers are in order of address, however they're known to be stopped" {
+  var board = idle_board()
+  for name in ["a", "b", "c"] { board.add_timer(name, 0, none) }
+  expect section(wiped(board, [(0x88, 0x98), (0xe8, 0xf8)]), "Timers")
+    == "kernel.timers: empty\nstopped: a@80c24088\nstopped: b@80c240b8\nstopped: c@80c240e8"
+}
+
+test "a count of 0 doesn't show that a timer is stopped" {
+  expect unplaced(wiped(with_stopped_failsafe(), [(0x78, 0x80), (0x88, 0x98)]))
+    .contains("failsafe@80c24088: stopped, or else due ")
+}
+
+test "a timer keeps its details if the only pointers at it are disputed" {
+  var board = with_stopped_failsafe()
+  side = each(0, 4)
+  for name in ["a", "b"] {
+    board.set(board.add_timer(name, 0, none) + 4 + side, page + 0x8c)
+  }
+
+  ram = board.after_reset([(page + 0x88, page + 0x98)])
+  expect section(ram, "Timers") == "kernel.timers: empty"
+  expect unplaced(ram).starts_with("1 timer\n  failsafe@80c24088: due 10,000 ticks ago,")
+}
+
+test "a message keeps its details if a node of another kind of list points at it" {
+  var board = idle_board()
+  message = board.add_free_message()
+  board.set(board.base + firmware.ready, message + 4)
+  expect unplaced(board.after_reset([(message, message + 16)]))
+    .starts_with("1 message\n  message@80c24088: code 0,")
+}
