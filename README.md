@@ -58,6 +58,6 @@ A timer or message leaves no trace of a list if its next, prev and home are all 
 ## What's only tested
 The proofs above are about pointers and evidence once they've been read. Finding the records, reading their pointers, placing chains on lists, finding contradictions and printing the report are only tested, as is the rest of the program's freedom from panics and hangs.
 
-Besides examples of each contradiction, the tests generate kernels, overwrite them, and compare the findings with what was really there. They also tangle the lists, and check in the printed report that each task appears once, and that each repair's support is really in the image.
+Besides examples of each contradiction, the tests generate kernels, overwrite them, and compare the findings with what was really there. That includes the printed report never saying outright that a free message was sent, that a stopped timer was due, or that an armed one was stopped. They also tangle the lists, and check in the printed report that each task appears once, and that each repair's support is really in the image.
 
 The whole image is held in memory. By hand, 4 GiB with 2,000 tasks took 3 seconds, and with 4 million tasks it took 21 seconds and about 6 GiB.

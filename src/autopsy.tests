@@ -339,6 +339,51 @@ test "overwriting alone never makes the report wrong about a timer or a message"
   }
 }
 
+// Where the README's rules put a record with no trace of its link, or none if there is a trace.
+fn without_trace(ram: Ram, findings: Findings, text: Str, record: Record) -> Printed? {
+  if [4, 8, 12].any(at => ram.word(record.address + at) is not none) { return none }
+  for number in 0..findings.graph.links.size {
+    node = findings.graph.node(number).address()
+    if [node, node + 4].any(at => ram.word(at) == u32(record.address + 4)) { return none }
+  }
+
+  if record.kind is :message {
+    is_blank = [16, 20, 24, 28].all(at => (ram.word(record.address + at) else 0) == 0)
+    return :unplaced(if is_blank { "may be free" } else { details_of(ram, record) })
+  }
+
+  timers = between(text, "\nTimers\n  kernel.timers: ", "\n")
+  if timers.starts_with("empty") or timers.contains(", complete") { return :stopped }
+  :unplaced("stopped, or else {details_of(ram, record)}")
+}
+
+test "however the lists are tangled, only a record with no trace of its link is doubted" (
+  seed: u64,
+) {
+  var rng = random.new(seed)
+  for _ in 0..scenes_per_seed {
+    var scene = healthy_scene(edit rng)
+    if rng.chance(0.7) { corrupt(edit scene, edit rng) }
+    ram = scene.board.after_reset(regions_over_nodes(edit rng, scene))
+    findings = examine(ram) catch survey.NoRecords {} { continue }
+    text = report.write(ram, findings)
+    for link in timer_and_message_links(findings.graph) {
+      record = findings.graph.node(link).record
+      shown = printed(text, record.label(ram))
+      piece = findings.lists.piece_of(link)
+      if without_trace(ram, findings, text, record) is some(expected) {
+        expect shown == expected
+      } else if piece.list is not none {
+        expect shown == :listed(details_of(ram, record))
+      } else if piece.is_unlinked(ram, findings.graph) {
+        expect shown == if record.kind is :timer { :stopped } else { :nowhere }
+      } else {
+        expect shown == :unplaced(details_of(ram, record))
+      }
+    }
+  }
+}
+
 test "an image that's cut short anywhere is still examined" {
   var rng = random.new(7)
   var board = healthy_scene(edit rng).board
