@@ -52,11 +52,12 @@ A timer or message leaves no trace of a list if its next, prev and home are all 
 - **Every repair has its support.** Each link that mending gives is either the node's own surviving pointer, or is marked with a surviving pointer that leads back to that node. The two directions always agree.
 - **Mending neither gives up nor guesses.** One undisputed direction is always enough. A repair passes over a rival only if that rival is linked both ways somewhere else.
 - **No task appears twice.** No record is listed twice, and each task among them is assessed once. Walking the lists always ends, even with loops, and puts each task in exactly one chain.
+- **Timers and messages are judged by evidence.** One that was placed on a list is always taken to be in use. One is taken to be stopped or free only if a 0 survives in its link, or it's a timer and kernel.timers was found complete. One that's unplaced and was found to have no trace of a list is taken to be in use only if it's a message with a surviving field that isn't 0.
 - A task is never given a state whose list no evidence names. If the kernel's current task is known, that task is shown as running, and no other is.
 - Loading and scanning an image can't panic.
 
 ## What's only tested
-The proofs above are about pointers and evidence once they've been read. Finding the records, reading their pointers, placing chains on lists, finding contradictions and printing the report are only tested, as is the rest of the program's freedom from panics and hangs.
+The proofs above are about pointers and evidence once they've been read. Finding the records, reading their pointers, placing chains on lists, finding which lists are complete and which records have no trace of one, finding contradictions and printing the report are only tested, as is the rest of the program's freedom from panics and hangs.
 
 Besides examples of each contradiction, the tests generate kernels, overwrite them, and compare the findings with what was really there. That includes the printed report never saying outright that a free message was sent, that a stopped timer was due, or that an armed one was stopped. They also tangle the lists, and check in the printed report that each task appears once, and that each repair's support is really in the image.
 
