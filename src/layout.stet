@@ -124,6 +124,13 @@ fn seal_at(ram: Ram, kind: Kind, address: Int) -> Seal {
   if word ^ u32.wrap(address) == kind.tag { :intact } else { :broken }
 }
 
+// A seal is its kind's tag, XORed with its own address.
+pub spec fn Record.has_intact_seal(self, ram: Ram) -> Bool {
+  (ram.word(@address) is some(first) and first ^ u32.wrap(@address) == @kind.tag)
+    or (ram.word(@address + @kind.size - 4) is some(last)
+      and last ^ u32.wrap(@address + @kind.size - 4) == @kind.tag)
+}
+
 // Whether none of the record, some of it or all of it is left.
 pub table Condition | text: Str {
   lost              | "lost"
@@ -134,6 +141,16 @@ pub table Condition | text: Str {
 pub fn Record.condition(self, ram: Ram) -> Condition {
   if ram.survives(@address, @kind.size) { return :whole }
   if any at in @address..@end() { ram.survives(at, 1) } { :partial } else { :lost }
+}
+
+// The kernel's record starts RAM, and the others start after it, at multiples of 8.
+pub spec fn Record.is_well_placed(self, ram: Ram) -> Bool {
+  @address < ram.extent.end
+    and if @kind is :kernel {
+      @address == ram.extent.start
+    } else {
+      @address % 8 == 0 and @address >= ram.extent.start + 72
+    }
 }
 
 // Returns the record of this kind at an address, if the kernel could have put one there.

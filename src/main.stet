@@ -5,7 +5,7 @@ import cli
 import io
 import system
 import ./autopsy
-import ./ram { Address, Ram, Region, address_space, hex, parse_address }
+import ./ram { Ram, Region, Start, address_space, hex, parse_address }
 import ./report
 
 // Explains what a drone controller was doing before it reset, from an image of its RAM.
@@ -22,7 +22,7 @@ Options is cli.Cli {
 // There's no default, since forgetting the option would turn overwritten bytes into evidence.
 type Regions = List<Region> where it.size > 0
 
-data Base { address: Address }
+data Base { address: Start }
 
 Base is Shown {
   fn text(self) -> Text { hex(@address) }
@@ -32,8 +32,8 @@ Base is FromText {
   misfit = "must be a 32-bit hex address that's a multiple of 8"
 
   fn read(text: Str) -> Base? {
-    address = try parse_address(text)
-    if address % 8 == 0 and address < address_space { Base { address } } else { none }
+    address = try Start.of(try parse_address(text))
+    if address < address_space { Base { address } } else { none }
   }
 }
 

@@ -8,6 +8,9 @@ const block_size = 512
 // The upper bound is included so that a region can end where the address space does.
 pub type Address = Int where 0 <= it <= address_space
 
+// Where an image starts. The kernel's record is there, so it's aligned as a record is.
+pub type Start = Address where it % 8 == 0
+
 // The addresses from start up to end, which isn't included.
 pub data Region { start: Address, end: Address } where start <= end
 
@@ -39,7 +42,7 @@ pub type Ram {
   pub readonly extent: Region,
   pub readonly overwritten: List<Region>,
   bytes: List<u8>,
-} where bytes.size == extent.end - extent.start
+} where bytes.size == extent.end - extent.start, extent.start % 8 == 0
 
 pub type BadImage = past_address_space | region_outside(Region, Region)
 
@@ -58,7 +61,7 @@ pub spec fn is_overwritten(regions: [Region], address: Int) -> Bool {
 
 // A region outside the image is refused. It's probably a file offset or a slip, and ignoring it
 // would turn the bytes that were meant into evidence.
-pub fn Ram.load(base: Address, take image: List<u8>, overwritten: [Region]) -> Ram fails BadImage {
+pub fn Ram.load(base: Start, take image: List<u8>, overwritten: [Region]) -> Ram fails BadImage {
   claim succeeds
     == (base + (old image).size <= address_space
       and overwritten.all(region => base <= region.start and region.end <= base + (old image).size))
@@ -87,7 +90,7 @@ pub fn Ram.load(base: Address, take image: List<u8>, overwritten: [Region]) -> R
 // Two images that differ only in overwritten bytes load as the same value, so nothing that's worked
 // out from a Ram can depend on those bytes.
 pub proof fn overwritten_bytes_are_ignored(
-  base: Address,
+  base: Start,
   a: List<u8>,
   b: List<u8>,
   regions: [Region],
@@ -107,6 +110,7 @@ pub fn Ram.survives(self, address: Int, size: Size) -> Bool {
 
 pub fn Ram.byte(self, address: Int) -> u8? {
   claim (result is not none) == (@extent.has(address) and not is_overwritten(@overwritten, address))
+  claim if result is some(byte) { byte == @bytes[address - @extent.start] }
 
   if @survives(address, 1) { @bytes[address - @extent.start] } else { none }
 }
@@ -119,29 +123,61 @@ pub fn Ram.word(self, address: Int) -> u32? {
       and not is_overwritten(@overwritten, address + 1)
       and not is_overwritten(@overwritten, address + 2)
       and not is_overwritten(@overwritten, address + 3))
+  claim if result is some(word) {
+    at = address - @extent.start
+    word == little_endian(@bytes[at..at + 4])
+  }
 
   if @survives(address, 4) { @bytes.load_le32(address - @extent.start) } else { none }
+}
+
+// What's read at an address is what the dump holds there, with a word's lowest byte first.
+pub proof fn reads_give_the_image(base: Start, image: List<u8>, regions: [Region], at: Size) {
+  claim if Ram.load(base, image, regions) returns ram and at < image.size {
+    (if ram.byte(base + at) is some(byte) { byte == image[at] })
+      and (if ram.word(base + at) is some(word) { word == little_endian(image[at..at + 4]) })
+  }
 }
 
 // Returns the addresses of the surviving aligned words that pass a test, in order. The test is
 // given a word's address and its value.
 pub simd fn Ram.find_words(self, is_wanted: fn(u32, u32) -> Bool) -> List<Int> {
   claim every address in result { @word(address) is not none }
+  claim every n in 0..@bytes.size / 4 {
+    if @is_match(n, is_wanted) { result.has(@extent.start + 4 * n) }
+  }
 
   var found = List<Int>()
   for start in 0..@bytes.size by block_size {
+    invariant @has_matches(min(start, @bytes.size) / 4, found, is_wanted)
+
     block = @bytes[start..min(start + block_size, @bytes.size)]
     first = @extent.start + start
+    spec done = start / 4
+    prove start == 4 * done
 
     // Most of RAM isn't records. This loop is vectorized, and rules out most blocks.
     var hits = u32(0)
     for i in 0..block.size / 4 {
+      invariant hits != 0 or @has_matches(done + i, found, is_wanted)
+
+      prove block.load_le32(4 * i) == @bytes.load_le32(4 * (done + i))
+      prove u32.wrap(first) +% u32.wrap(4 * i) == u32.wrap(first + 4 * i)
+      prove if @is_match(done + i, is_wanted) {
+        is_wanted(u32.wrap(first) +% u32.wrap(4 * i), block.load_le32(4 * i))
+      }
+
       hits |= u32(is_wanted(u32.wrap(first) +% u32.wrap(4 * i), block.load_le32(4 * i)))
     }
 
     if hits == 0 { continue }
     for i in 0..block.size / 4 {
+      invariant @has_matches(done + i, found, is_wanted)
+
       address = first + 4 * i
+      prove block.load_le32(4 * i) == @bytes.load_le32(4 * (done + i))
+      prove @is_match(done + i, is_wanted)
+        == (is_wanted(u32.wrap(address), block.load_le32(4 * i)) and @survives(address, 4))
       if is_wanted(u32.wrap(address), block.load_le32(4 * i)) and @survives(address, 4) {
         found.push(address)
       }
@@ -149,4 +185,17 @@ pub simd fn Ram.find_words(self, is_wanted: fn(u32, u32) -> Bool) -> List<Int> {
   }
 
   found
+}
+
+// Whether the image's nth word survives and passes a test.
+pub spec fn Ram.is_match(self, n: Int, is_wanted: fn(u32, u32) -> Bool) -> Bool {
+  address = @extent.start + 4 * n
+  @extent.has(address) and @word(address) is some(word) and is_wanted(u32.wrap(address), word)
+}
+
+// Whether `found` has the address of each match among the first `count` words.
+spec fn Ram.has_matches(self, count: Int, found: [Int], is_wanted: fn(u32, u32) -> Bool) -> Bool {
+  every n in 0..min(count, @bytes.size / 4) {
+    if @is_match(n, is_wanted) { found.has(@extent.start + 4 * n) }
+  }
 }

@@ -10,6 +10,6 @@ test "an empty region overwrites nothing" {
 }
 
 test "an image may end where the address space does" {
-  expect Ram.load(address_space - 4, [1, 0, 0, 0], []).word(address_space - 4) == 1
-  expect Ram.load(address_space - 4, [1, 0, 0, 0, 0], []) fails :past_address_space
+  expect Ram.load(address_space - 8, [0, 0, 0, 0, 1, 0, 0, 0], []).word(address_space - 4) == 1
+  expect Ram.load(address_space - 8, [0, 0, 0, 0, 1, 0, 0, 0, 0], []) fails :past_address_space
 }

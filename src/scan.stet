@@ -6,12 +6,38 @@ import ./ram { Ram }
 
 // Returns a record for each intact seal, so a record that has both comes twice.
 pub fn sealed_records(ram: Ram) -> List<Record> {
-  var records = List<Record>()
-  for address in ram.find_words((address, word) => is_tag(word ^ address)) {
-    if sealed_at(ram, address) is some(record) { records.push(record) }
+  claim every record in result { record.is_well_placed(ram) and record.has_intact_seal(ram) }
+  claim every record: Record {
+    if record.is_well_placed(ram) and record.has_intact_seal(ram) { result.has(record) }
   }
 
-  records
+  seals = find_seals(ram)
+  prove every record: Record {
+    if record.is_well_placed(ram) and record.has_intact_seal(ram) {
+      any address in seals { sealed_at(ram, address) == record }
+    }
+  } by {
+    prove record.address % 8 == 0
+    prove is_tag(record.kind.tag)
+    prove (seals.has(record.address) and sealed_at(ram, record.address) == record)
+      or (seals.has(record.end() - 4) and sealed_at(ram, record.end() - 4) == record)
+  }
+
+  seals.filter_map(address => sealed_at(ram, address))
+}
+
+// Returns the address of each surviving word that looks like a seal.
+fn find_seals(ram: Ram) -> List<Int> {
+  claim every address in ram.extent.start..ram.extent.end {
+    if address % 4 == 0 and ram.word(address) is some(word) and is_tag(word ^ u32.wrap(address)) {
+      result.has(address)
+    }
+  } by {
+    prove ram.extent.start + 4 * ((address - ram.extent.start) / 4) == address
+    prove ram.is_match((address - ram.extent.start) / 4, (at, word) => is_tag(word ^ at))
+  }
+
+  ram.find_words((address, word) => is_tag(word ^ address))
 }
 
 // This runs on every word, so it has no branches.
@@ -25,6 +51,8 @@ inline fn is_tag(value: u32) -> Bool {
 
 // Every record's size is a multiple of its alignment, so a seal's address says which end it is.
 fn sealed_at(ram: Ram, address: Int) -> Record? {
+  claim if result is some(record) { record.is_well_placed(ram) and record.has_intact_seal(ram) }
+
   tag = (try ram.word(address)) ^ u32.wrap(address)
   kind = try Kind.all.first_where(kind => kind.tag == tag)
   start = if address % record_alignment == 0 { address } else { address + 4 - kind.size }
