@@ -71,7 +71,7 @@ pub table Role | owner: Kind | offset: Offset | member: Kind {
   message_link | :message    | 4              | :message
 }
 
-pub data Node { record: Record, role: Role }
+pub data Node { record: Record, role: Role } where role.owner == record.kind
 
 pub table Side | offset: Offset {
   next         | 0

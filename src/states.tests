@@ -1,5 +1,6 @@
 fn head(role: Role?) -> Node? {
-  Node { record: Record { kind: :kernel, address: 0 }, role: try role }
+  list = try role
+  Node { record: Record { kind: list.owner, address: 0 }, role: list }
 }
 
 fn likely(is_current: Bool?, links: Role?, home: Role?, word: StateWord?) -> State {
