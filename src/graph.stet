@@ -1,5 +1,5 @@
 // Numbers the records' list nodes, reads their pointers and mends them.
-import ./layout { Node, Record, Side }
+import ./layout { Node, Record, Role, Side }
 import ./mend { Found, Mended, Slot }
 import ./pointers
 import ./ram { Ram }
@@ -11,7 +11,9 @@ pub type Graph { nodes: Set<Node>, pub readonly links: List<Mended> }
 pub fn Graph.of(ram: Ram, records: [Record]) -> Graph {
   var nodes = Set<Node>()
   for record in records {
-    layout.each_node(record, node => { nodes.add(node) })
+    for role in Role.all {
+      if record.node(role) is some(node) { nodes.add(node) }
+    }
   }
 
   found = nodes.map(node => Found {

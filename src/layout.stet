@@ -88,10 +88,8 @@ pub fn Side.opposite(self) -> Side {
 const count_offset = 8
 pub const home_offset = 8
 
-pub fn each_node(record: Record, visit: fn(Node)) {
-  for role in Role.all {
-    if role.owner == record.kind { visit(Node { record, role }) }
-  }
+pub fn Record.node(self, role: Role) -> Node? {
+  if role.owner == @kind { Node { record: self, role } } else { none }
 }
 
 pub fn Node.address(self) -> Int { @record.address + @role.offset }
@@ -151,6 +149,10 @@ pub spec fn Record.is_well_placed(self, ram: Ram) -> Bool {
     } else {
       @address % 8 == 0 and @address >= ram.extent.start + 72
     }
+}
+
+pub spec fn Record.is_sealed(self, ram: Ram) -> Bool {
+  @is_well_placed(ram) and @has_intact_seal(ram)
 }
 
 // Returns the record of this kind at an address, if the kernel could have put one there.

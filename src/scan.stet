@@ -6,14 +6,14 @@ import ./ram { Ram }
 
 // Returns a record for each intact seal, so a record that has both comes twice.
 pub fn sealed_records(ram: Ram) -> List<Record> {
-  claim every record in result { record.is_well_placed(ram) and record.has_intact_seal(ram) }
+  claim every record in result { record.is_sealed(ram) }
   claim every record: Record {
-    if record.is_well_placed(ram) and record.has_intact_seal(ram) { result.has(record) }
+    if record.is_sealed(ram) { result.has(record) }
   }
 
   seals = find_seals(ram)
   prove every record: Record {
-    if record.is_well_placed(ram) and record.has_intact_seal(ram) {
+    if record.is_sealed(ram) {
       any address in seals { sealed_at(ram, address) == record }
     }
   } by {
@@ -51,7 +51,7 @@ inline fn is_tag(value: u32) -> Bool {
 
 // Every record's size is a multiple of its alignment, so a seal's address says which end it is.
 fn sealed_at(ram: Ram, address: Int) -> Record? {
-  claim if result is some(record) { record.is_well_placed(ram) and record.has_intact_seal(ram) }
+  claim if result is some(record) { record.is_sealed(ram) }
 
   tag = (try ram.word(address)) ^ u32.wrap(address)
   kind = try Kind.all.first_where(kind => kind.tag == tag)

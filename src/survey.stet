@@ -1,6 +1,6 @@
 // Lists the records that the image gives evidence of.
-import ./layout { Field, Record, Side }
-import ./pointers
+import ./layout { Field, Kind, Node, Record, Role, Side }
+import ./pointers { is_credible, names_home, points, refers }
 import ./ram { Ram }
 import ./scan
 
@@ -12,11 +12,59 @@ pub NoRecords is Shown {
   }
 }
 
+// Whether a next, prev or home in `node` leads to a node of `other`.
+pub spec fn links_to(ram: Ram, node: Node, other: Record) -> Bool {
+  any target: Node {
+    target.record == other
+      and (points(ram, node, :next, target)
+        or points(ram, node, :prev, target)
+        or names_home(ram, node, target))
+  }
+}
+
+// Whether `record` has a surviving pointer to `other` that's believed.
+pub spec fn leads_to(ram: Ram, record: Record, other: Record) -> Bool {
+  opaque
+
+  is_credible(ram, other)
+    and ((any field: Field { refers(ram, record, field, other) })
+      or any node: Node { node.record == record and links_to(ram, node, other) })
+}
+
+// Whether the records include the kernel's, all are credible, and no pointer leads out of them.
+pub spec fn is_closed(records: [Record], ram: Ram) -> Bool {
+  records.has(layout.kernel(ram))
+    and (every record in records { is_credible(ram, record) })
+    and every record: Record, other: Record {
+      if records.has(record) and leads_to(ram, record, other) { records.has(other) }
+    }
+}
+
 // Returns each record once, in order of address. That includes those whose seals were both
 // overwritten, if a surviving pointer leads to them.
 pub fn find_records(ram: Ram) -> List<Record> fails NoRecords {
   claim if succeeds {
     every record in result { result.count(other => other == record) == 1 }
+  }
+
+  claim if succeeds { is_closed(result, ram) }
+
+  // No record that has a seal is left out, and an image is refused only if there's none.
+  claim every record: Record {
+    if record.is_sealed(ram) { succeeds and result.has(record) }
+  }
+
+  claim if succeeds {
+    any record in result { record.is_sealed(ram) }
+  }
+
+  // No record is made up.
+  claim if succeeds {
+    every record in result {
+      record.kind is :kernel
+        or record.is_sealed(ram)
+        or any other in result { leads_to(ram, other, record) }
+    }
   }
 
   sealed = scan.sealed_records(ram)
@@ -25,31 +73,103 @@ pub fn find_records(ram: Ram) -> List<Record> fails NoRecords {
   var records = Set<Record>()
   records.add(layout.kernel(ram))
   records.extend(sealed)
+  prove records.has(sealed[0]) and sealed[0].is_sealed(ram)
+  follow_pointers(edit records, ram)
+  sorted = by_address(records)
+  prove sorted.has(sealed[0])
+  sorted
+}
 
-  // The middle of a record that's found this way may survive too, so its own pointers are followed.
-  var visited = 0
-  while visited < records.size {
-    record = copy records.key_at(visited)
-    add_targets(edit records, ram, record)
-    visited += 1
-  }
+fn by_address(take records: Set<Record>) -> List<Record> {
+  claim every record in result { result.count(other => other == record) == 1 }
+  claim every record: Record { result.has(record) == (old records).has(record) }
 
   var sorted = records.into_list()
   sorted.sort_by_int(record => record.address)
   sorted
 }
 
+// The middle of a record that's found by a pointer may survive too, so its own are followed.
+fn follow_pointers(edit records: Set<Record>, ram: Ram) {
+  claim terminates
+  claim every record in old records { records.has(record) }
+  claim every record: Record, other: Record {
+    if records.has(record) and leads_to(ram, record, other) { records.has(other) }
+  }
+
+  claim every record in records {
+    (old records).has(record) or any other in records { leads_to(ram, other, record) }
+  }
+
+  var visited = 0
+  while visited < records.size {
+    decreases (1 << 56) - visited
+    invariant every record in old records { records.has(record) }
+    invariant every record in records {
+      (old records).has(record) or any other in records { leads_to(ram, other, record) }
+    }
+
+    invariant 0 <= visited <= records.size
+    invariant every at in 0..visited {
+      every other: Record {
+        if leads_to(ram, records.key_at(at), other) { records.has(other) }
+      }
+    }
+
+    record = copy records.key_at(visited)
+    add_targets(edit records, ram, record)
+    visited += 1
+  }
+}
+
+// Whether a set has only had keys added to its end.
+spec fn has_grown(records: Set<Record>, earlier: Set<Record>) -> Bool {
+  earlier.size <= records.size
+    and every at in 0..earlier.size { records.key_at(at) == earlier.key_at(at) }
+}
+
 fn add_targets(edit records: Set<Record>, ram: Ram, record: Record) {
-  for field in Field.all {
+  claim has_grown(records, old records)
+  claim every other: Record {
+    records.has(other) == ((old records).has(other) or leads_to(ram, record, other))
+  }
+
+  for at, field in Field.all {
+    invariant has_grown(records, old records)
+    invariant every other: Record {
+      records.has(other)
+        == ((old records).has(other)
+          or (is_credible(ram, other)
+            and any done in Field.all[..at] { refers(ram, record, done, other) }))
+    }
+
     if field.owner != record.kind or field.points_to is none { continue }
     if pointers.follow(ram, record, field) is :to(target) { records.add(target) }
   }
 
-  layout.each_node(record, node => {
-    for side in Side.all {
-      if pointers.neighbor(ram, node, side) is :to(target) { records.add(target.record) }
+  spec referred = records
+  for at, role in Role.all {
+    invariant has_grown(records, old records)
+    invariant every other: Record {
+      records.has(other)
+        == (referred.has(other)
+          or (is_credible(ram, other) and any node: Node {
+            node.record == record and Int(node.role) < at and links_to(ram, node, other)
+          }))
     }
 
-    if not node.is_head() and pointers.home(ram, node) is :to(head) { records.add(head.record) }
-  })
+    if record.node(role) is some(node) { add_linked(edit records, ram, node) }
+  }
+}
+
+fn add_linked(edit records: Set<Record>, ram: Ram, node: Node) {
+  claim has_grown(records, old records)
+  claim every other: Record {
+    records.has(other)
+      == ((old records).has(other) or (is_credible(ram, other) and links_to(ram, node, other)))
+  }
+
+  if pointers.neighbor(ram, node, :next) is :to(target) { records.add(target.record) }
+  if pointers.neighbor(ram, node, :prev) is :to(target) { records.add(target.record) }
+  if not node.is_head() and pointers.home(ram, node) is :to(head) { records.add(head.record) }
 }
