@@ -1,30 +1,164 @@
 // Numbers the records' list nodes, reads their pointers and mends them.
 import ./layout { Node, Record, Role, Side }
 import ./mend { Found, Mended, Slot }
-import ./pointers
+import ./pointers { is_credible, points }
 import ./ram { Ram }
+import ./survey
 
 // `links` has an item for each node, in the same order.
 pub type Graph { nodes: Set<Node>, pub readonly links: List<Mended> }
+  claim @links.size == @nodes.size
+  claim mend.is_two_way(@links)
 
-// `records` has to include every record that a pointer leads to, as the survey's do.
+pub spec fn Graph.has(self, node: Node) -> Bool { @nodes.has(node) }
+
+// Whether the nodes are just those that the records hold.
+pub spec fn Graph.holds(self, records: [Record]) -> Bool {
+  every node: Node { @has(node) == records.has(node.record) }
+}
+
+// Whether each link is the node's own pointer in the image, or else is marked with the one there
+// that leads back to it.
+pub spec fn Graph.is_supported(self, ram: Ram) -> Bool {
+  every number, links in @links {
+    every side: Side {
+      match links.on(side) {
+        :unknown => true
+        :kept(other) => @points(ram, number, side, other)
+        :repaired(support) => support.side == side.opposite()
+          and @points(ram, support.node, support.side, number)
+          and not @points(ram, number, side, support.node)
+      }
+    }
+  }
+}
+
+// Whether the image has a pointer from one numbered node to another.
+pub spec fn Graph.points(self, ram: Ram, number: Int, side: Side, other: Int) -> Bool {
+  0 <= number < @nodes.size
+    and 0 <= other < @nodes.size
+    and points(ram, @node(number), side, @node(other))
+}
+
+// Whether either of two nodes says that `other` is on this side of the first.
+spec fn Graph.is_attested(self, ram: Ram, number: Int, side: Side, other: Int) -> Bool {
+  @points(ram, number, side, other) or @points(ram, other, side.opposite(), number)
+}
+
+spec fn Graph.is_undisputed(self, ram: Ram, number: Int, side: Side, other: Int) -> Bool {
+  every rival: Int {
+    (rival == other or not @is_attested(ram, number, side, rival))
+      and (rival == number or not @is_attested(ram, rival, side, other))
+  }
+}
+
+spec fn Graph.is_confirmed(self, ram: Ram, number: Int, side: Side) -> Bool {
+  any other: Int {
+    @points(ram, number, side, other) and @points(ram, other, side.opposite(), number)
+  }
+}
+
+// The claims are those of `mend`, said of the words in the image.
 pub fn Graph.of(ram: Ram, records: [Record]) -> Graph {
+  proved require survey.is_closed(records, ram)
+  claim never panics
+  claim result.holds(records)
+  claim result.is_supported(ram)
+
+  // One direction is enough if it's undisputed, and both are enough whatever else survives.
+  claim every number, links in result.links {
+    every side: Side, other: Int {
+      if (result.is_attested(ram, number, side, other)
+            and result.is_undisputed(ram, number, side, other))
+          or (result.points(ram, number, side, other)
+            and result.points(ram, other, side.opposite(), number)) {
+        links.on(side).target() == other
+      }
+    }
+  }
+
+  // A repair passes over a rival only if that's linked both ways somewhere else.
+  claim every number, links in result.links {
+    every side: Side, rival: Int {
+      if links.on(side) is :repaired(support) and result.is_attested(ram, number, side, rival) {
+        rival == support.node or result.is_confirmed(ram, rival, side.opposite())
+      }
+    }
+  }
+
+  nodes = nodes_of(records)
+  prove every node: Node, other: Node, side: Side {
+    if nodes.has(node) and points(ram, node, side, other) and is_credible(ram, other.record) {
+      nodes.has(other)
+    }
+  } by {
+    prove survey.links_to(ram, node, other.record)
+    prove survey.leads_to(ram, node.record, other.record)
+  }
+
+  found = read_pointers(ram, nodes)
+  graph = Graph { nodes, links: mend.mend(found) }
+  prove every number: Int, side: Side, other: Int {
+    graph.points(ram, number, side, other) == mend.points(found, number, side, other)
+  }
+
+  graph
+}
+
+fn nodes_of(records: [Record]) -> Set<Node> {
+  claim every node: Node { result.has(node) == records.has(node.record) }
+
   var nodes = Set<Node>()
-  for record in records {
-    for role in Role.all {
+  for at, record in records {
+    invariant every node: Node { nodes.has(node) == records[..at].has(node.record) }
+
+    for done, role in Role.all {
+      invariant every node: Node {
+        nodes.has(node)
+          == (records[..at].has(node.record) or (node.record == record and Int(node.role) < done))
+      }
+
       if record.node(role) is some(node) { nodes.add(node) }
     }
   }
 
-  found = nodes.map(node => Found {
+  nodes
+}
+
+// Whether each node is credible, and no next or prev leads to a credible node that's left out.
+spec fn is_closed(nodes: Set<Node>, ram: Ram) -> Bool {
+  (every node in nodes { is_credible(ram, node.record) })
+    and every node: Node, other: Node, side: Side {
+      if nodes.has(node) and points(ram, node, side, other) and is_credible(ram, other.record) {
+        nodes.has(other)
+      }
+    }
+}
+
+fn read_pointers(ram: Ram, nodes: Set<Node>) -> List<Found> {
+  proved require is_closed(nodes, ram)
+  claim result.size == nodes.size
+  claim mend.is_in_range(result)
+  claim every number, found in result {
+    every side: Side, other: Int {
+      (found.on(side) == other)
+        == (0 <= other < nodes.size
+          and points(ram, nodes.key_at(number), side, nodes.key_at(other)))
+    }
+  }
+
+  nodes.map(node => Found {
     next: surviving_neighbor(ram, nodes, node, :next),
     prev: surviving_neighbor(ram, nodes, node, :prev),
   })
-
-  Graph { nodes, links: mend.mend(found) }
 }
 
 fn surviving_neighbor(ram: Ram, nodes: Set<Node>, node: Node, side: Side) -> Int? {
+  proved require is_closed(nodes, ram) and nodes.has(node)
+  claim every other: Int {
+    (result == other) == (0 <= other < nodes.size and points(ram, node, side, nodes.key_at(other)))
+  }
+
   :to(target) = pointers.neighbor(ram, node, side) else return none
   number_in(nodes, target)
 }

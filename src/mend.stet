@@ -43,14 +43,14 @@ fn Proposed.and_also(self, node: Int) -> Proposed {
   }
 }
 
-fn is_in_range(found: [Found]) -> Bool {
+pub fn is_in_range(found: [Found]) -> Bool {
   found.all(
     pointers => 0 <= (pointers.next else 0) < found.size
       and 0 <= (pointers.prev else 0) < found.size
   )
 }
 
-spec fn points(found: [Found], node: Int, side: Side, other: Int) -> Bool {
+pub spec fn points(found: [Found], node: Int, side: Side, other: Int) -> Bool {
   0 <= node < found.size and found[node].on(side) == other
 }
 
@@ -73,6 +73,17 @@ spec fn is_undisputed(found: [Found], node: Int, side: Side, other: Int) -> Bool
   }
 }
 
+// Whether the two directions always agree, so that no node has two others before it, or after it.
+pub spec fn is_two_way(mended: [Mended]) -> Bool {
+  every node, links in mended {
+    every side: Side {
+      if links.on(side).target() is some(other) {
+        0 <= other < mended.size and mended[other].on(side.opposite()).target() == node
+      }
+    }
+  }
+}
+
 pub fn mend(found: [Found]) -> List<Mended> {
   require is_in_range(found)
 
@@ -91,14 +102,7 @@ pub fn mend(found: [Found]) -> List<Mended> {
     }
   }
 
-  // The two directions always agree, so no node has two others before it, or after it.
-  claim every node, links in result {
-    every side: Side {
-      if links.on(side).target() is some(other) {
-        0 <= other < result.size and result[other].on(side.opposite()).target() == node
-      }
-    }
-  }
+  claim is_two_way(result)
 
   // One direction is enough if it's undisputed, and both are enough whatever else survives.
   claim every node, links in result {
