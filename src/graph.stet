@@ -1,7 +1,8 @@
 // Numbers the records' list nodes, reads their pointers and mends them.
+import ./chains
 import ./layout { Node, Record, Role, Side }
 import ./mend { Found, Mended, Slot }
-import ./pointers { is_credible, points }
+import ./pointers { is_credible, names_home, points }
 import ./ram { Ram }
 import ./survey
 
@@ -15,6 +16,34 @@ pub spec fn Graph.has(self, node: Node) -> Bool { @nodes.has(node) }
 // Whether the nodes are just those that the records hold.
 pub spec fn Graph.holds(self, records: [Record]) -> Bool {
   every node: Node { @has(node) == records.has(node.record) }
+}
+
+// Whether it has the kernel's heads, both heads of each queue, and each head that a home leads to.
+pub spec fn Graph.has_all_heads(self, ram: Ram) -> Bool {
+  @has(Node { record: layout.kernel(ram), role: :timers })
+    and (every node: Node, other: Node {
+      if @has(node) and other.record == node.record { @has(other) }
+    })
+    and every link: Node, head: Node {
+      if @has(link) and names_home(ram, link, head) and is_credible(ram, head.record) { @has(head) }
+    }
+}
+
+// Whether following next from a head visits just these links, in order, and comes back to it.
+pub spec fn Graph.is_ring(self, head: Node, members: [Int]) -> Bool {
+  @has(head)
+    and if members.is_empty() {
+      @links[@number(head)].next.target() == @number(head)
+    } else {
+      chains.is_path(@links, members)
+        and (every member in members { not @node(member).is_head() })
+        and @links[@number(head)].next.target() == members[0]
+        and @links[members[members.size - 1]].next.target() == @number(head)
+    }
+}
+
+pub spec fn Graph.ring_closes(self, head: Node) -> Bool {
+  any members: List<Int> { @is_ring(head, members) }
 }
 
 // Whether each link is the node's own pointer in the image, or else is marked with the one there
@@ -62,7 +91,7 @@ spec fn Graph.is_confirmed(self, ram: Ram, number: Int, side: Side) -> Bool {
 pub fn Graph.of(ram: Ram, records: [Record]) -> Graph {
   proved require survey.is_closed(records, ram)
   claim never panics
-  claim result.holds(records)
+  claim result.holds(records) and result.has_all_heads(ram)
   claim result.is_supported(ram)
 
   // One direction is enough if it's undisputed, and both are enough whatever else survives.
@@ -94,6 +123,15 @@ pub fn Graph.of(ram: Ram, records: [Record]) -> Graph {
   } by {
     prove survey.links_to(ram, node, other.record)
     prove survey.leads_to(ram, node.record, other.record)
+  }
+
+  prove every link: Node, head: Node {
+    if nodes.has(link) and names_home(ram, link, head) and is_credible(ram, head.record) {
+      nodes.has(head)
+    }
+  } by {
+    prove survey.links_to(ram, link, head.record)
+    prove survey.leads_to(ram, link.record, head.record)
   }
 
   found = read_pointers(ram, nodes)
@@ -169,7 +207,11 @@ fn number_in(nodes: Set<Node>, node: Node) -> Int {
 
 pub fn Graph.node(self, number: Int) -> Node { @nodes.key_at(number) }
 
-pub fn Graph.number(self, node: Node) -> Int { number_in(@nodes, node) }
+pub fn Graph.number(self, node: Node) -> Int {
+  claim 0 <= result < @links.size and @node(result) == node
+
+  number_in(@nodes, node)
+}
 
 pub fn Graph.slot_label(self, ram: Ram, slot: Slot) -> Text {
   "{@node(slot.node).label(ram)}.{slot.side.name}"
