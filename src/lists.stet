@@ -3,7 +3,7 @@ part proofs/rings
 
 import ./chains
 import ./graph { Graph }
-import ./layout { Field, Node, Side }
+import ./layout { Field, Node, Record, Side }
 import ./pointers
 import ./ram { Ram }
 
@@ -86,8 +86,44 @@ pub spec fn Piece.is_placed_by_evidence(self, ram: Ram, graph: Graph) -> Bool {
   }
 }
 
+// Whether a link's words are all lost, and no surviving next or prev holds its address.
+pub spec fn is_traceless(ram: Ram, graph: Graph, link: Node) -> Bool {
+  ram.word(link.address()) is none
+    and ram.word(link.address() + 4) is none
+    and ram.word(link.address() + 8) is none
+    and not is_pointed_at(ram, graph, link.address(), graph.links.size)
+}
+
+// Whether the next or prev of one of the first `count` nodes survives, and holds an address.
+pub spec fn is_pointed_at(ram: Ram, graph: Graph, address: Int, count: Int) -> Bool {
+  any number in 0..min(count, graph.links.size) {
+    (ram.word(graph.node(number).address()) is some(next) and next == address)
+      or (ram.word(graph.node(number).address() + 4) is some(prev) and prev == address)
+  }
+}
+
+// Whether a message's sender, sent, code or value survives and isn't 0.
+pub spec fn holds_data(ram: Ram, message: Record) -> Bool {
+  any at in [16, 20, 24, 28] { ram.word(message.address + at) is some(word) and word != 0 }
+}
+
+// Whether a piece's usage is the one that the image gives evidence for.
+pub spec fn Piece.is_judged_by_evidence(self, ram: Ram, graph: Graph) -> Bool {
+  link = graph.node(@members[0])
+  kind = link.record.kind
+  timers_close = graph.ring_closes(Node { record: layout.kernel(ram), role: :timers })
+  if @list is not none or kind is :task or @members.size > 1 { return @usage is :in_use }
+  if @is_floating() and says_unlinked(ram, link) { return @usage is :spare }
+  if not is_traceless(ram, graph, link) { return @usage is :in_use }
+  if kind is :timer {
+    return @usage == if timers_close { :spare } else { :unsettled }
+  }
+
+  @usage == if holds_data(ram, link.record) { :in_use } else { :unsettled }
+}
+
 pub fn Lists.of(ram: Ram, graph: Graph) -> Lists {
-  proved require graph.has_all_heads(ram)
+  proved require graph.has_all_heads(ram) and graph.is_supported(ram)
   claim never panics
   claim has_each_head(result.by_head, graph)
   claim result.has_each_link_once(graph)
@@ -95,6 +131,8 @@ pub fn Lists.of(ram: Ram, graph: Graph) -> Lists {
   claim every piece in result.pieces {
     piece.is_from(graph) and piece.is_placed_by_evidence(ram, graph)
   }
+
+  claim every piece in result.pieces { piece.is_judged_by_evidence(ram, graph) }
 
   var pieces = pieces_of(graph)
   piece_numbers = number_members(pieces, graph)
@@ -114,6 +152,7 @@ pub fn Lists.of(ram: Ram, graph: Graph) -> Lists {
     }
 
     invariant every each in pieces[..at] { each.is_placed_by_evidence(ram, graph) }
+    invariant every each in pieces[..at] { each.is_judged_by_evidence(ram, graph) }
 
     place(edit piece, ram, graph, by_head)
     piece.usage = usage_of(piece, ram, graph, by_head, traceless)
@@ -370,11 +409,34 @@ fn place(edit piece: Piece, ram: Ram, graph: Graph, by_head: Map<Node, Listing>)
   }
 }
 
+spec fn finds_traceless(addresses: Set<Int>, ram: Ram, graph: Graph) -> Bool {
+  every number in 0..graph.links.size {
+    link = graph.node(number)
+    if link.role is :timer_link | :message_link {
+      addresses.has(link.address()) == is_traceless(ram, graph, link)
+    }
+  }
+}
+
 // Returns the addresses of the timers' and messages' links whose words are all lost, and which no
 // surviving next or prev points at. The mended links won't do, as they leave out disputed pointers.
 fn traceless_links(ram: Ram, graph: Graph) -> Set<Int> {
+  claim never panics
+  claim finds_traceless(result, ram, graph)
+
   var links = Set<Int>()
   for number in 0..graph.links.size {
+    invariant every address in links {
+      every at in [0, 4, 8] { ram.word(address + at) is none }
+    }
+
+    invariant every done in 0..number {
+      node = graph.node(done)
+      if node.role is :timer_link | :message_link and is_traceless(ram, graph, node) {
+        links.has(node.address())
+      }
+    }
+
     node = graph.node(number)
     if node.role is :timer_link | :message_link and node.words(ram).all(word => word is none) {
       links.add(node.address())
@@ -382,11 +444,19 @@ fn traceless_links(ram: Ram, graph: Graph) -> Set<Int> {
   }
 
   if links.is_empty() { return links }
+  spec lost = links
   for number in 0..graph.links.size {
-    for side in Side.all {
-      if ram.word(graph.node(number).address() + side.offset) is some(target) {
-        links.swap_remove(Int(target))
-      }
+    invariant every address: Int {
+      links.has(address) == (lost.has(address) and not is_pointed_at(ram, graph, address, number))
+    }
+
+    node = graph.node(number)
+    if ram.word(node.address() + Side.next.offset) is some(target) {
+      links.swap_remove(Int(target))
+    }
+
+    if ram.word(node.address() + Side.prev.offset) is some(target) {
+      links.swap_remove(Int(target))
     }
   }
 
@@ -401,7 +471,10 @@ fn usage_of(
   traceless: Set<Int>,
 ) -> Usage {
   proved require piece.is_from(graph) and graph.has_all_heads(ram) and has_each_head(by_head, graph)
+  proved require every head, listing in by_head { listing.is_complete == graph.ring_closes(head) }
+  proved require graph.is_supported(ram) and finds_traceless(traceless, ram, graph)
   claim never panics
+  claim Piece { ..piece, usage: result }.is_judged_by_evidence(ram, graph)
 
   // What's on a list is never called spare, or doubted.
   claim if piece.list is not none { result is :in_use }
@@ -424,6 +497,10 @@ fn usage_of(
   }
 
   link = graph.node(piece.members[0])
+  prove if piece.members.size > 1 { not is_traceless(ram, graph, link) } by {
+    prove graph.links[piece.members[0]].on(:next).target() == piece.members[1]
+  }
+
   if piece.list is not none or link.record.kind is :task { return :in_use }
   if piece.is_unlinked(ram, graph) { return :spare }
   if not traceless.has(link.address()) { return :in_use }
@@ -455,8 +532,17 @@ pub fn Lists.least_size(self, ram: Ram, head: Node) -> Int {
   }
 }
 
+// Whether some of a link's next, prev and home survives, and all that does is 0.
+pub spec fn says_unlinked(ram: Ram, link: Node) -> Bool {
+  (any at in [0, 4, 8] { ram.word(link.address() + at) is not none })
+    and every at in [0, 4, 8] { (ram.word(link.address() + at) else 0) == 0 }
+}
+
 // Whether a piece is just a link that says it's on no list, with nothing to say otherwise.
 pub fn Piece.is_unlinked(self, ram: Ram, graph: Graph) -> Bool {
+  claim result
+    == (@members.size == 1 and @is_floating() and says_unlinked(ram, graph.node(@members[0])))
+
   if @members.size > 1 or not @is_floating() { return false }
   words = graph.node(@members[0]).words(ram)
   words.has(0) and words.all(word => word is none or word == 0)
