@@ -16,7 +16,22 @@ pub data Findings {
   contradictions: List<Text>,
 }
 
+// Whether each part has all that the others refer to.
+pub spec fn Findings.fit_together(self, ram: Ram) -> Bool {
+  survey.is_closed(@records, ram)
+    and @graph.holds(@records)
+    and @graph.has_all_heads(ram)
+    and @lists.covers(@graph)
+    and every task in @tasks {
+      task.record.kind is :task and @records.has(task.record) and task.witnesses.are_in(@graph)
+    }
+}
+
 pub fn examine(ram: Ram) -> Findings {
+  claim never panics
+  claim terminates
+  claim if succeeds { result.fit_together(ram) }
+
   records = survey.find_records(ram)
   graph = Graph.of(ram, records)
   lists = Lists.of(ram, graph)

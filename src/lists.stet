@@ -122,11 +122,15 @@ pub spec fn Piece.is_judged_by_evidence(self, ram: Ram, graph: Graph) -> Bool {
   @usage == if holds_data(ram, link.record) { :in_use } else { :unsettled }
 }
 
+// Whether the graph's nodes can be looked up here.
+pub spec fn Lists.covers(self, graph: Graph) -> Bool {
+  has_each_head(@by_head, graph) and @has_each_link_once(graph)
+}
+
 pub fn Lists.of(ram: Ram, graph: Graph) -> Lists {
   proved require graph.has_all_heads(ram) and graph.is_supported(ram)
   claim never panics
-  claim has_each_head(result.by_head, graph)
-  claim result.has_each_link_once(graph)
+  claim result.covers(graph)
   claim result.knows_complete_lists(graph)
   claim every piece in result.pieces {
     piece.is_from(graph) and piece.is_placed_by_evidence(ram, graph)

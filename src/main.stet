@@ -48,6 +48,8 @@ fn report_error(exit_code: u8, message: Str) -> u8 {
 }
 
 fn main() -> u8 {
+  claim never panics
+
   options = cli.read<Options>("autopsy") catch e { return cli.report(e) }
   memory = load(options) catch e { return report_error(2, "{e}") }
   findings = autopsy.examine(memory) catch e { return report_error(2, "{e}") }

@@ -62,6 +62,7 @@ pub spec fn is_overwritten(regions: [Region], address: Int) -> Bool {
 // A region outside the image is refused. It's probably a file offset or a slip, and ignoring it
 // would turn the bytes that were meant into evidence.
 pub fn Ram.load(base: Start, take image: List<u8>, overwritten: [Region]) -> Ram fails BadImage {
+  claim terminates
   claim succeeds
     == (base + (old image).size <= address_space
       and overwritten.all(region => base <= region.start and region.end <= base + (old image).size))

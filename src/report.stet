@@ -9,10 +9,15 @@ import ./mend { Slot }
 import ./pointers
 import ./ram { Ram, hex }
 import ./states { Task }
+import ./survey
 
 const gap = "    (gap)\n"
 
 pub fn write(ram: Ram, findings: Findings) -> Text {
+  proved require findings.fit_together(ram)
+  claim never panics
+  claim terminates
+
   var out = ""
   add_summary(edit out, ram, findings.records)
   add_last_moment(edit out, ram, findings.tasks)
@@ -77,6 +82,9 @@ fn add_last_moment(edit out: Text, ram: Ram, tasks: [Task]) {
 }
 
 fn add_tasks(edit out: Text, ram: Ram, findings: Findings) {
+  proved require findings.fit_together(ram)
+  claim never panics
+
   if findings.tasks.is_empty() { return }
   var rows: List<List<Text>> = [
     ["task", "record", "priority", "likely state", "evidence", "pending"],
@@ -106,7 +114,11 @@ fn state_text(ram: Ram, task: Task) -> Text {
 
 // A task can only wait on its inbox, so a lost inbox is known if the task was waiting.
 fn pending_text(ram: Ram, findings: Findings, task: Task) -> Text {
+  proved require findings.fit_together(ram) and findings.tasks.has(task)
+  claim never panics
+
   inbox = pointers.follow(ram, task.record, :inbox)
+  prove if inbox is :to(queue) { survey.leads_to(ram, task.record, queue) }
   if inbox is :null { return "no inbox" }
   queue = inbox.target() else task.witnesses.awaited_queue() else return "?"
   head = Node { record: queue, role: :messages }

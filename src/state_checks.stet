@@ -8,6 +8,10 @@ import ./ram { Ram, hex }
 import ./states { Task }
 
 pub fn contradictions(ram: Ram, tasks: [Task], graph: Graph, lists: Lists) -> List<Text> {
+  proved require graph.has_all_heads(ram) and lists.covers(graph)
+  proved require every task in tasks { task.record.kind is :task }
+  claim never panics
+
   var out = List<Text>()
   for task in tasks {
     check_state(edit out, ram, task)

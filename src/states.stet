@@ -36,7 +36,17 @@ pub data Witnesses {
   word: StateWord?,
 }
 
+// Whether each list that they name is a head in the graph.
+pub spec fn Witnesses.are_in(self, graph: Graph) -> Bool {
+  (if @links is some(head) { graph.has(head) }) and if @home is some(head) { graph.has(head) }
+}
+
 pub fn Witnesses.of(ram: Ram, graph: Graph, lists: Lists, task: Record) -> Witnesses {
+  proved require task.kind is :task and graph.has(Node { record: task, role: :task_link })
+  proved require graph.has_all_heads(ram) and lists.covers(graph)
+  claim never panics
+  claim result.are_in(graph)
+
   link = Node { record: task, role: :task_link }
   home = pointers.home(ram, link).target()
   piece = lists.piece_of(graph.number(link))
@@ -112,6 +122,9 @@ pub fn Witnesses.awaited_queue(self) -> Record? {
 pub data Task { record: Record, witnesses: Witnesses, state: State }
 
 pub fn assess(ram: Ram, records: [Record], graph: Graph, lists: Lists) -> List<Task> {
+  proved require graph.holds(records) and graph.has_all_heads(ram) and lists.covers(graph)
+  claim never panics
+  claim every task in result { task.record.kind is :task and task.witnesses.are_in(graph) }
   claim result.map(task => task.record) == records.filter(record => record.kind is :task)
 
   records.filter(record => record.kind is :task).map(record => {

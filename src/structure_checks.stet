@@ -8,6 +8,9 @@ import ./ram { Ram, hex }
 
 // `records` has to be in order of address.
 pub fn contradictions(ram: Ram, records: [Record], graph: Graph, lists: Lists) -> List<Text> {
+  proved require lists.covers(graph)
+  claim never panics
+
   var out = List<Text>()
   for record in records { check_record(edit out, ram, record) }
   check_overlaps(edit out, ram, records)
