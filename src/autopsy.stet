@@ -21,6 +21,7 @@ pub spec fn Findings.fit_together(self, ram: Ram) -> Bool {
   survey.is_closed(@records, ram)
     and @graph.holds(@records)
     and @graph.has_all_heads(ram)
+    and @graph.is_supported(ram)
     and @lists.covers(@graph)
     and every task in @tasks {
       task.record.kind is :task and @records.has(task.record) and task.witnesses.are_in(@graph)

@@ -6,6 +6,7 @@ import ./graph { Graph }
 import ./layout { Kind, Node, Record, Side }
 import ./lists { Piece }
 import ./mend { Slot }
+import ./pages { Page }
 import ./pointers
 import ./ram { Ram, hex }
 import ./states { Task }
@@ -18,7 +19,19 @@ pub fn write(ram: Ram, findings: Findings) -> Text {
   claim never panics
   claim terminates
 
-  var out = ""
+  compose(ram, findings).into_text()
+}
+
+fn compose(ram: Ram, findings: Findings) -> Page {
+  proved require findings.fit_together(ram)
+  claim never panics
+
+  // Each repaired link has one line that gives its support, and no other link has any.
+  claim every slot: Slot {
+    result.repairs.count_of(slot) == Int(is_repaired(findings.graph, slot))
+  }
+
+  var out = Page.new()
   add_summary(edit out, ram, findings.records)
   add_last_moment(edit out, ram, findings.tasks)
   add_section(edit out, "Tasks", (edit body) => add_tasks(edit body, ram, findings))
@@ -50,14 +63,14 @@ pub fn write(ram: Ram, findings: Findings) -> Text {
   out
 }
 
-fn add_section(edit out: Text, title: Str, add_body: fn(edit Text)) {
+fn add_section(edit out: Page, title: Str, add_body: fn(edit Page)) {
   out.add("\n{title}\n")
-  start = out.size
+  start = out.text.size
   add_body(edit out)
-  if out.size == start { out.add("  none\n") }
+  if out.text.size == start { out.add("  none\n") }
 }
 
-fn add_summary(edit out: Text, ram: Ram, records: [Record]) {
+fn add_summary(edit out: Page, ram: Ram, records: [Record]) {
   out.add("RAM {ram.extent}, overwritten {ram.overwritten.map(region => "{region}").join(", ")}\n")
   counts = [Kind.task, Kind.timer, Kind.queue, Kind.message].map(kind => {
     all = records.count(record => record.kind == kind).with_noun(kind.name, "{kind.name}s")
@@ -68,7 +81,7 @@ fn add_summary(edit out: Text, ram: Ram, records: [Record]) {
   out.add("Found {counts.join(", ")}.\n")
 }
 
-fn add_last_moment(edit out: Text, ram: Ram, tasks: [Task]) {
+fn add_last_moment(edit out: Page, ram: Ram, tasks: [Task]) {
   kernel = layout.kernel(ram)
   out.add(
     if kernel.get(ram, :tick) is some(tick) { "At tick {tick}, " } else { "At an unknown tick, " }
@@ -81,7 +94,7 @@ fn add_last_moment(edit out: Text, ram: Ram, tasks: [Task]) {
   })
 }
 
-fn add_tasks(edit out: Text, ram: Ram, findings: Findings) {
+fn add_tasks(edit out: Page, ram: Ram, findings: Findings) {
   proved require findings.fit_together(ram)
   claim never panics
 
@@ -129,13 +142,13 @@ fn pending_text(ram: Ram, findings: Findings, task: Task) -> Text {
   "{amount} in {queue.label(ram)}"
 }
 
-fn add_lists(edit out: Text, ram: Ram, findings: Findings, member: Kind) {
+fn add_lists(edit out: Page, ram: Ram, findings: Findings, member: Kind) {
   for head, _ in findings.lists.by_head {
     if head.role.member == member { add_list(edit out, ram, findings, head) }
   }
 }
 
-fn add_list(edit out: Text, ram: Ram, findings: Findings, head: Node) {
+fn add_list(edit out: Page, ram: Ram, findings: Findings, head: Node) {
   listing = findings.lists.by_head[head]
   out.add("  {head.label(ram)}: ")
   if listing.is_complete {
@@ -166,7 +179,7 @@ fn add_list(edit out: Text, ram: Ram, findings: Findings, head: Node) {
   if not reaches_head { out.add(gap) }
 }
 
-fn add_stopped_timers(edit out: Text, ram: Ram, findings: Findings) {
+fn add_stopped_timers(edit out: Page, ram: Ram, findings: Findings) {
   for piece in findings.lists.pieces {
     record = findings.graph.node(piece.members[0]).record
     if record.kind is :timer and piece.usage is :spare {
@@ -176,7 +189,7 @@ fn add_stopped_timers(edit out: Text, ram: Ram, findings: Findings) {
 }
 
 // Free messages and stopped timers are meant to be on no list, so they're left out.
-fn add_unplaced(edit out: Text, ram: Ram, findings: Findings) {
+fn add_unplaced(edit out: Page, ram: Ram, findings: Findings) {
   for piece in findings.lists.pieces {
     if piece.list is not none or piece.usage is :spare { continue }
     kind = findings.graph.node(piece.members[0]).record.kind
@@ -185,7 +198,7 @@ fn add_unplaced(edit out: Text, ram: Ram, findings: Findings) {
   }
 }
 
-fn add_piece(edit out: Text, ram: Ram, graph: Graph, piece: Piece) {
+fn add_piece(edit out: Page, ram: Ram, graph: Graph, piece: Piece) {
   for member in piece.members {
     record = graph.node(member).record
     out.add("    {record.label(ram)}")
@@ -204,20 +217,58 @@ fn add_piece(edit out: Text, ram: Ram, graph: Graph, piece: Piece) {
   if piece.is_loop { out.add("    (loops back)\n") }
 }
 
-fn add_repair_marks(edit out: Text, graph: Graph, node: Int) {
+fn add_repair_marks(edit out: Page, graph: Graph, node: Int) {
   for side in Side.all {
     if graph.links[node].on(side) is :repaired(_) { out.add(" [{side.name} repaired]") }
   }
 }
 
-fn add_repairs(edit out: Text, ram: Ram, graph: Graph) {
+spec fn is_repaired(graph: Graph, slot: Slot) -> Bool {
+  graph.links.get(slot.node) is some(links) and links.on(slot.side) is :repaired(_)
+}
+
+fn add_repairs(edit out: Page, ram: Ram, graph: Graph) {
+  proved require graph.is_supported(ram)
+  claim every slot: Slot {
+    out.repairs.count_of(slot) == (old out).repairs.count_of(slot) + Int(is_repaired(graph, slot))
+  }
+
   for node, links in graph.links {
-    for side in Side.all {
-      :repaired(support) = links.on(side) else continue
-      supporter = graph.node(support.node)
-      out.add("  {graph.slot_label(ram, Slot { node, side })} -> {supporter.label(ram)}")
-      out.add(", supported by {graph.slot_label(ram, support)}")
-      out.add(" at {hex(supporter.address() + support.side.offset)}\n")
+    invariant every slot: Slot {
+      out.repairs.count_of(slot)
+        == (old out).repairs.count_of(slot) + Int(slot.node < node and is_repaired(graph, slot))
+    }
+
+    if links.next is :repaired(support) {
+      add_repair(edit out, ram, graph, Slot { node, side: :next }, support)
+    }
+
+    if links.prev is :repaired(support) {
+      add_repair(edit out, ram, graph, Slot { node, side: :prev }, support)
     }
   }
+}
+
+fn add_repair(edit out: Page, ram: Ram, graph: Graph, slot: Slot, support: Slot) {
+  proved require graph.is_supported(ram) and 0 <= slot.node < graph.links.size
+  proved require graph.links[slot.node].on(slot.side) == :repaired(support)
+
+  // The address that's printed is that of the other node's opposite pointer, which survives in
+  // the image and leads back to this node.
+  spec node = graph.node(slot.node)
+  spec other = graph.node(support.node).label(ram)
+  spec at = graph.node(support.node).address() + if slot.side is :next { 4 } else { 0 }
+  claim ram.word(at) is some(word) and word == node.address()
+  claim out.repairs == old out.repairs + [slot]
+  claim out.text
+    == old out.text
+      + "  {node.label(ram)}.{slot.side.name} -> {other}, supported by {other}.{slot.side.opposite().name} at {hex(at)}\n"
+
+  supporter = graph.node(support.node)
+  out.add_repair(
+    proof_only(slot),
+    "  {graph.slot_label(ram, slot)} -> {supporter.label(ram)}"
+      + ", supported by {graph.slot_label(ram, support)}"
+      + " at {hex(supporter.address() + support.side.offset)}\n",
+  )
 }
