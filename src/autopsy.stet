@@ -23,6 +23,7 @@ pub spec fn Findings.fit_together(self, ram: Ram) -> Bool {
     and @graph.has_all_heads(ram)
     and @graph.is_supported(ram)
     and @lists.covers(@graph)
+    and (every piece in @lists.pieces { piece.is_judged_by_evidence(ram, @graph) })
     and every task in @tasks {
       task.record.kind is :task and @records.has(task.record) and task.witnesses.are_in(@graph)
     }
@@ -32,6 +33,14 @@ pub fn examine(ram: Ram) -> Findings {
   claim never panics
   claim terminates
   claim if succeeds { result.fit_together(ram) }
+
+  // No task is assessed twice, and none that has a seal is left out.
+  claim if succeeds {
+    every record: Record {
+      times = result.tasks.map(task => task.record).count_of(record)
+      times <= 1 and if record.kind is :task and record.is_sealed(ram) { times == 1 }
+    }
+  }
 
   records = survey.find_records(ram)
   graph = Graph.of(ram, records)

@@ -5,6 +5,9 @@ import ./ram { Ram, hex }
 
 // Returns what to show beside a timer or a message in a list. Tasks have a table of their own.
 pub fn of_member(ram: Ram, record: Record) -> Text? {
+  claim never panics
+  claim (result is not none) == (record.kind is :timer | :message)
+
   if record.kind is not :timer | :message { return none }
   if record.condition(ram) is :lost { return "lost" }
   if record.kind is :timer {

@@ -521,6 +521,14 @@ fn usage_of(
   }
 }
 
+// The number of the piece that a node is in, or none if it's a head or no node.
+pub spec fn Lists.piece_number(self, node: Int) -> Int? {
+  if 0 <= node < @piece_numbers.size { @piece_numbers[node] } else { none }
+}
+
+// The piece that a node is in, if any.
+pub spec fn Lists.piece_with(self, node: Int) -> Piece? { @pieces.get(try @piece_number(node)) }
+
 pub fn Lists.piece_of(self, link: Int) -> read Piece {
   @pieces[@piece_numbers[link] else panic("every link is in a piece")]
 }

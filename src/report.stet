@@ -31,6 +31,16 @@ fn compose(ram: Ram, findings: Findings) -> Page {
     result.repairs.count_of(slot) == Int(is_repaired(findings.graph, slot))
   }
 
+  // Each task, timer and message is shown once in all the lists together, unless it's a free
+  // message.
+  claim every node in 0..findings.graph.links.size {
+    link = findings.graph.node(node)
+    result.links.count_of(node) == Int(
+      not link.is_head()
+        and not (link.record.kind is :message and findings.lists.piece_with(node)?.usage == :spare)
+    )
+  }
+
   var out = Page.new()
   add_summary(edit out, ram, findings.records)
   add_last_moment(edit out, ram, findings.tasks)
@@ -99,6 +109,24 @@ fn add_tasks(edit out: Page, ram: Ram, findings: Findings) {
   claim never panics
 
   if findings.tasks.is_empty() { return }
+  rows = task_rows(ram, findings)
+  for line in unicode.format_table(rows, []).lines() { out.add("  {line}\n") }
+}
+
+fn task_rows(ram: Ram, findings: Findings) -> List<List<Text>> {
+  proved require findings.fit_together(ram)
+  claim never panics
+
+  // After the headings, each task has one row, which has its label and its state.
+  claim result.size == findings.tasks.size + 1
+  claim every at, task in findings.tasks {
+    row = result[at + 1]
+    row.size == 6
+      and row[0] == task.record.label(ram)
+      and (row[3] == task.state.text
+        or (task.state is :sleeping and row[3].starts_with("sleeping, wakes ")))
+  }
+
   var rows: List<List<Text>> = [
     ["task", "record", "priority", "likely state", "evidence", "pending"],
   ]
@@ -114,7 +142,7 @@ fn add_tasks(edit out: Page, ram: Ram, findings: Findings) {
     ])
   }
 
-  for line in unicode.format_table(rows, []).lines() { out.add("  {line}\n") }
+  rows
 }
 
 fn state_text(ram: Ram, task: Task) -> Text {
@@ -142,13 +170,37 @@ fn pending_text(ram: Ram, findings: Findings, task: Task) -> Text {
   "{amount} in {queue.label(ram)}"
 }
 
+// How many more lines show a link than did on an earlier page.
+spec fn times_added(page: Page, earlier: Page, link: Int) -> Int {
+  page.links.count_of(link) - earlier.links.count_of(link)
+}
+
 fn add_lists(edit out: Page, ram: Ram, findings: Findings, member: Kind) {
+  proved require findings.fit_together(ram)
+  claim every node: Int {
+    times_added(out, old out, node)
+      == Int(findings.lists.piece_with(node)?.list?.role.member == member)
+  }
+
   for head, _ in findings.lists.by_head {
+    invariant every node: Int {
+      times_added(out, old out, node) == Int(
+        findings.lists.piece_with(node)?.list is some(list)
+          and list.role.member == member
+          and not _rest.has(list)
+      )
+    }
+
     if head.role.member == member { add_list(edit out, ram, findings, head) }
   }
 }
 
 fn add_list(edit out: Page, ram: Ram, findings: Findings, head: Node) {
+  proved require findings.fit_together(ram) and findings.lists.by_head.has(head)
+  claim every node: Int {
+    times_added(out, old out, node) == Int(findings.lists.piece_with(node)?.list == head)
+  }
+
   listing = findings.lists.by_head[head]
   out.add("  {head.label(ram)}: ")
   if listing.is_complete {
@@ -169,10 +221,19 @@ fn add_list(edit out: Page, ram: Ram, findings: Findings, head: Node) {
   out.add("\n")
 
   var reaches_head = listing.is_complete
-  for number in listing.pieces {
+  for at, number in listing.pieces {
+    invariant every node: Int {
+      times_added(out, old out, node)
+        == if findings.lists.piece_number(node) is some(own) {
+          listing.pieces[..at].count_of(own)
+        } else {
+          0
+        }
+    }
+
     piece = findings.lists.pieces[number]
     if piece.after != head { out.add(gap) }
-    add_piece(edit out, ram, findings.graph, piece)
+    add_piece(edit out, ram, findings, number)
     reaches_head = piece.before == head
   }
 
@@ -180,41 +241,111 @@ fn add_list(edit out: Page, ram: Ram, findings: Findings, head: Node) {
 }
 
 fn add_stopped_timers(edit out: Page, ram: Ram, findings: Findings) {
-  for piece in findings.lists.pieces {
-    record = findings.graph.node(piece.members[0]).record
+  proved require findings.fit_together(ram)
+  claim every node: Int {
+    times_added(out, old out, node) == Int(
+      findings.lists.piece_with(node)?.usage == :spare
+        and findings.graph.node(node).record.kind is :timer
+    )
+  }
+
+  for number, piece in findings.lists.pieces {
+    invariant every node: Int {
+      times_added(out, old out, node) == Int(
+        findings.lists.piece_number(node) is some(own)
+          and own < number
+          and findings.lists.piece_with(node)?.usage == :spare
+          and findings.graph.node(node).record.kind is :timer
+      )
+    }
+
+    link = piece.members[0]
+    record = findings.graph.node(link).record
+    prove every node: Int {
+      piece.members.count_of(node) == Int(findings.lists.piece_number(node) == number)
+    }
+
+    prove if piece.usage is :spare { piece.members == [link] }
     if record.kind is :timer and piece.usage is :spare {
-      out.add("  stopped: {record.label(ram)}\n")
+      out.add_link(proof_only(link), "  stopped: {record.label(ram)}\n")
     }
   }
 }
 
 // Free messages and stopped timers are meant to be on no list, so they're left out.
 fn add_unplaced(edit out: Page, ram: Ram, findings: Findings) {
-  for piece in findings.lists.pieces {
+  proved require findings.fit_together(ram)
+  claim every node: Int {
+    times_added(out, old out, node) == Int(
+      findings.lists.piece_with(node) is some(piece)
+        and piece.list is none
+        and piece.usage is not :spare
+    )
+  }
+
+  for number, piece in findings.lists.pieces {
+    invariant every node: Int {
+      times_added(out, old out, node) == Int(
+        findings.lists.piece_number(node) is some(own)
+          and own < number
+          and findings.lists.piece_with(node) is some(its)
+          and its.list is none
+          and its.usage is not :spare
+      )
+    }
+
     if piece.list is not none or piece.usage is :spare { continue }
     kind = findings.graph.node(piece.members[0]).record.kind
     out.add("  {piece.members.size.with_noun(kind.name, "linked {kind.name}s")}\n")
-    add_piece(edit out, ram, findings.graph, piece)
+    add_piece(edit out, ram, findings, number)
   }
 }
 
-fn add_piece(edit out: Page, ram: Ram, graph: Graph, piece: Piece) {
-  for member in piece.members {
-    record = graph.node(member).record
-    out.add("    {record.label(ram)}")
-    if details.of_member(ram, record) is some(text) {
-      out.add(match piece.usage {
-        :unsettled if record.kind is :message => ": may be free"
-        :unsettled => ": stopped, or else {text}"
-        else => ": {text}"
-      })
+fn add_piece(edit out: Page, ram: Ram, findings: Findings, number: Int) {
+  proved require findings.fit_together(ram) and 0 <= number < findings.lists.pieces.size
+  proved require findings.lists.pieces[number].usage is not :spare
+  claim every node: Int {
+    times_added(out, old out, node) == Int(findings.lists.piece_number(node) == number)
+  }
+
+  piece = findings.lists.pieces[number]
+  for at, member in piece.members {
+    invariant every node: Int {
+      times_added(out, old out, node) == piece.members[..at].count_of(node)
     }
 
-    add_repair_marks(edit out, graph, member)
+    add_member(edit out, ram, findings.graph, piece, member)
+    add_repair_marks(edit out, findings.graph, member)
     out.add("\n")
   }
 
   if piece.is_loop { out.add("    (loops back)\n") }
+}
+
+fn add_member(edit out: Page, ram: Ram, graph: Graph, piece: Piece, member: Int) {
+  proved require 0 <= member < graph.links.size and piece.usage is not :spare
+  proved require if piece.list is not none { piece.usage is :in_use }
+  claim out.links == old out.links + [member]
+
+  // What's on a list is shown with its details, and what's in doubt is never said outright.
+  spec shown = graph.node(member).record
+  spec start = old out.text + "    {shown.label(ram)}"
+  claim match details.of_member(ram, shown) {
+    none => out.text == start
+    some(text) if piece.list is not none or piece.usage is :in_use => out.text == start + ": {text}"
+    some(_) if shown.kind is :message => out.text == start + ": may be free"
+    some(text) => out.text == start + ": stopped, or else {text}"
+  }
+
+  record = graph.node(member).record
+  out.add_link(proof_only(member), "    {record.label(ram)}")
+  if details.of_member(ram, record) is some(text) {
+    out.add(match piece.usage {
+      :unsettled if record.kind is :message => ": may be free"
+      :unsettled => ": stopped, or else {text}"
+      else => ": {text}"
+    })
+  }
 }
 
 fn add_repair_marks(edit out: Page, graph: Graph, node: Int) {
