@@ -1,5 +1,6 @@
 // Runs each stage of the examination.
 import ./graph { Graph }
+import ./healthy
 import ./layout { Record }
 import ./lists { Lists }
 import ./ram { Ram }
@@ -42,9 +43,23 @@ pub fn examine(ram: Ram) -> Findings {
     }
   }
 
+  // If the kernel was healthy, then whatever was overwritten, these findings are true.
+  claim if succeeds {
+    healthy.keeps_spare_out_of_use(ram, result.graph, result.lists)
+  }
+
+  claim if succeeds {
+    healthy.keeps_armed_from_spare(ram, result.graph, result.lists)
+  }
+
+  claim if succeeds {
+    healthy.has_true_complete_lists(ram, result.graph, result.lists)
+  }
+
   records = survey.find_records(ram)
   graph = Graph.of(ram, records)
   lists = Lists.of(ram, graph)
+  proof healthy.findings_are_true(ram, graph, lists)
   tasks = states.assess(ram, records, graph, lists)
   contradictions = structure_checks.contradictions(ram, records, graph, lists)
     + state_checks.contradictions(ram, tasks, graph, lists)

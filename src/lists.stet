@@ -127,16 +127,18 @@ pub spec fn Lists.covers(self, graph: Graph) -> Bool {
   has_each_head(@by_head, graph) and @has_each_link_once(graph)
 }
 
+pub spec fn Lists.are_built_from(self, ram: Ram, graph: Graph) -> Bool {
+  @covers(graph) and @knows_complete_lists(graph) and every piece in @pieces {
+    piece.is_from(graph)
+      and piece.is_placed_by_evidence(ram, graph)
+      and piece.is_judged_by_evidence(ram, graph)
+  }
+}
+
 pub fn Lists.of(ram: Ram, graph: Graph) -> Lists {
   proved require graph.has_all_heads(ram) and graph.is_supported(ram)
   claim never panics
-  claim result.covers(graph)
-  claim result.knows_complete_lists(graph)
-  claim every piece in result.pieces {
-    piece.is_from(graph) and piece.is_placed_by_evidence(ram, graph)
-  }
-
-  claim every piece in result.pieces { piece.is_judged_by_evidence(ram, graph) }
+  claim result.are_built_from(ram, graph)
 
   var pieces = pieces_of(graph)
   piece_numbers = number_members(pieces, graph)

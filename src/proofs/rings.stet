@@ -15,7 +15,7 @@ proof fn walks_agree(graph: Graph, a: [Int], b: [Int]) {
   if a.size > 1 and b.size > 1 { walks_agree(graph, a[1..], b[1..]) }
 }
 
-proof fn starts_the_ring(graph: Graph, head: Node, ring: [Int], piece: Piece) {
+pub proof fn starts_the_ring(graph: Graph, head: Node, ring: [Int], piece: Piece) {
   require head.is_head() and graph.is_ring(head, ring) and ring.size > 0
   require piece.is_from(graph) and piece.members.has(ring[0])
   claim piece.members == ring and piece.after == head and piece.before == head
