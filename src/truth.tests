@@ -1,0 +1,249 @@
+// Reads the printed report of a healthy kernel as a person would, and compares each line with what
+// was really there. It works from KERNEL.md and the image before the reset, and shares no code
+// with the command.
+import random { Rng }
+import ./firmware { ram_start }
+import ./layout { Kind }
+import ./scenes {
+  Scene, between, has_a_seal, healthy_scene, regions_over_nodes, report_on, scenes_per_seed,
+  some_regions, survives,
+}
+
+// `known` has the records that the report should know of, in order of address.
+data Crash { scene: Scene, regions: List<(Int, Int)>, known: List<Int> = [] }
+
+// Returns a crash and its report, unless no seal survives.
+fn some_crash(edit rng: Rng) -> (Crash, Text)? {
+  scene = healthy_scene(edit rng)
+  regions = if rng.chance(0.5) {
+    some_regions(edit rng, scene)
+  } else {
+    regions_over_nodes(edit rng, scene)
+  }
+
+  var crash = Crash { scene, regions }
+  crash.known = crash.known_records()
+  (crash, try report_on(scene.board, regions))
+}
+
+fn Crash.has(self, word: Int) -> Bool { survives(@regions, word) }
+
+fn Crash.has_byte(self, at: Int) -> Bool { @regions.all(((start, end)) => not (start <= at < end)) }
+
+// What a word really held, whether or not it survives.
+fn Crash.get(self, word: Int) -> Int { @scene.board.get(word) }
+
+fn Crash.kind(self, record: Int) -> Kind { @scene.records[record].0 }
+
+fn Crash.record_holding(self, address: Int) -> Int {
+  @scene.records.keys().last_where(record => record <= address) else panic("it's before RAM")
+}
+
+// Returns the addresses of the links that were really on a list, in order.
+fn Crash.links_on(self, head: Int) -> List<Int> {
+  var links = List<Int>(), link = @get(head)
+  while link != head {
+    links.push(link)
+    link = @get(link)
+  }
+
+  links
+}
+
+fn pointer_offsets(kind: Kind) -> List<Int> {
+  match kind {
+    :kernel => [8, 12, 20, 24, 28, 40, 44, 56, 60]
+    :task | :timer => [4, 8, 12, 36]
+    :queue => [16, 20, 32, 36]
+    :message => [4, 8, 12, 16]
+  }
+}
+
+// Returns the records that can be known, by a seal or by a surviving pointer in a known record.
+fn Crash.known_records(self) -> List<Int> {
+  var known = @scene.records.keys()
+    .filter(record => record == ram_start or has_a_seal(@scene, @regions, record))
+  var done = 0
+  while done < known.size {
+    record = known[done]
+    for offset in pointer_offsets(@kind(record)) {
+      target = @get(record + offset)
+      if target != 0 and @has(record + offset) { known.push_unique(@record_holding(target)) }
+    }
+
+    done += 1
+  }
+
+  known.sorted()
+}
+
+fn Crash.is_known(self, node: Int) -> Bool { @known.has(@record_holding(node)) }
+
+// Whether a node's next can be known, from its own pointer or from the one that leads back.
+fn Crash.is_joined(self, node: Int) -> Bool {
+  next = @get(node)
+  (@has(node) and @is_known(node)) or (@has(next + 4) and @is_known(next))
+}
+
+fn is_head(node: Int) -> Bool { node % 8 == 0 }
+
+// Returns the nodes that are joined to a link, in order, as far as a gap or a head on each side.
+fn Crash.run_through(self, link: Int) -> List<Int> {
+  var run: List<Int> = [link]
+  while not is_head(run[0]) and @is_joined(@get(run[0] + 4)) { run.insert(0, @get(run[0] + 4)) }
+  while not is_head(run[run.size - 1]) and @is_joined(run[run.size - 1]) {
+    run.push(@get(run[run.size - 1]))
+  }
+
+  run
+}
+
+// Whether a node shows which list it's on, by being the head or by its home.
+fn Crash.shows_list(self, node: Int) -> Bool { is_head(node) or @has(node + 8) }
+
+// Whether what survives puts a link on the list that it was on.
+fn Crash.is_listed(self, link: Int) -> Bool {
+  @is_known(link) and @run_through(link).any(node => @shows_list(node))
+}
+
+fn Crash.is_complete(self, head: Int) -> Bool {
+  @is_joined(head) and @links_on(head).all(link => @is_joined(link))
+}
+
+fn Crash.label(self, record: Int) -> Text {
+  kind = @kind(record)
+  if kind is :kernel { return "kernel" }
+  var name = ""
+  start = record + if kind is :queue { 4 } else { 16 }
+  for at in start..start + if kind is :message { 0 } else { 12 } {
+    byte = if @has_byte(at) { @scene.board.bytes[at - ram_start] } else { '?' }
+    if byte == 0 { break }
+    name.push_char(Char(byte))
+  }
+
+  "{if name.bytes.all(byte => byte == '?') { kind.name } else { name[..] }}@{record.hex(8)}"
+}
+
+fn Crash.condition(self, record: Int) -> Str {
+  end = record + @scene.records[record].1
+  if every at in record..end { @has_byte(at) } { return "whole" }
+  if any at in record..end { @has_byte(at) } { "partly lost" } else { "lost" }
+}
+
+fn Crash.number(self, word: Int) -> Text {
+  if @has(word) { "{@get(word)}" } else { "?" }
+}
+
+fn Crash.time(self, word: Int) -> Text {
+  if not @has(word) or not @has(ram_start + 4) { return "at tick {@number(word)}" }
+  ahead = (@get(word) - @get(ram_start + 4)).floor_mod(1 << 32)
+  if ahead == 0 { return "this tick" }
+  if ahead < 1 << 31 { return "in {ahead.with_noun("tick", "ticks")}" }
+  "{((1 << 32) - ahead).with_noun("tick", "ticks")} ago"
+}
+
+fn expect_true_summary(crash: Crash, line: Str) {
+  counts = [Kind.task, Kind.timer, Kind.queue, Kind.message].map(kind => {
+    records = crash.known.filter(record => crash.kind(record) == kind)
+    lost = records.count(record => crash.condition(record) == "lost")
+    "{records.size} {kind.name}{if records.size == 1 { "" } else { "s" }}"
+      + if lost == 0 { "" } else { " ({lost} lost)" }
+  })
+
+  expect line == "Found {counts.join(", ")}."
+}
+
+fn expect_true_last_moment(crash: Crash, line: Str) {
+  tick = if crash.has(ram_start + 4) {
+    "tick {crash.get(ram_start + 4)}"
+  } else {
+    "an unknown tick"
+  }
+
+  current = crash.get(ram_start + 20)
+  who = if current == 0 and crash.has(ram_start + 20) {
+    "the processor was idle"
+  } else if crash.known.has(current) and (crash.has(ram_start + 20) or crash.has(current + 28)) {
+    "{crash.label(current)} was running"
+  } else {
+    "it isn't known which task was running"
+  }
+
+  expect line == "At {tick}, {who}."
+}
+
+fn expect_true_rows(crash: Crash, text: Str) {
+  tasks = crash.known.filter(record => crash.kind(record) is :task)
+  lines = between(text, "\nTasks\n", "\n\n").lines()
+  expect lines.size == tasks.size + 1
+  for at, task in tasks {
+    [label, condition, priority, state, evidence, pending] =
+      cells(lines[at + 1]) else panic("{lines[at + 1]}")
+    expect label == crash.label(task) and condition == crash.condition(task)
+    expect priority == crash.number(task + 32)
+    expect state == true_state(crash, task)
+    expect evidence == true_evidence(crash, task, state)
+    expect pending == true_pending(crash, task)
+  }
+}
+
+fn cells(row: Str) -> List<Text> {
+  row.split_text("  ").map(cell => "{cell.trim()}").filter(cell => not cell.is_empty())
+}
+
+// Returns as much of the task's real state as what survives can show.
+fn true_state(crash: Crash, task: Int) -> Text {
+  state = crash.scene.states[task]
+  has_current = crash.has(ram_start + 20)
+  if state is :running and has_current { return "running" }
+  if not crash.is_listed(task + 4) and not crash.has(task + 28) { return "unknown" }
+  match state {
+    :running | :ready if not has_current and not crash.has(task + 28) => "ready or running"
+    :sleeping if crash.has(task + 40) => "sleeping, wakes {crash.time(task + 40)}"
+    else => state.name
+  }
+}
+
+fn true_evidence(crash: Crash, task: Int, state: Str) -> Text {
+  var names = List<Str>()
+  is_kernel_needed = state == "running" or (state == "ready" and not crash.has(task + 28))
+  if is_kernel_needed and crash.has(ram_start + 20) { names.push("kernel") }
+
+  // A task's own home isn't counted as its links too.
+  if crash.run_through(task + 4).any(node => node != task + 4 and crash.shows_list(node)) {
+    names.push("links")
+  }
+
+  if crash.has(task + 12) { names.push("home") }
+  if crash.has(task + 28) { names.push("state") }
+  if names.is_empty() { "none" } else { names.join("+") }
+}
+
+fn true_pending(crash: Crash, task: Int) -> Text {
+  is_known_waiter = crash.scene.states[task] is :waiting and crash.is_listed(task + 4)
+  if not crash.has(task + 36) and not is_known_waiter { return "?" }
+  inbox = crash.get(task + 36)
+  if inbox == 0 { return "no inbox" }
+  messages = crash.links_on(inbox + 16)
+  found = messages.count(link => crash.is_listed(link))
+  amount = if crash.has(inbox + 24) or crash.is_complete(inbox + 16) {
+    "{messages.size}"
+  } else if found > 0 {
+    "at least {found}"
+  } else {
+    "?"
+  }
+
+  "{amount} in {crash.label(inbox)}"
+}
+
+test "overwriting alone never makes the summary or a task's row false" (seed: u64) {
+  var rng = random.new(seed)
+  for _ in 0..scenes_per_seed {
+    (crash, text) = some_crash(edit rng) else continue
+    expect_true_summary(crash, text.lines()[1])
+    expect_true_last_moment(crash, text.lines()[2])
+    expect_true_rows(crash, text)
+    expect text.ends_with("\nContradictions\n  none\n")
+  }
+}
