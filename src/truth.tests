@@ -247,3 +247,159 @@ test "overwriting alone never makes the summary or a task's row false" (seed: u6
     expect text.ends_with("\nContradictions\n  none\n")
   }
 }
+
+fn Crash.target(self, word: Int, if_null: Str) -> Text {
+  if not @has(word) { return "?" }
+  if @get(word) == 0 { if_null } else { @label(@get(word)) }
+}
+
+// Returns what survives of a timer's or a message's fields.
+fn Crash.details(self, record: Int) -> Text {
+  if @condition(record) == "lost" { return "lost" }
+  if @kind(record) is :message {
+    return "code {@number(record + 24)}, value {@number(record + 28)}, "
+      + "from {@target(record + 16, "a timer or interrupt")}, sent {@time(record + 20)}"
+  }
+
+  period = if @number(record + 32) == "0" { "once" } else { "period {@number(record + 32)}" }
+  "due {@time(record + 28)}, {period}, posts to {@target(record + 36, "nothing")}"
+}
+
+fn Crash.repair_marks(self, node: Int) -> Text {
+  var marks = ""
+  if not @has(node) and @is_joined(node) { marks.add(" [next repaired]") }
+  if not @has(node + 4) and @is_joined(@get(node + 4)) { marks.add(" [prev repaired]") }
+  marks
+}
+
+// Returns the lines that show the links of a run.
+fn Crash.lines(self, run: [Int]) -> Text {
+  run
+    .filter(node => not is_head(node))
+    .map(link => {
+      details = if @kind(link - 4) is :task { "" } else { ": {@details(link - 4)}" }
+      "    {@label(link - 4)}{details}{@repair_marks(link)}\n"
+    })
+    .join("")
+}
+
+// Returns the unbroken runs that can be known of a list, in their real order.
+fn Crash.runs_on(self, head: Int) -> List<List<Int>> {
+  var runs = @links_on(head).filter(link => @is_known(link)).map(link => @run_through(link))
+  runs.dedup()
+  runs
+}
+
+// Returns the name and the address of each head of a known record.
+fn Crash.heads(self) -> List<(Text, Int)> {
+  var heads = List<(Text, Int)>()
+  for record in @known {
+    offsets: List<(Str, Int)> = match @kind(record) {
+      :kernel => [("ready", 8), ("sleeping", 24), ("suspended", 40), ("timers", 56)]
+      :queue => [("messages", 16), ("waiters", 32)]
+      else => []
+    }
+
+    for (name, offset) in offsets { heads.push(("{@label(record)}.{name}", record + offset)) }
+  }
+
+  heads
+}
+
+fn true_heading(crash: Crash, name: Str, head: Int, floating: Int) -> Text {
+  links = crash.links_on(head)
+  found = links.count(link => crash.is_listed(link))
+  var heading = if crash.is_complete(head) {
+    if links.is_empty() { "empty" } else { "{links.size}, complete" }
+  } else if crash.has(head + 8) {
+    "{found} of {links.size} found"
+  } else {
+    "{found} found, count lost"
+  }
+
+  if name.ends_with(".messages") { heading.add(", capacity {crash.number(head + 12)}") }
+  if floating > 1 { heading.add(", with {floating} pieces in unknown order") }
+  heading + crash.repair_marks(head)
+}
+
+// Returns the lines that follow a line, up to the next that's indented less than a member is.
+fn members_after(text: Str, line: Str) -> Text {
+  rest = text.cut_text("\n{line}\n").1 else panic("the report lacks the line: {line}")
+  lines = rest.lines()
+  lines[..lines.find_where(each => not each.starts_with("    ")) else lines.size]
+    .map(each => "{each}\n")
+    .join("")
+}
+
+fn expect_true_list(crash: Crash, name: Str, head: Int, text: Str) {
+  runs = crash.runs_on(head).filter(run => run.any(node => crash.shows_list(node)))
+  floating = runs.filter(run => not run.has(head)).map(run => crash.lines(run))
+  shown = members_after(text, "  {name}: {true_heading(crash, name, head, floating.size)}")
+  first = runs.filter(run => run.first() == head).map(run => crash.lines(run)).join("")
+  if crash.is_complete(head) {
+    expect shown == first
+    return
+  }
+
+  // The pieces between the first gap and the last can be in any order.
+  last = runs.filter(run => run.last() == head).map(run => crash.lines(run)).join("")
+  parts = shown.split_text("    (gap)\n").map(part => "{part}")
+  expect parts.size == floating.size + 2
+  expect parts[0] == first and parts[parts.size - 1] == last
+  expect parts[1..parts.size - 1].sorted() == floating.sorted()
+}
+
+// Returns what should be under "Not placed on any list", with a text for each piece.
+fn true_unplaced(crash: Crash) -> List<Text> {
+  var pieces = List<Text>()
+  for record in crash.known {
+    kind = crash.kind(record)
+    if kind is :kernel | :queue { continue }
+    link = record + 4
+    was_on_a_list = crash.get(link) != 0
+    if was_on_a_list and crash.is_listed(link) { continue }
+    if crash.is_surely_spare(record) { continue }
+    run = if was_on_a_list { crash.run_through(link) } else { [link] }
+    if run[0] != link { continue }
+    heading = if run.size == 1 { "  1 {kind.name}\n" } else { "  {run.size} linked {kind.name}s\n" }
+    is_blank = [16, 20, 24, 28].all(at => not crash.has(record + at) or crash.get(record + at) == 0)
+    pieces.push(
+      heading + match kind {
+        :timer if run.size == 1 =>
+          "    {crash.label(record)}: stopped, or else {crash.details(record)}\n"
+        :message if run.size == 1 and is_blank => "    {crash.label(record)}: may be free\n"
+        else => crash.lines(run)
+      }
+    )
+  }
+
+  pieces
+}
+
+// Whether a timer was stopped or a message was free, and what survives shows it.
+fn Crash.is_surely_spare(self, record: Int) -> Bool {
+  @get(record + 4) == 0
+    and ([4, 8, 12].any(at => @has(record + at))
+      or (@kind(record) is :timer and @is_complete(ram_start + 56)))
+}
+
+test "overwriting alone never makes a printed list false, and all that survives is shown" (
+  seed: u64,
+) {
+  var rng = random.new(seed)
+  for _ in 0..scenes_per_seed {
+    (crash, text) = some_crash(edit rng) else continue
+    for (name, head) in crash.heads() { expect_true_list(crash, name, head, text) }
+
+    stopped =
+      crash.known.filter(record => crash.kind(record) is :timer and crash.is_surely_spare(record))
+    expect text.lines().filter_map(line => line.strip_prefix("  stopped: ")).join(" ")
+      == stopped.map(timer => crash.label(timer)).join(" ")
+
+    unplaced = between(text, "\nNot placed on any list\n", "\nRepaired links\n")
+    pieces = true_unplaced(crash)
+    for piece in pieces { expect unplaced.contains(piece) }
+    expect unplaced.size
+      == if pieces.is_empty() { "  none\n".size } else { pieces.sum(piece => piece.size) }
+  }
+}
