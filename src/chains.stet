@@ -38,13 +38,6 @@ pub fn split(links: [Mended], is_head: [Bool]) -> List<List<Int>> {
 
   var chains = List<List<Int>>(), is_taken = copy is_head
   for node in 0..links.size {
-    invariant is_taken.size == links.size
-    invariant every other in 0..links.size {
-      Int(is_taken[other]) == Int(is_head[other]) + times_in(chains, other)
-    }
-
-    invariant every other in 0..links.size { is_taken[other] or not is_head[other] }
-    invariant every chain in chains { is_chain(links, is_head, chain) }
     invariant chains.sum(chain => chain.size) <= is_taken.count(taken => taken)
     invariant every other in 0..node { is_taken[other] or not is_end(links, is_head, other, :prev) }
     invariant is_taken_in_order(links, is_head, is_taken)
@@ -60,13 +53,11 @@ pub fn split(links: [Mended], is_head: [Bool]) -> List<List<Int>> {
 
   // What's left has no first node, so it's in loops that never reach a head.
   for node in 0..links.size {
-    invariant is_taken.size == links.size
     invariant every other in 0..links.size {
       Int(is_taken[other]) == Int(is_head[other]) + times_in(chains, other)
     }
 
     invariant every other in 0..links.size { is_taken[other] or not is_head[other] }
-    invariant every chain in chains { is_chain(links, is_head, chain) }
     invariant chains.sum(chain => chain.size) <= is_taken.count(taken => taken)
     invariant every other in 0..links.size {
       is_taken[other] or not is_end(links, is_head, other, :prev)
@@ -117,12 +108,7 @@ proof fn goes_to_an_end(links: [Mended], is_head: [Bool], is_taken: [Bool], chai
     if links[member].prev.target() is some(before) { is_taken[before] or chain.has(before) }
   }
 
-  prove every at in 1..chain.size { links[chain[at]].prev.target() == chain[at - 1] } by {
-    prove links[chain[at - 1]].on(:next).target() == chain[at]
-  }
-
-  last = chain[chain.size - 1]
-  if links[last].on(:next).target() is some(after) { prove links[after].on(:prev).target() == last }
+  prove every at in 1..chain.size { links[chain[at]].prev.target() == chain[at - 1] }
 }
 
 fn take_chain(links: [Mended], edit is_taken: [Bool], first: Int) -> List<Int> {
@@ -145,8 +131,6 @@ fn take_chain(links: [Mended], edit is_taken: [Bool], first: Int) -> List<Int> {
   var chain = List<Int>(), node = first
   while not is_taken[node] {
     decreases is_taken.count(taken => not taken)
-    invariant node == first or is_taken[first]
-    invariant 0 <= node < links.size
     invariant every other in 0..is_taken.size {
       is_taken[other] == ((old is_taken)[other] or chain.has(other))
     }
@@ -159,16 +143,12 @@ fn take_chain(links: [Mended], edit is_taken: [Bool], first: Int) -> List<Int> {
         and links[chain[chain.size - 1]].next.target() == node
     }
 
-    invariant every member in chain { (old is_taken).get(member) == false }
     invariant every j in 0..chain.size {
       every i in 0..j { chain[i] != chain[j] }
     }
 
-    invariant is_taken.count(taken => taken) == (old is_taken).count(taken => taken) + chain.size
-
     is_taken[node] = true
     chain.push(node)
-    prove links[node].on(:next) == links[node].next
     node = links[node].next.target() else break
   }
 

@@ -121,7 +121,6 @@ pub fn Graph.of(ram: Ram, records: [Record]) -> Graph {
       nodes.has(other)
     }
   } by {
-    prove survey.links_to(ram, node, other.record)
     prove survey.leads_to(ram, node.record, other.record)
   }
 
@@ -130,7 +129,6 @@ pub fn Graph.of(ram: Ram, records: [Record]) -> Graph {
       nodes.has(head)
     }
   } by {
-    prove survey.links_to(ram, link, head.record)
     prove survey.leads_to(ram, link.record, head.record)
   }
 
@@ -148,8 +146,6 @@ fn nodes_of(records: [Record]) -> Set<Node> {
 
   var nodes = Set<Node>()
   for at, record in records {
-    invariant every node: Node { nodes.has(node) == records[..at].has(node.record) }
-
     for done, role in Role.all {
       invariant every node: Node {
         nodes.has(node)
@@ -205,9 +201,16 @@ fn number_in(nodes: Set<Node>, node: Node) -> Int {
   nodes.position(node) else panic("the survey follows every pointer")
 }
 
-pub fn Graph.node(self, number: Int) -> Node { @nodes.key_at(number) }
+pub fn Graph.node(self, number: Int) -> Node {
+  require 0 <= number < @links.size
+  claim never panics
+
+  @nodes.key_at(number)
+}
 
 pub fn Graph.number(self, node: Node) -> Int {
+  proved require @has(node)
+  claim never panics
   claim 0 <= result < @links.size and @node(result) == node
 
   number_in(@nodes, node)

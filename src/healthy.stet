@@ -127,11 +127,9 @@ pub proof fn findings_are_true(ram: Ram, graph: Graph, all: Lists) {
       any piece in all.pieces { piece.list == head }
     }
   } by {
-    prove not graph.node(members[0]).is_head()
     if all.piece_with(members[0]) is some(piece) {
       prove piece.members.count_of(members[0]) == 1
       lists.starts_the_ring(graph, head, members, piece)
-      prove piece.list == head
     }
   }
 }

@@ -144,15 +144,7 @@ pub fn Lists.of(ram: Ram, graph: Graph) -> Lists {
   piece_numbers = number_members(pieces, graph)
   var by_head = empty_listings(graph, pieces)
   traceless = traceless_links(ram, graph)
-  spec unplaced = pieces
   for at, edit piece in pieces {
-    invariant pieces.size == unplaced.size
-    invariant every number, each in pieces {
-      each.members == unplaced[number].members
-        and each.after == unplaced[number].after
-        and each.before == unplaced[number].before
-    }
-
     invariant every each in pieces[..at] {
       if each.list is some(head) { by_head.has(head) }
     }
@@ -164,7 +156,6 @@ pub fn Lists.of(ram: Ram, graph: Graph) -> Lists {
     piece.usage = usage_of(piece, ram, graph, by_head, traceless)
   }
 
-  prove pieces.map(piece => piece.members.size) == unplaced.map(piece => piece.members.size)
   prove every piece in pieces { piece.is_from(graph) }
   add_to_listings(edit by_head, pieces)
   lists = Lists { pieces, by_head, piece_numbers }
@@ -219,7 +210,6 @@ fn pieces_of(graph: Graph) -> List<Piece> {
   spec all = found
   for at, members in take found {
     invariant every piece in pieces { piece.is_from(graph) }
-    invariant pieces.sum(piece => piece.members.size) == all[..at].sum(chain => chain.size)
     invariant every node in 0..graph.links.size {
       times_in(pieces, node) == chains.times_in(all[..at], node)
     }
@@ -377,6 +367,9 @@ fn piece_from(graph: Graph, take members: List<Int>) -> Piece {
 }
 
 fn head_beside(graph: Graph, number: Int, side: Side) -> Node? {
+  require 0 <= number < graph.links.size
+  claim never panics
+
   node = graph.node(try graph.links[number].on(side).target())
   if node.is_head() { node } else { none }
 }

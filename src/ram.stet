@@ -150,8 +150,6 @@ pub simd fn Ram.find_words(self, is_wanted: fn(u32, u32) -> Bool) -> List<Int> {
 
   var found = List<Int>()
   for start in 0..@bytes.size by block_size {
-    invariant @has_matches(min(start, @bytes.size) / 4, found, is_wanted)
-
     block = @bytes[start..min(start + block_size, @bytes.size)]
     first = @extent.start + start
     spec done = start / 4
@@ -176,9 +174,6 @@ pub simd fn Ram.find_words(self, is_wanted: fn(u32, u32) -> Bool) -> List<Int> {
       invariant @has_matches(done + i, found, is_wanted)
 
       address = first + 4 * i
-      prove block.load_le32(4 * i) == @bytes.load_le32(4 * (done + i))
-      prove @is_match(done + i, is_wanted)
-        == (is_wanted(u32.wrap(address), block.load_le32(4 * i)) and @survives(address, 4))
       if is_wanted(u32.wrap(address), block.load_le32(4 * i)) and @survives(address, 4) {
         found.push(address)
       }

@@ -159,7 +159,6 @@ fn pending_text(ram: Ram, findings: Findings, task: Task) -> Text {
   claim never panics
 
   inbox = pointers.follow(ram, task.record, :inbox)
-  prove if inbox is :to(queue) { survey.leads_to(ram, task.record, queue) }
   if inbox is :null { return "no inbox" }
   queue = inbox.target() else task.witnesses.awaited_queue() else return "?"
   head = Node { record: queue, role: :messages }
@@ -265,7 +264,6 @@ fn add_stopped_timers(edit out: Page, ram: Ram, findings: Findings) {
       piece.members.count_of(node) == Int(findings.lists.piece_number(node) == number)
     }
 
-    prove if piece.usage is :spare { piece.members == [link] }
     if record.kind is :timer and piece.usage is :spare {
       out.add_link(proof_only(link), "  stopped: {record.label(ram)}\n")
     }

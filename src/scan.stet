@@ -17,8 +17,6 @@ pub fn sealed_records(ram: Ram) -> List<Record> {
       any address in seals { sealed_at(ram, address) == record }
     }
   } by {
-    prove record.address % 8 == 0
-    prove is_tag(record.kind.tag)
     prove (seals.has(record.address) and sealed_at(ram, record.address) == record)
       or (seals.has(record.end() - 4) and sealed_at(ram, record.end() - 4) == record)
   }
@@ -32,9 +30,6 @@ fn find_seals(ram: Ram) -> List<Int> {
     if address % 4 == 0 and ram.word(address) is some(word) and is_tag(word ^ u32.wrap(address)) {
       result.has(address)
     }
-  } by {
-    prove ram.extent.start + 4 * ((address - ram.extent.start) / 4) == address
-    prove ram.is_match((address - ram.extent.start) / 4, (at, word) => is_tag(word ^ at))
   }
 
   ram.find_words((address, word) => is_tag(word ^ address))

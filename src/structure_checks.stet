@@ -134,6 +134,8 @@ fn check_membership(edit out: List<Text>, ram: Ram, link: Node, list: Node?) {
 }
 
 fn check_list(edit out: List<Text>, ram: Ram, graph: Graph, head: Node, listing: Listing) {
+  proved require graph.has(head)
+
   if graph.links[graph.number(head)].next.target() is some(number) {
     first = graph.node(number)
     if first.is_head() and first != head {

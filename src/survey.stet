@@ -103,13 +103,9 @@ fn follow_pointers(edit records: Set<Record>, ram: Ram) {
 
   var visited = 0
   while visited < records.size {
-    decreases (1 << 56) - visited
-    invariant every record in old records { records.has(record) }
-    invariant every record in records {
-      (old records).has(record) or any other in records { leads_to(ram, other, record) }
-    }
+    decreases (1 << 56) - visited  // No set is larger than this.
 
-    invariant 0 <= visited <= records.size
+    // The pointers of the records that have been visited lead nowhere new.
     invariant every at in 0..visited {
       every other: Record {
         if leads_to(ram, records.key_at(at), other) { records.has(other) }
@@ -135,7 +131,6 @@ fn add_targets(edit records: Set<Record>, ram: Ram, record: Record) {
   }
 
   for at, field in Field.all {
-    invariant has_grown(records, old records)
     invariant every other: Record {
       records.has(other)
         == ((old records).has(other)
@@ -149,7 +144,6 @@ fn add_targets(edit records: Set<Record>, ram: Ram, record: Record) {
 
   spec referred = records
   for at, role in Role.all {
-    invariant has_grown(records, old records)
     invariant every other: Record {
       records.has(other)
         == (referred.has(other)

@@ -80,12 +80,6 @@ proof fn step_is_true(
   claim graph.node(to).address()
     == if passed == links.size { head.address() } else { links[passed] }
   claim graph.node(to).role.member == graph.node(from).role.member
-
-  ring = [head.address()] + links + [head.address()]
-  prove ring[passed] == graph.node(from).address()
-  prove graph.links[from].on(:next).target() == to
-  prove graph.points(ram, from, :next, to) or graph.points(ram, to, :prev, from)
-  prove graph.node(to).address() == ring[passed + 1]
 }
 
 proof fn armed_is_never_spare(ram: Ram, graph: Graph, all: Lists, links: [Int], number: Int) {

@@ -10,8 +10,6 @@ proof fn walks_agree(graph: Graph, a: [Int], b: [Int]) {
   claim a == b
   decreases a.size
 
-  if a.size > 1 { prove graph.links[a[0]].on(:next).target() == a[1] }
-  if b.size > 1 { prove graph.links[b[0]].on(:next).target() == b[1] }
   if a.size > 1 and b.size > 1 { walks_agree(graph, a[1..], b[1..]) }
 }
 
@@ -22,9 +20,6 @@ pub proof fn starts_the_ring(graph: Graph, head: Node, ring: [Int], piece: Piece
 
   prove graph.links[graph.number(head)].on(:next).target() == ring[0]
   prove graph.links[ring[0]].on(:prev).target() == graph.number(head)
-  prove every at in 1..piece.members.size { piece.members[at] != ring[0] } by {
-    prove graph.links[piece.members[at - 1]].on(:next).target() == piece.members[at]
-  }
 
   walks_agree(graph, piece.members, ring)
 }
@@ -36,14 +31,8 @@ proof fn closes_by_a_piece(graph: Graph, pieces: [Piece], head: Node) {
     == (graph.links[graph.number(head)].next.target() == graph.number(head)
       or any piece in pieces { piece.after == head and piece.before == head })
 
-  prove if graph.links[graph.number(head)].next.target() == graph.number(head) {
-    graph.is_ring(head, [])
-  }
-
   prove every piece in pieces {
     if piece.after == head and piece.before == head { graph.is_ring(head, piece.members) }
-  } by {
-    prove graph.links[piece.members[0]].on(:prev).target() == graph.number(head)
   }
 
   prove every ring: List<Int> {
@@ -51,7 +40,6 @@ proof fn closes_by_a_piece(graph: Graph, pieces: [Piece], head: Node) {
       any piece in pieces { piece.after == head and piece.before == head }
     }
   } by {
-    prove not graph.node(ring[0]).is_head()
     if pieces.first_where(piece => piece.members.has(ring[0])) is some(piece) {
       starts_the_ring(graph, head, ring, piece)
     }
