@@ -10,7 +10,6 @@ import ./pages { Page }
 import ./pointers
 import ./ram { Ram, hex }
 import ./states { Task }
-import ./survey
 
 const gap = "    (gap)\n"
 

@@ -41,11 +41,33 @@ pub spec fn Witnesses.are_in(self, graph: Graph) -> Bool {
   (if @links is some(head) { graph.has(head) }) and if @home is some(head) { graph.has(head) }
 }
 
+// Whether the kernel, the home and the state word say just what their words in the image do.
+spec fn Witnesses.are_read_from(self, ram: Ram, task: Record) -> Bool {
+  link = Node { record: task, role: :task_link }
+  (every current: Record {
+    if is_current_task(ram, current) { @is_current == (current == task) }
+  })
+    and (every head: Node {
+      (@home == head)
+        == (pointers.names_home(ram, link, head) and pointers.is_credible(ram, head.record))
+    })
+    and every word: StateWord {
+      (@word == word) == (ram.word(task.address + 28) == word.value)
+    }
+}
+
+spec fn is_current_task(ram: Ram, task: Record) -> Bool {
+  pointers.refers(ram, layout.kernel(ram), :current, task) and pointers.is_credible(ram, task)
+}
+
 pub fn Witnesses.of(ram: Ram, graph: Graph, lists: Lists, task: Record) -> Witnesses {
   proved require task.kind is :task and graph.has(Node { record: task, role: :task_link })
   proved require graph.has_all_heads(ram) and lists.covers(graph)
   claim never panics
   claim result.are_in(graph)
+  claim result.are_read_from(ram, task)
+  claim result.links is none
+    or result.links == lists.piece_with(graph.number(Node { record: task, role: :task_link }))?.list
 
   link = Node { record: task, role: :task_link }
   home = pointers.home(ram, link).target()
@@ -126,6 +148,16 @@ pub fn assess(ram: Ram, records: [Record], graph: Graph, lists: Lists) -> List<T
   claim never panics
   claim every task in result { task.record.kind is :task and task.witnesses.are_in(graph) }
   claim result.map(task => task.record) == records.filter(record => record.kind is :task)
+  claim every task in result {
+    task.witnesses.are_read_from(ram, task.record) and task.state == task.witnesses.likely_state()
+  }
+
+  // If the kernel's current task survives, that task is running, and no other is.
+  claim every task in result {
+    every current: Record {
+      if is_current_task(ram, current) { (task.state is :running) == (task.record == current) }
+    }
+  }
 
   records.filter(record => record.kind is :task).map(record => {
     witnesses = Witnesses.of(ram, graph, lists, record)
