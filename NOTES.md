@@ -4,6 +4,7 @@
 - **How is the overwritten region known?** SPEC.md doesn't say. What startup code writes can look like anything, so the command doesn't guess: the user has to name each region, from the linker map.
 - **What are the kernel's layouts?** SPEC.md leaves them to be invented. KERNEL.md has them.
 - **What does "appears twice" cover?** It's taken to mean that a task has one row in the table of tasks, and at most one place in all the lists together. It may still be mentioned elsewhere, such as in a repair or as a message's sender.
+- **Should there be a limit on the number of records?** There's none. An image that's crafted so that every word is a seal needs about 500 times its size in memory, so a large one would run out, despite rule 6.
 
 ## Rules that must always hold
 1. Bytes in the overwritten region are never used as evidence.

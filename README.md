@@ -48,17 +48,35 @@ A timer or message leaves no trace of a list if its next, prev and home are all 
 - `stopped, or else due …` is a timer that was either stopped, or armed and hidden by a gap in kernel.timers. The details hold only if it was armed.
 
 ## What's proved
-- **Overwritten bytes are never evidence.** Two images that differ only in those bytes load as the same value, which is all that the rest of the program is given. Reading a byte or a word gives nothing exactly when part of it is overwritten or outside the image.
-- **Every repair has its support.** Each link that mending gives is either the node's own surviving pointer, or is marked with a surviving pointer that leads back to that node. The two directions always agree.
-- **Mending neither gives up nor guesses.** One undisputed direction is always enough. A repair passes over a rival only if that rival is linked both ways somewhere else.
-- **No task appears twice.** No record is listed twice, and each task among them is assessed once. Walking the lists always ends, even with loops, and puts each task in exactly one chain.
-- **Timers and messages are judged by evidence.** One that was placed on a list is always taken to be in use. One is taken to be stopped or free only if a 0 survives in its link, or it's a timer and kernel.timers was found complete. One that's unplaced and was found to have no trace of a list is taken to be in use only if it's a message with a surviving field that isn't 0.
-- A task is never given a state whose list no evidence names. If the kernel's current task is known, that task is shown as running, and no other is.
-- Loading and scanning an image can't panic.
+These hold for every image, however damaged.
+
+- **Overwritten bytes are never evidence.** Two images that differ only in those bytes load as the same value, which is all that the rest of the program is given. Reading a byte or a word gives nothing exactly when part of it is overwritten or outside the image, and otherwise gives what the dump holds there.
+- **No surviving record is missed.** Every record with an intact seal is found, if it's in a place that KERNEL.md allows, and so is every record that a believed pointer in a found one leads to. Apart from the kernel's, each found record has such a seal or such a pointer.
+- **Every repair has its support.** Each link is either the node's own surviving pointer in the image, or is marked with one there that leads back to that node. The two directions always agree. Each repair gets one line, and the address that ends the line is where the supporting pointer survives.
+- **Mending neither gives up nor guesses.** One undisputed direction in the image is always enough. A repair passes over a rival only if that rival is linked both ways somewhere else.
+- **No task appears twice, or is left out.** Each task that's found has one row, with its label and its likely state. Each task, timer and message gets one line in all the lists together, counting the stopped and the unplaced, except that a message that's taken to be free gets none.
+- **Lists are rebuilt from evidence.** A chain that's linked to a head goes on that head's list. Any other goes on none, or on a list that has a gap and that one of the chain's homes names. A list is taken to be complete exactly when its mended ring closes, and then it has only that ring.
+- **Timers and messages are judged by the rules above.** That includes finding which have no trace of a list. One that's on a list is shown there with its details, and never as free or stopped. One that's in doubt is worded as `may be free` or `stopped, or else …`.
+- **A task's state has evidence.** It's never given a state whose list isn't named by the kernel's current task, by the list that it was placed on, or by its surviving home or state word. If the kernel's pointer to its current task survives and is believed, that task is taken to be running, and no other is.
+- **The command can't panic,** whatever its image and arguments. Loading the image, examining it and wording the report always end.
+
+These hold if the kernel was healthy, whatever was overwritten.
+
+- A free message is never taken to be sent, nor a stopped timer to be due, nor an armed timer to be stopped.
+- A list that's taken to be complete has just the links that it really had, in their order.
+
+## Where the proofs stop
+- They take the tags, sizes and offsets in src/layout.stet as given. The tests check those against a separate copy of KERNEL.md's.
+- "Healthy" is as src/healthy.stet says: the surviving words of the list in question, and the pointers into it from every record that was found, agree with what was really there. So it leaves out a record that's only found because some data happens to equal a seal.
+- The claims on printing count the lines that are added for links and repairs, and the rows that are handed to the table's formatter. They don't cover the rest of the text, or how a label or a record's details are worded.
+- They rely on the libraries' claims, a few of which are assumed and not proved. They don't cover running out of memory, or say how long the command takes.
 
 ## What's only tested
-The proofs above are about pointers and evidence once they've been read. Finding the records, reading their pointers, placing chains on lists, finding which lists are complete and which records have no trace of one, finding contradictions and printing the report are only tested, as is the rest of the program's freedom from panics and hangs.
+- That overwriting alone never causes a contradiction, a wrong state, an invented record, or a wrong member of a list that has a gap.
+- Which list most of a chain's homes name, the order of a list's pieces, and which evidence wins when a task's disagrees.
+- Finding contradictions. There's an example of each.
+- The summary, the lists' headings and gaps, the `[repaired]` marks, the `stopped:` lines' wording, a task's other columns, reading the options, and writing the report out with its exit code.
 
-Besides examples of each contradiction, the tests generate kernels, overwrite them, and compare the findings with what was really there. That includes the printed report never saying outright that a free message was sent, that a stopped timer was due, or that an armed one was stopped. They also tangle the lists, and check in the printed report that each task appears once, and that each repair's support is really in the image.
+The tests generate healthy kernels, overwrite them, and compare the printed summary, each task's row, and each list, timer and message with what was really there. They work out the expected text without the command's code. They also tangle the lists, and check in the printed report that each task appears once, and that each repair's support is really in the image.
 
-The whole image is held in memory. By hand, 4 GiB with 2,000 tasks took 3 seconds, and with 4 million tasks it took 21 seconds and about 6 GiB.
+The whole image and the whole report are held in memory. By hand, 4 GiB with 2,000 tasks took 3 seconds, and with 4 million tasks it took 21 seconds and about 6 GiB. An image in which every word is a seal costs far more for its size: 2 MiB took 4 seconds and about 1 GiB.
