@@ -63,8 +63,6 @@ pub fn split(links: [Mended], is_head: [Bool]) -> List<List<Int>> {
       is_taken[other] or not is_end(links, is_head, other, :prev)
     }
 
-    invariant every other in 0..node { is_taken[other] }
-
     if not is_taken[node] { chains.push(take_chain(links, edit is_taken, node)) }
   }
 

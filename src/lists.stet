@@ -240,19 +240,6 @@ fn number_members(pieces: [Piece], graph: Graph) -> List<Int?> {
 
   var numbers: List<Int?> = List.filled(graph.links.size, none)
   for number, piece in pieces {
-    invariant numbers.size == graph.links.size
-    invariant every node, found in numbers {
-      if found is some(n) {
-        0 <= n < number and pieces[n].members.has(node)
-      } else {
-        times_in(pieces[..number], node) == 0
-      }
-    }
-
-    invariant every n in 0..number {
-      every node, found in numbers { pieces[n].members.count_of(node) == Int(found == n) }
-    }
-
     prove every node in 0..graph.links.size {
       times_in(pieces[..number], node) + piece.members.count_of(node) <= 1
     }

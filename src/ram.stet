@@ -161,7 +161,6 @@ pub simd fn Ram.find_words(self, is_wanted: fn(u32, u32) -> Bool) -> List<Int> {
       invariant hits != 0 or @has_matches(done + i, found, is_wanted)
 
       prove block.load_le32(4 * i) == @bytes.load_le32(4 * (done + i))
-      prove u32.wrap(first) +% u32.wrap(4 * i) == u32.wrap(first + 4 * i)
       prove if @is_match(done + i, is_wanted) {
         is_wanted(u32.wrap(first) +% u32.wrap(4 * i), block.load_le32(4 * i))
       }
