@@ -53,13 +53,21 @@ fn Firmware.append(edit self, head: Int, link: Int) {
   @set(head + 8, @get(head + 8) + 1)
 }
 
-// Moves a link to the end of its list, if it's on one.
-pub fn Firmware.requeue(edit self, link: Int) {
+// Takes a link off its list, if it's on one, and leaves the rest of its record as it was.
+pub fn Firmware.unlink(edit self, link: Int) {
   head = @get(link + 8)
   if head == 0 { return }
   @set(@get(link + 4), @get(link))
   @set(@get(link) + 4, @get(link + 4))
   @set(head + 8, @get(head + 8) - 1)
+  for at in [0, 4, 8] { @set(link + at, 0) }
+}
+
+// Moves a link to the end of its list, if it's on one.
+pub fn Firmware.requeue(edit self, link: Int) {
+  head = @get(link + 8)
+  if head == 0 { return }
+  @unlink(link)
   @append(head, link)
 }
 

@@ -292,3 +292,16 @@ test "a message keeps its details if a node of another kind of list points at it
   expect unplaced(board.after_reset([(message, message + 16)]))
     .starts_with("1 message\n  message@80c24088: code 0,")
 }
+
+test "a message that's filled in but on no list is shown, and is a contradiction" {
+  var board = Firmware.new(512)
+  message = board.post(board.add_queue("nozzle"), code: 9, value: 77, age: 2)
+  board.unlink(message + 4)
+  ram = board.after_reset(each([], [(message, message + 12)]))
+  expect unplaced(ram) == """
+    1 message
+      message@20000078: code 9, value 77, from a timer or interrupt, sent 2 ticks ago
+    """
+  expect section(ram, "Contradictions")
+    == "message@20000078 is on no list, but its fields aren't 0 as a free one's are"
+}
