@@ -2,7 +2,7 @@
 import ./graph { Graph }
 import ./healthy
 import ./layout { Record }
-import ./lists { Lists }
+import ./lists { Lists, holds_data }
 import ./ram { Ram }
 import ./state_checks
 import ./states { Task }
@@ -40,6 +40,14 @@ pub fn examine(ram: Ram) -> Findings {
     every record: Record {
       times = result.tasks.map(task => task.record).count_of(record)
       times <= 1 and if record.kind is :task and record.is_sealed(ram) { times == 1 }
+    }
+  }
+
+  // Only a spare message is left out of the report, so one with anything left in it never is.
+  claim if succeeds {
+    every piece in result.lists.pieces {
+      record = result.graph.node(piece.members[0]).record
+      if record.kind is :message and holds_data(ram, record) { piece.usage is :in_use }
     }
   }
 
