@@ -213,6 +213,10 @@ test "overwriting alone never makes the report wrong about a timer or a message"
   }
 }
 
+fn is_blank(ram: Ram, message: Record) -> Bool {
+  [16, 20, 24, 28].all(at => (ram.word(message.address + at) else 0) == 0)
+}
+
 // Where the README's rules put a record with no trace of its link, or none if there is a trace.
 fn without_trace(ram: Ram, findings: Findings, text: Str, record: Record) -> Printed? {
   if [4, 8, 12].any(at => ram.word(record.address + at) is not none) { return none }
@@ -222,8 +226,7 @@ fn without_trace(ram: Ram, findings: Findings, text: Str, record: Record) -> Pri
   }
 
   if record.kind is :message {
-    is_blank = [16, 20, 24, 28].all(at => (ram.word(record.address + at) else 0) == 0)
-    return :unplaced(if is_blank { "may be free" } else { details_of(ram, record) })
+    return :unplaced(if is_blank(ram, record) { "may be free" } else { details_of(ram, record) })
   }
 
   timers = between(text, "\nTimers\n  kernel.timers: ", "\n")
@@ -249,7 +252,8 @@ test "however the lists are tangled, only a record with no trace of its link is 
         expect shown == expected
       } else if piece.list is not none {
         expect shown == :listed(details_of(ram, record))
-      } else if piece.is_unlinked(ram, findings.graph) {
+      } else if piece.is_unlinked(ram, findings.graph)
+          and (record.kind is :timer or is_blank(ram, record)) {
         expect shown == if record.kind is :timer { :stopped } else { :nowhere }
       } else {
         expect shown == :unplaced(details_of(ram, record))

@@ -113,13 +113,10 @@ pub spec fn Piece.is_judged_by_evidence(self, ram: Ram, graph: Graph) -> Bool {
   kind = link.record.kind
   timers_close = graph.ring_closes(Node { record: layout.kernel(ram), role: :timers })
   if @list is not none or kind is :task or @members.size > 1 { return @usage is :in_use }
+  if kind is :message and holds_data(ram, link.record) { return @usage is :in_use }
   if @is_floating() and says_unlinked(ram, link) { return @usage is :spare }
   if not is_traceless(ram, graph, link) { return @usage is :in_use }
-  if kind is :timer {
-    return @usage == if timers_close { :spare } else { :unsettled }
-  }
-
-  @usage == if holds_data(ram, link.record) { :in_use } else { :unsettled }
+  @usage == if kind is :timer and timers_close { :spare } else { :unsettled }
 }
 
 // Whether the graph's nodes can be looked up here.
@@ -488,19 +485,22 @@ fn usage_of(
   }
 
   if piece.list is not none or link.record.kind is :task { return :in_use }
-  if piece.is_unlinked(ram, graph) { return :spare }
-  if not traceless.has(link.address()) { return :in_use }
 
   // A stopped timer's fields can look like an armed one's, but a free message's are all 0.
-  if link.record.kind is :timer {
-    timers = by_head[Node { record: layout.kernel(ram), role: :timers }]
-    if timers.is_complete { :spare } else { :unsettled }
-  } else {
-    was_sent = Field.all.any(
-      field => field.owner is :message and link.record.get(ram, field) is some(word) and word != 0
-    )
-    if was_sent { :in_use } else { :unsettled }
-  }
+  if link.record.kind is :message and is_filled_in(ram, link.record) { return :in_use }
+  if piece.is_unlinked(ram, graph) { return :spare }
+  if not traceless.has(link.address()) { return :in_use }
+  timers = by_head[Node { record: layout.kernel(ram), role: :timers }]
+  if link.record.kind is :timer and timers.is_complete { :spare } else { :unsettled }
+}
+
+fn is_filled_in(ram: Ram, message: Record) -> Bool {
+  require message.kind is :message
+  claim result == holds_data(ram, message)
+
+  Field.all.any(
+    field => field.owner is :message and message.get(ram, field) is some(word) and word != 0
+  )
 }
 
 // The number of the piece that a node is in, or none if it's a head or no node.

@@ -33,6 +33,9 @@ pub fn contradictions(ram: Ram, tasks: [Task], graph: Graph, lists: Lists) -> Li
       record = graph.node(member).record
       match record.kind {
         :task if is_unlinked => out.push("{record.label(ram)} is on no list")
+        :message if is_unlinked and piece.usage is :in_use => {
+          out.push("{record.label(ram)} is on no list, but its fields aren't 0 as a free one's are")
+        }
         :timer if piece.list is not none => check_not_overdue(edit out, ram, record, :due)
         :message if piece.list is not none => check_sent(edit out, ram, record)
         else => {}
