@@ -79,3 +79,30 @@ test "a missed wakeup is reported, even if only the count of messages survives" 
   expect of_board(board.after_reset(each([], [(imu + 16, imu + 24), (posted, posted + 40)])))
     == "imu@20000048 has 1 message, but 1 task is still waiting for one"
 }
+
+// Returns the contradictions in a queue of messages of these ages. The tick has just wrapped
+// around, and the regions are offsets from the first message, each of which takes 40 bytes.
+fn with_ages(ages: [Int], overwritten: [(Int, Int)]) -> Text {
+  var board = Firmware.new(1024, tick: 3)
+  queue = board.add_queue("imu")
+  first = board.next_free
+  for age in ages { board.post(queue, age: age) }
+  of_board(board.after_reset(overwritten.map(((start, end)) => (first + start, first + end))))
+}
+
+test with_ages {
+  [9, 2, 2, 0], []       => ""
+  [1 << 31, 0], []       => ""
+  [2, 9], []             => "message@20000078 is ahead of message@200000a0, but was sent 7 ticks after it"
+  [2, 9], [(-116, -112)] => "message@20000078 is ahead of message@200000a0, but was sent 7 ticks after it"
+  [1, 5, 2], [(60, 64)]  => "message@20000078 is ahead of message@200000c8, but was sent 1 tick after it"
+}
+
+test "messages are oldest first across a gap, but pieces between gaps can be in any order" {
+  gaps = [(4, 8), (44, 52), (84, 92), (128, 132)]
+  expect with_ages([9, 4, 5, 1], gaps) == ""
+  expect with_ages([4, 4, 5, 1], gaps)
+    == "message@20000078 is ahead of message@200000c8, but was sent 1 tick after it"
+  expect with_ages([9, 4, 5, 5], gaps)
+    == "message@200000a0 is ahead of message@200000f0, but was sent 1 tick after it"
+}
