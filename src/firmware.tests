@@ -43,7 +43,7 @@ fn Firmware.empty_list(edit self, head: Int) {
   @set(head + 4, head)
 }
 
-fn Firmware.append(edit self, head: Int, link: Int) {
+pub fn Firmware.append(edit self, head: Int, link: Int) {
   last = @get(head + 4)
   @set(link, head)
   @set(link + 4, last)
@@ -51,6 +51,17 @@ fn Firmware.append(edit self, head: Int, link: Int) {
   @set(last, link)
   @set(head + 4, link)
   @set(head + 8, @get(head + 8) + 1)
+}
+
+// Returns the addresses of the links on a sound list, in order.
+pub fn Firmware.links_on(self, head: Int) -> List<Int> {
+  var links = List<Int>(), link = @get(head)
+  while link != head {
+    links.push(link)
+    link = @get(link)
+  }
+
+  links
 }
 
 // Takes a link off its list, if it's on one, and leaves the rest of its record as it was.

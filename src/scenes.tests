@@ -51,6 +51,11 @@ pub fn healthy_scene(edit rng: Rng) -> Scene {
     scene.board.requeue(pick(edit rng, links))
   }
 
+  // The messages are dated last, so that they're oldest first however they were moved.
+  pending = scene.board.links_on(busy + 16)
+  ages = pending.map(_ => rng.below(9)).sorted().reversed()
+  for at, link in pending { scene.board.set(link + 16, scene.board.get(ram_start + 4) - ages[at]) }
+
   scene
 }
 
@@ -84,7 +89,7 @@ fn add_timer(edit scene: Scene, edit rng: Rng, queue: Int) -> Int {
 // Any of a pending message's fields can be 0, as a free one's are.
 fn add_message(edit scene: Scene, edit rng: Rng, queue: Int) -> Int {
   sender = if rng.chance(0.5) { rng.choice(scene.states.keys()) else 0 } else { 0 }
-  scene.board.post(queue, sender, code: rng.below(2), value: rng.below(2), age: rng.below(9))
+  scene.board.post(queue, sender, code: rng.below(2), value: rng.below(2))
 }
 
 // The regions start and end at any byte, and may overlap.

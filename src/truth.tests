@@ -40,15 +40,7 @@ fn Crash.record_holding(self, address: Int) -> Int {
 }
 
 // Returns the addresses of the links that were really on a list, in order.
-fn Crash.links_on(self, head: Int) -> List<Int> {
-  var links = List<Int>(), link = @get(head)
-  while link != head {
-    links.push(link)
-    link = @get(link)
-  }
-
-  links
-}
+fn Crash.links_on(self, head: Int) -> List<Int> { @scene.board.links_on(head) }
 
 fn pointer_offsets(kind: Kind) -> List<Int> {
   match kind {

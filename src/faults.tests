@@ -1,0 +1,145 @@
+// Plants faults in generated kernels, and checks that the report doesn't miss them. It works from
+// KERNEL.md, and shares no code with the command.
+import random { Rng }
+import ./firmware { ram_start }
+import ./layout { Kind }
+import ./scenes { Scene, healthy_scene, pick, report_on, scenes_per_seed }
+
+fn Scene.get(self, word: Int) -> Int { @board.get(word) }
+
+fn Scene.all_of(self, kind: Kind) -> List<Int> {
+  @records.keys().filter(record => @records[record].0 == kind)
+}
+
+// Returns the heads of the lists that records of a kind can be on.
+fn Scene.heads_for(self, kind: Kind) -> List<Int> {
+  queues = @all_of(:queue)
+  match kind {
+    :task => [ram_start + 8, ram_start + 24, ram_start + 40] + queues.map(queue => queue + 32)
+    :timer => [ram_start + 56]
+    :message => queues.map(queue => queue + 16)
+    else => []
+  }
+}
+
+// Takes a record off its list or moves it to the end of one, or changes one word, or does both. The
+// kernel may still be healthy afterward.
+fn plant_fault(edit scene: Scene, edit rng: Rng) {
+  record = pick(edit rng, scene.records.keys())
+  (kind, size) = scene.records[record]
+  heads = scene.heads_for(kind)
+  if not heads.is_empty() and rng.chance(0.5) {
+    scene.board.unlink(record + 4)
+    if rng.chance(0.7) { scene.board.append(pick(edit rng, heads), record + 4) }
+    if rng.chance(0.8) { return }
+  }
+
+  word = record + 4 * rng.below(size / 4)
+  values = [
+    0,
+    1 + rng.below(5),
+    scene.get(word) + pick(edit rng, [-1, 1]),
+    scene.get(ram_start + 4) + rng.below(19) - 9,
+    pick(edit rng, scene.records.keys()),
+    pick(edit rng, scene.nodes),
+  ]
+  scene.board.set(word, pick(edit rng, values))
+}
+
+// Returns the records on a list, unless its ring, its homes or its count is wrong.
+fn Scene.members(self, head: Int, kind: Kind) -> List<Int>? {
+  var members = List<Int>(), node = head
+  loop {
+    next = @get(node)
+    if next != head and @records.get(next - 4)?.0 != kind { return none }
+    if @get(next + 4) != node { return none }
+    if next == head { break }
+    if @get(next + 8) != head { return none }
+    members.push(next - 4)
+    node = next
+  }
+
+  if @get(head + 8) == members.size { members } else { none }
+}
+
+// Whether a pointer is 0, or leads to a record of this kind.
+fn Scene.may_lead_to(self, word: Int, kind: Kind) -> Bool {
+  @get(word) == 0 or @records.get(@get(word))?.0 == kind
+}
+
+// How far the tick in a word is behind the kernel's.
+fn Scene.age(self, word: Int) -> Int { (@get(ram_start + 4) - @get(word)).floor_mod(1 << 32) }
+
+fn Scene.is_past(self, word: Int) -> Bool { 0 < @age(word) <= 1 << 31 }
+
+fn Scene.is_healthy_task(self, task: Int, list: Int?) -> Bool {
+  state = @get(task + 28)
+  own_list = match state {
+    1 | 2 => ram_start + 8
+    3 => ram_start + 24
+    4 => @get(task + 36) + 32
+    5 => ram_start + 40
+    else => return false
+  }
+
+  list == own_list
+    and (state == 1) == (@get(ram_start + 20) == task)
+    and not (state == 3 and @is_past(task + 40))
+    and @may_lead_to(task + 36, :queue)
+    and @get(task + 48) >= @get(task + 44)
+}
+
+fn Scene.is_healthy_queue(self, queue: Int) -> Bool {
+  ages = @board.links_on(queue + 16).map(link => @age(link + 16))
+  ages.size <= @get(queue + 28)
+    and (ages.is_empty() or @get(queue + 40) == 0)
+    and ages.all(age => age <= 1 << 31)
+    and ages.reversed().is_sorted()
+}
+
+fn Scene.is_sealed(self, record: Int, tag: Int) -> Bool {
+  [record, record + @records[record].1 - 4].all(seal => @get(seal) == tag ^ seal)
+}
+
+// Whether everything that KERNEL.md says of a healthy kernel holds.
+fn Scene.is_healthy(self) -> Bool {
+  var list_of = Map<Int, Int>()
+  for kind in Kind.all {
+    for head in @heads_for(kind) {
+      members = @members(head, kind) else return false
+      for member in members { list_of[member] = head }
+    }
+  }
+
+  @records.keys().all(record => {
+    list = list_of.get(record)
+    is_unlinked = [4, 8, 12].all(at => @get(record + at) == 0)
+    match @records[record].0 {
+      :kernel => @is_sealed(record, 0xC0DE_5EA2) and @may_lead_to(record + 20, :task)
+      :task => @is_sealed(record, 0x7A5C_91B6) and @is_healthy_task(record, list)
+      :queue => @is_sealed(record, 0xB0A7_D3DE) and @is_healthy_queue(record)
+      :timer => @is_sealed(record, 0x91CC_70CA)
+        and @may_lead_to(record + 36, :queue)
+        and if list is none { is_unlinked } else { not @is_past(record + 28) }
+      :message => @is_sealed(record, 0xE5A9_6E12)
+        and if list is none {
+          is_unlinked and [16, 20, 24, 28].all(at => @get(record + at) == 0)
+        } else {
+          @may_lead_to(record + 16, :task)
+        }
+    }
+  })
+}
+
+fn finds_nothing(report: Str) -> Bool { report.ends_with("\nContradictions\n  none\n") }
+
+test "with nothing overwritten, there's a contradiction just when KERNEL.md is broken" (seed: u64) {
+  var rng = random.new(seed)
+  for _ in 0..scenes_per_seed {
+    var scene = healthy_scene(edit rng)
+    expect scene.is_healthy()
+    plant_fault(edit scene, edit rng)
+    report = report_on(scene.board, []) else panic("a seal survives")
+    expect finds_nothing(report) == scene.is_healthy()
+  }
+}
