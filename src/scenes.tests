@@ -54,7 +54,9 @@ pub fn healthy_scene(edit rng: Rng) -> Scene {
   // The messages are dated last, so that they're oldest first however they were moved.
   pending = scene.board.links_on(busy + 16)
   ages = pending.map(_ => rng.below(9)).sorted().reversed()
-  for at, link in pending { scene.board.set(link + 16, scene.board.get(ram_start + 4) - ages[at]) }
+  for at, link in pending {
+    scene.board.set(link + 16, scene.board.get(ram_start + 4) - ages[at])
+  }
 
   scene
 }

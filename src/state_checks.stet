@@ -3,6 +3,7 @@ import ./details
 import ./graph { Graph }
 import ./layout { Field, Node, Record }
 import ./lists { Lists }
+import ./order_checks
 import ./pointers
 import ./ram { Ram, hex }
 import ./states { Task }
@@ -47,7 +48,7 @@ pub fn contradictions(ram: Ram, tasks: [Task], graph: Graph, lists: Lists) -> Li
     if head.role is :messages { check_queue(edit out, ram, lists, head) }
   }
 
-  out
+  out + order_checks.contradictions(ram, graph, lists)
 }
 
 fn check_state(edit out: List<Text>, ram: Ram, task: Task) {

@@ -1,0 +1,67 @@
+// Finds pending messages that aren't oldest first. It needs only their own ticks, not the kernel's.
+import ./graph { Graph }
+import ./layout { Node, Record }
+import ./lists { Lists, Piece }
+import ./ram { Ram }
+
+// A message whose `sent` survives.
+data Dated { message: Record, sent: u32 }
+
+pub fn contradictions(ram: Ram, graph: Graph, lists: Lists) -> List<Text> {
+  proved require lists.covers(graph)
+  claim never panics
+
+  var out = List<Text>()
+  for piece in lists.pieces {
+    messages = dated_messages(ram, graph, piece)
+    for at in 1..messages.size { check_pair(edit out, ram, messages[at - 1], messages[at]) }
+  }
+
+  for head, listing in lists.by_head {
+    if head.role is not :messages or listing.is_complete { continue }
+    check_across_gaps(edit out, ram, graph, lists, head)
+  }
+
+  out
+}
+
+// All that's known of the pieces' order is which one starts the list, and which one ends it.
+fn check_across_gaps(edit out: List<Text>, ram: Ram, graph: Graph, lists: Lists, head: Node) {
+  proved require lists.covers(graph) and lists.by_head.has(head)
+
+  var ahead_of_all = List<Dated>(), ahead_of_end = List<Dated>()
+  for number in lists.by_head[head].pieces {
+    piece = lists.pieces[number]
+    messages = dated_messages(ram, graph, piece)
+    first = messages.first() else continue
+    last = messages[messages.size - 1]
+    for ahead in if piece.before == head { ahead_of_end } else { ahead_of_all } {
+      check_pair(edit out, ram, ahead, first)
+    }
+
+    if piece.after == head { ahead_of_all.push(last) }
+    ahead_of_end.push(last)
+  }
+}
+
+fn dated_messages(ram: Ram, graph: Graph, piece: Piece) -> List<Dated> {
+  proved require every member in piece.members { 0 <= member < graph.links.size }
+
+  piece.members.filter_map(member => {
+    message = graph.node(member).record
+    if message.kind is :message {
+      Dated { message, sent: try message.get(ram, :sent) }
+    } else {
+      none
+    }
+  })
+}
+
+fn check_pair(edit out: List<Text>, ram: Ram, ahead: Dated, behind: Dated) {
+  ticks = Int(i32.wrap(ahead.sent -% behind.sent))
+  if ticks > 0 {
+    out.push(
+      "{ahead.message.label(ram)} is ahead of {behind.message.label(ram)}, but was sent {ticks.with_noun("tick", "ticks")} after it"
+    )
+  }
+}
