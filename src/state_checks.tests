@@ -106,3 +106,96 @@ test "messages are oldest first across a gap, but pieces between gaps can be in 
   expect with_ages([9, 4, 5, 5], gaps)
     == "message@200000a0 is ahead of message@200000f0, but was sent 1 tick after it"
 }
+
+// A region over a record's link, and one over a list's head.
+fn link_of(record: Int) -> (Int, Int) { (record + 4, record + 16) }
+
+fn head_at(head: Int) -> (Int, Int) { (head, head + 12) }
+
+test "a task whose link is lost still has to fit on the list that goes with its state" {
+  var board = Firmware.new(512)
+  task = board.add_task("nav", :sleeping)
+  board.unlink(task + 4)
+  head = ram_start + firmware.sleeping
+  expect of_board(board.after_reset([link_of(task), head_at(head)])) == ""
+
+  // The list is complete without it, or else its count is 0.
+  expect of_board(board.after_reset([link_of(task), (head, head + each(0, 8))]))
+    == "nav@20000048 belongs on kernel.sleeping, but no gap there has room for it"
+}
+
+test "the current task belongs on the ready list, and a task with no state on one or another" {
+  var board = Firmware.new(512)
+  task = board.add_task("nav", :running)
+  board.unlink(task + 4)
+  lost = [(task, task + 32)]
+  expect of_board(board.after_reset(lost))
+    == "task@20000048 belongs on kernel.ready, but no gap there has room for it"
+  board.set(current, 0)
+  expect of_board(board.after_reset(lost))
+    == "task@20000048 belongs on kernel.ready or kernel.sleeping or kernel.suspended, but no gap there has room for it"
+
+  // With its inbox lost too, it could have been waiting on a queue that left no trace.
+  expect of_board(board.after_reset([(task, task + 40)])) == ""
+}
+
+test "tasks that aren't placed share the room that a count leaves" {
+  var board = Firmware.new(512)
+  head = ram_start + firmware.ready
+  lost = ["a", "b"].map(name => link_of(board.add_task(name, :ready))) + [(head, head + 8)]
+  expect of_board(board.after_reset(lost)) == ""
+  board.set(head + 8, 1)
+  expect of_board(board.after_reset(lost))
+    == "b@20000080 belongs on kernel.ready, but no gap there has room for it"
+}
+
+test "a waiting task that isn't placed needs an inbox, with no message in it" {
+  var board = Firmware.new(512)
+  task = board.add_task("nav", :waiting, inbox: board.add_queue("imu"))
+  lost = [link_of(task), head_at(imu + 32)]
+  board.post(imu)
+  expect of_board(board.after_reset(lost))
+    == "imu@20000048 has 1 message, but 1 task is still waiting for one"
+  board.set(task + 36, 0)
+  expect of_board(board.after_reset(lost)) == "nav@20000078 is waiting, but its inbox is 0"
+}
+
+// Regions that leave only the pointers between two records.
+fn only_joined(first: Int, second: Int) -> List<(Int, Int)> {
+  [(first + 8, first + 16), (second + 4, second + 8), (second + 12, second + 16)]
+}
+
+test "tasks that are linked to each other can't belong on different lists" {
+  var board = Firmware.new(512)
+  queue = board.add_queue("imu")
+  other = board.add_queue("radio")
+  a = board.add_task("a", :waiting, inbox: queue)
+  b = board.add_task("b", :waiting, inbox: queue)
+  lost = only_joined(a, b) + [head_at(queue + 32)]
+  expect of_board(board.after_reset(lost)) == ""
+  (word, value) = each((28, 5), (36, other))
+  board.set(b + word, value)
+  expect of_board(board.after_reset(lost))
+    == "a@200000a8 is in a chain of 2 whose states and inboxes don't suit any one list"
+}
+
+test "timers that are linked to each other are armed, even if they aren't placed" {
+  var board = Firmware.new(512)
+  a = board.add_timer("a", 0, 5)
+  lost = only_joined(a, board.add_timer("b", 0, 5))
+  head = ram_start + firmware.timers
+  expect of_board(board.after_reset(lost + [head_at(head)])) == ""
+  for at in [0, 4] { board.set(head + at, head) }
+  expect of_board(board.after_reset(lost))
+    == "the chain of 2 from a@20000048 belongs on kernel.timers, but no gap there has room for it"
+  board.set(a + 28, 500)
+  expect of_board(board.after_reset(lost + [head_at(head)]))
+    == "a@20000048 was due 500 ticks ago, and still hasn't been run"
+}
+
+test "a message that isn't placed can't have been sent in the future" {
+  var board = Firmware.new(512)
+  posted = board.post(board.add_queue("imu"), age: -50)
+  expect of_board(board.after_reset([(imu, posted + 16)]))
+    == "message@20000078 was sent in the future, in 50 ticks"
+}
