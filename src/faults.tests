@@ -3,7 +3,9 @@
 import random { Rng }
 import ./firmware { ram_start }
 import ./layout { Kind }
-import ./scenes { Scene, healthy_scene, pick, report_on, scenes_per_seed }
+import ./scenes {
+  Scene, between, cells, healthy_scene, pick, regions_over_nodes, report_on, scenes_per_seed,
+}
 
 fn Scene.get(self, word: Int) -> Int { @board.get(word) }
 
@@ -141,5 +143,73 @@ test "with nothing overwritten, there's a contradiction just when KERNEL.md is b
     plant_fault(edit scene, edit rng)
     report = report_on(scene.board, []) else panic("a seal survives")
     expect finds_nothing(report) == scene.is_healthy()
+  }
+}
+
+// Returns the most links that a list's heading allows, if it sets a limit.
+fn most_on(report: Str, list: Str) -> Int? {
+  match between(report, "\n  {list}: ", "\n").replace(",", "").words().list() {
+    ["empty", ..] => 0
+    [count, "complete", ..] | [_, "of", count, ..] => count.to_int()
+    else => none
+  }
+}
+
+// Returns the name of the list that a task's row puts it on, if it shows which.
+fn list_in_row(state: Str, pending: Str) -> Text? {
+  match state.cut(',').0 {
+    "unknown" => none
+    "running" | "ready" | "ready or running" => "kernel.ready"
+    "waiting" => "{try pending.cut_text(" in ").1}.waiters"
+    else => "kernel.{state.cut(',').0}"
+  }
+}
+
+fn expect_healthy_tasks(report: Str) {
+  var list_of = Map<Text, Text>()
+  for row in between(report, "\nTasks\n", "\n\n").lines()[1..] {
+    [label, _, _, state, _, pending] = cells(row) else panic("{row}")
+    expect not state.ends_with(" ago")
+    if state == "waiting" {
+      expect pending.starts_with("0 in ") or pending.starts_with("?")
+    }
+
+    if list_in_row(state, pending) is some(list) { list_of[label] = list }
+  }
+
+  for _, list in list_of {
+    if most_on(report, list) is some(most) {
+      expect list_of.values().count(other => other == list) <= most
+    }
+  }
+
+  // The tasks of a chain that isn't placed are all on one list.
+  var shared: Text? = none
+  for line in between(report, "\nNot placed on any list\n", "\n\n").lines() {
+    if not line.starts_with("    ") { shared = none }
+    list = list_of.get(line.trim().cut(' ').0) else continue
+    expect shared is none or shared == list
+    shared = list
+  }
+}
+
+fn expect_healthy_timers(report: Str) {
+  due = report.lines().filter_map(line => line.cut_text(": due ").1)
+  expect not due.any(details => details.contains(" ago,"))
+  if most_on(report, "kernel.timers") is some(most) { expect due.size <= most }
+}
+
+test "whatever is overwritten, a report with no contradiction reads as a healthy kernel's" (
+  seed: u64,
+) {
+  var rng = random.new(seed)
+  for _ in 0..scenes_per_seed {
+    var scene = healthy_scene(edit rng)
+    plant_fault(edit scene, edit rng)
+    report = report_on(scene.board, regions_over_nodes(edit rng, scene)) else continue
+    if not finds_nothing(report) { continue }
+    expect_healthy_tasks(report)
+    expect_healthy_timers(report)
+    expect not report.contains(", sent in ")
   }
 }

@@ -151,4 +151,8 @@ pub fn between(text: Str, start: Str, end: Str) -> Str {
   (text.cut_text(start).1 else panic("the text has no such part")).cut_text(end).0
 }
 
+pub fn cells(row: Str) -> List<Text> {
+  row.split_text("  ").map(cell => "{cell.trim()}").filter(cell => not cell.is_empty())
+}
+
 pub fn hex_number(text: Str) -> Int { text.parse_digits(16) else panic("that isn't hex") }

@@ -5,7 +5,7 @@ import random { Rng }
 import ./firmware { ram_start }
 import ./layout { Kind }
 import ./scenes {
-  Scene, between, has_a_seal, healthy_scene, regions_over_nodes, report_on, scenes_per_seed,
+  Scene, between, cells, has_a_seal, healthy_scene, regions_over_nodes, report_on, scenes_per_seed,
   some_regions, survives,
 }
 
@@ -177,10 +177,6 @@ fn expect_true_rows(crash: Crash, text: Str) {
     expect evidence == true_evidence(crash, task, state)
     expect pending == true_pending(crash, task)
   }
-}
-
-fn cells(row: Str) -> List<Text> {
-  row.split_text("  ").map(cell => "{cell.trim()}").filter(cell => not cell.is_empty())
 }
 
 // Returns as much of the task's real state as what survives can show.
