@@ -29,6 +29,7 @@
 - A task on the ready list is "ready or running" if neither the kernel nor its state word settles which.
 - The summary counts free messages too. One that's known to be free isn't shown anywhere else.
 - A message with a surviving field that isn't 0 is never taken to be free. If its link says that it's on no list, it's shown as not placed, and is a contradiction.
+- A record that isn't placed is still checked. A chain of tasks, or of two or more timers, is a contradiction unless a list that suits it has a gap, and room for it by that list's count. That doesn't place it.
 - Stopped timers are shown in order of address.
 - Any surviving next or prev of a known record that holds a link's address counts as pointing at it, even one that's disputed or belongs to another kind of list. Such a timer or message keeps its details.
 - kernel.timers rules a timer out only if its ring closes, whatever its count says.

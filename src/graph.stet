@@ -2,7 +2,7 @@
 import ./chains
 import ./layout { Node, Record, Role, Side }
 import ./mend { Found, Mended, Slot }
-import ./pointers { is_credible, names_home, points }
+import ./pointers { is_credible, names_home, points, refers }
 import ./ram { Ram }
 import ./survey
 
@@ -27,6 +27,17 @@ pub spec fn Graph.has_all_heads(self, ram: Ram) -> Bool {
     and every link: Node, head: Node {
       if @has(link) and names_home(ram, link, head) and is_credible(ram, head.record) { @has(head) }
     }
+}
+
+// Whether it has the waiters of each task's inbox.
+pub spec fn Graph.has_all_inboxes(self, ram: Ram) -> Bool {
+  every link: Node, head: Node {
+    if @has(link)
+        and refers(ram, link.record, :inbox, head.record)
+        and is_credible(ram, head.record) {
+      @has(head)
+    }
+  }
 }
 
 // Whether following next from a head visits just these links, in order, and comes back to it.
@@ -91,7 +102,7 @@ spec fn Graph.is_confirmed(self, ram: Ram, number: Int, side: Side) -> Bool {
 pub fn Graph.of(ram: Ram, records: [Record]) -> Graph {
   proved require survey.is_closed(records, ram)
   claim never panics
-  claim result.holds(records) and result.has_all_heads(ram)
+  claim result.holds(records) and result.has_all_heads(ram) and result.has_all_inboxes(ram)
   claim result.is_supported(ram)
 
   // One direction is enough if it's undisputed, and both are enough whatever else survives.
@@ -126,6 +137,16 @@ pub fn Graph.of(ram: Ram, records: [Record]) -> Graph {
 
   prove every link: Node, head: Node {
     if nodes.has(link) and names_home(ram, link, head) and is_credible(ram, head.record) {
+      nodes.has(head)
+    }
+  } by {
+    prove survey.leads_to(ram, link.record, head.record)
+  }
+
+  prove every link: Node, head: Node {
+    if nodes.has(link)
+        and refers(ram, link.record, :inbox, head.record)
+        and is_credible(ram, head.record) {
       nodes.has(head)
     }
   } by {

@@ -24,9 +24,12 @@ pub data Piece {
 
 pub fn Piece.is_floating(self) -> Bool { @after is none and @before is none }
 
+// Whether its links show that it was on a list, even if they don't show which.
+pub fn Piece.is_on_some_list(self) -> Bool { @list is not none or @members.size > 1 }
+
 // `pieces` has positions in Lists.pieces: the one that starts the list, then the floating ones,
 // whose order isn't known, and then the one that ends it. A complete list is a ring with no gap.
-pub data Listing { pieces: List<Int> = [], size: Int = 0, is_complete: Bool = false }
+pub data Listing { pieces: List<Int> = [], size: Size = 0, is_complete: Bool = false }
 
 pub type Lists {
   pub readonly pieces: List<Piece>,
@@ -494,7 +497,7 @@ fn usage_of(
   if link.record.kind is :timer and timers.is_complete { :spare } else { :unsettled }
 }
 
-fn is_filled_in(ram: Ram, message: Record) -> Bool {
+pub fn is_filled_in(ram: Ram, message: Record) -> Bool {
   require message.kind is :message
   claim result == holds_data(ram, message)
 

@@ -1,15 +1,16 @@
 // Finds contradictions in what the records say was happening, by the rules in KERNEL.md.
 import ./details
+import ./gap_checks { Hidden }
 import ./graph { Graph }
 import ./layout { Field, Node, Record }
-import ./lists { Lists }
+import ./lists { Lists, is_filled_in }
 import ./order_checks
 import ./pointers
 import ./ram { Ram, hex }
 import ./states { Task }
 
 pub fn contradictions(ram: Ram, tasks: [Task], graph: Graph, lists: Lists) -> List<Text> {
-  proved require graph.has_all_heads(ram) and lists.covers(graph)
+  proved require graph.has_all_heads(ram) and graph.has_all_inboxes(ram) and lists.covers(graph)
   proved require every task in tasks { task.record.kind is :task }
   claim never panics
 
@@ -37,15 +38,17 @@ pub fn contradictions(ram: Ram, tasks: [Task], graph: Graph, lists: Lists) -> Li
         :message if is_unlinked and piece.usage is :in_use => {
           out.push("{record.label(ram)} is on no list, but its fields aren't 0 as a free one's are")
         }
-        :timer if piece.list is not none => check_not_overdue(edit out, ram, record, :due)
-        :message if piece.list is not none => check_sent(edit out, ram, record)
+        :timer if piece.is_on_some_list() => check_not_overdue(edit out, ram, record, :due)
+        :message if piece.is_on_some_list() or is_filled_in(ram, record) =>
+          check_sent(edit out, ram, record)
         else => {}
       }
     }
   }
 
+  hidden = gap_checks.check(edit out, ram, graph, lists)
   for head, _ in lists.by_head {
-    if head.role is :messages { check_queue(edit out, ram, lists, head) }
+    if head.role is :messages { check_queue(edit out, ram, lists, hidden, head) }
   }
 
   out + order_checks.contradictions(ram, graph, lists)
@@ -111,10 +114,11 @@ fn check_sent(edit out: List<Text>, ram: Ram, message: Record) {
   }
 }
 
-fn check_queue(edit out: List<Text>, ram: Ram, lists: Lists, head: Node) {
+fn check_queue(edit out: List<Text>, ram: Ram, lists: Lists, hidden: Hidden, head: Node) {
   queue = head.record
   messages = lists.least_size(ram, head)
-  waiters = lists.least_size(ram, Node { record: queue, role: :waiters })
+  waiting = Node { record: queue, role: :waiters }
+  waiters = max(lists.least_size(ram, waiting), lists.by_head[waiting].size + hidden.count(waiting))
   holds = "{queue.label(ram)} has {messages.with_noun("message", "messages")}"
   if queue.get(ram, :capacity) is some(capacity) and messages > capacity {
     out.push("{holds}, but its capacity is {capacity}")
