@@ -44,9 +44,10 @@ pub spec fn Witnesses.are_in(self, graph: Graph) -> Bool {
 // Whether the kernel, the home and the state word say just what their words in the image do.
 spec fn Witnesses.are_read_from(self, ram: Ram, task: Record) -> Bool {
   link = Node { record: task, role: :task_link }
-  (every current: Record {
-    if is_current_task(ram, current) { @is_current == (current == task) }
-  })
+  (@is_current == true) == is_current_task(ram, task)
+    and (@is_current == false)
+      == (ram.word(ram.extent.start + 20) == 0
+        or any other: Record { other != task and is_current_task(ram, other) })
     and (every head: Node {
       (@home == head)
         == (pointers.names_home(ram, link, head) and pointers.is_credible(ram, head.record))
