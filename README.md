@@ -8,7 +8,7 @@ Build it with `stet release -o out/autopsy`, and try the sample:
 
 - The image is a raw dump of RAM, from its first byte. `--base ADDRESS` gives that byte's address, which is 0x20000000 by default.
 - `--overwritten START..END` names what startup code wrote, such as .data, .bss and its own stack. Take the addresses from the linker map. They're hex, and END isn't included. Repeat the option for each region. If nothing was overwritten, give an empty one, such as `0x20000000..0x20000000`.
-- The exit code is 0 if the records agree, 1 if there are contradictions, 2 if the input can't be used, and 3 if output was lost.
+- The exit code is 0 if no contradiction is found, 1 if any is, 2 if the input can't be used, and 3 if output was lost.
 
 ## Reading the report
 This is part of [the sample's report](examples/sprayer.txt), which also has each list, pending message and timer.
@@ -56,7 +56,7 @@ These hold for every image, however damaged.
 - **Mending neither gives up nor guesses.** One undisputed direction in the image is always enough. A repair passes over a rival only if that rival is linked both ways somewhere else.
 - **No task appears twice, or is left out.** Each task that's found has one row, with its label and its likely state. Each task, timer and message gets one line in all the lists together, counting the stopped and the unplaced, except that a message that's taken to be free gets none.
 - **Lists are rebuilt from evidence.** A chain that's linked to a head goes on that head's list. Any other goes on none, or on a list that has a gap and that one of the chain's homes names. A list is taken to be complete exactly when its mended ring closes, and then it has only that ring.
-- **Timers and messages are judged by the rules above.** That includes finding which have no trace of a list. One that's on a list is shown there with its details, and never as free or stopped. One that's in doubt is worded as `may be free` or `stopped, or else …`.
+- **Timers and messages are judged by the rules above.** That includes finding which have no trace of a list. One that's on a list is shown there with its details, and never as free or stopped. One that's in doubt is worded as `may be free` or `stopped, or else …`. A message with a surviving field that isn't 0 is never taken to be free.
 - **A task's state has evidence.** It's never given a state whose list isn't named by the kernel's current task, by the list that it was placed on, or by its surviving home or state word. If the kernel's pointer to its current task survives and is believed, that task is taken to be running, and no other is.
 - **The command can't panic,** whatever its image and arguments. Loading the image, examining it and wording the report always end.
 
@@ -74,9 +74,11 @@ These hold if the kernel was healthy, whatever was overwritten.
 ## What's only tested
 - That overwriting alone never causes a contradiction, a wrong state, an invented record, or a wrong member of a list that has a gap.
 - Which list most of a chain's homes name, the order of a list's pieces, and which evidence wins when a task's disagrees.
-- Finding contradictions. There's an example of each.
+- Finding contradictions. There's an example of each. Some that only follow from weighing several unplaced records together aren't found.
 - The summary, the lists' headings and gaps, the `[repaired]` marks, the `stopped:` lines' wording, a task's other columns, reading the options, and writing the report out with its exit code.
 
 The tests generate healthy kernels, overwrite them, and compare the printed summary, each task's row, and each list, timer and message with what was really there. They work out the expected text without the command's code. They also tangle the lists, and check in the printed report that each task appears once, and that each repair's support is really in the image.
+
+Other tests plant a fault. With nothing overwritten, the report has to have a contradiction just when a separate statement of KERNEL.md's rules is broken. With overwriting, a report that has none has to read as a healthy kernel's.
 
 The whole image and the whole report are held in memory. By hand, 4 GiB with 2,000 tasks took 3 seconds, and with 4 million tasks it took 21 seconds and about 6 GiB. An image in which every word is a seal costs far more for its size: 2 MiB took 4 seconds and about 1 GiB.
