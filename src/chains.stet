@@ -38,7 +38,6 @@ pub fn split(links: [Mended], is_head: [Bool]) -> List<List<Int>> {
 
   var chains = List<List<Int>>(), is_taken = copy is_head
   for node in 0..links.size {
-    invariant chains.sum(chain => chain.size) <= is_taken.count(taken => taken)
     invariant every other in 0..node { is_taken[other] or not is_end(links, is_head, other, :prev) }
     invariant is_taken_in_order(links, is_head, is_taken)
 
@@ -57,7 +56,6 @@ pub fn split(links: [Mended], is_head: [Bool]) -> List<List<Int>> {
       Int(is_taken[other]) == Int(is_head[other]) + times_in(chains, other)
     }
 
-    invariant every other in 0..links.size { is_taken[other] or not is_head[other] }
     invariant chains.sum(chain => chain.size) <= is_taken.count(taken => taken)
     invariant every other in 0..links.size {
       is_taken[other] or not is_end(links, is_head, other, :prev)

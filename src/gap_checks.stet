@@ -85,8 +85,6 @@ fn shared_waiters(ram: Ram, graph: Graph, tasks: [Record]) -> List<Node>? {
 
   var shared: Node? = none
   for task in tasks {
-    invariant if shared is some(head) { graph.has(head) and head.is_head() }
-
     match pointers.follow(ram, task, :inbox) {
       :lost | :wild(_) => {}
       :null => return []

@@ -143,16 +143,6 @@ pub fn Graph.of(ram: Ram, records: [Record]) -> Graph {
     prove survey.leads_to(ram, link.record, head.record)
   }
 
-  prove every link: Node, head: Node {
-    if nodes.has(link)
-        and refers(ram, link.record, :inbox, head.record)
-        and is_credible(ram, head.record) {
-      nodes.has(head)
-    }
-  } by {
-    prove survey.leads_to(ram, link.record, head.record)
-  }
-
   found = read_pointers(ram, nodes)
   graph = Graph { nodes, links: mend.mend(found) }
   prove every number: Int, side: Side, other: Int {

@@ -240,10 +240,6 @@ fn number_members(pieces: [Piece], graph: Graph) -> List<Int?> {
 
   var numbers: List<Int?> = List.filled(graph.links.size, none)
   for number, piece in pieces {
-    prove every node in 0..graph.links.size {
-      times_in(pieces[..number], node) + piece.members.count_of(node) <= 1
-    }
-
     spec earlier = numbers
     for at, member in piece.members {
       invariant numbers.size == earlier.size
