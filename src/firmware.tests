@@ -27,6 +27,10 @@ pub fn Firmware.set(edit self, address: Int, value: Int) {
   @bytes.store_le32(address - @base, u32.wrap(value))
 }
 
+pub fn Firmware.paint(edit self, start: Int, end: Int, byte: u8 = 0x5a) {
+  @bytes[start - @base..end - @base].fill(byte)
+}
+
 fn Firmware.allocate(edit self, tag: Int, size: Int) -> Int {
   address = @next_free
   @next_free += size

@@ -1,6 +1,6 @@
 // These tests run the real main on a simulated machine.
 import server/scenarios { CommandResult, run_command }
-import ./firmware { Firmware }
+import ./firmware { Firmware, ram_start }
 
 fn run_on(image: [u8], arguments: Str) -> CommandResult {
   var result = CommandResult {}
@@ -95,4 +95,32 @@ test "the README's example" with scenarios {
 test "the sample's free message isn't said to be sent when its start is wiped" with scenarios {
   expect run_on(sample_image, "ram.bin --overwritten 0x20000268..0x20000278").stdout
     .contains("\nNot placed on any list\n  1 message\n    message@20000268: may be free\n\n")
+}
+
+fn run_after_reset(board: Firmware, overwritten: [(Int, Int)]) -> CommandResult {
+  options = overwritten.map(((start, end)) => "--overwritten {hex(start)}..{hex(end)}")
+  run_on(board.bytes, "ram.bin --base {hex(board.base)} {options.join(" ")}")
+}
+
+// At 0x2006cbec, a word of 0x5a bytes equals a task's closing seal.
+test "painting a healthy kernel's spare RAM doesn't invent a task" with scenarios {
+  var board = Firmware.new(512 * 1024)
+  for number in 0..8 { board.add_task("task{number}", :ready) }
+  board.paint(board.next_free, ram_start + board.bytes.size)
+  result = run_after_reset(board, [(ram_start, ram_start)])
+  expect result.stdout.lines()[1] == "Found 8 tasks, 0 timers, 0 queues, 0 messages."
+  expect result.exit_code == 0 and result.stdout.ends_with("""
+
+    Stray seals
+      0x2006cbec matches a task's closing seal
+
+    Contradictions
+      none
+
+    """)
+}
+
+test "an image with only a stray seal is refused" with scenarios {
+  expect run_on([0x5a; 256], "ram.bin --base 2006cb00 --overwritten 2006cb00..2006cb00")
+    == refusal("none of the kernel's records survives: check --base and --overwritten")
 }
