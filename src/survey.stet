@@ -31,6 +31,16 @@ pub spec fn leads_to(ram: Ram, record: Record, other: Record) -> Bool {
       or any node: Node { node.record == record and links_to(ram, node, other) })
 }
 
+// Whether a record's own words show that it's there, even if nothing points at it. Any data can
+// equal one seal by chance, so that isn't enough if the other is broken.
+pub spec fn is_self_evident(ram: Ram, record: Record) -> Bool {
+  record.is_sealed(ram)
+    and (record.kind is :kernel
+      or not record.has_broken_seal(ram)
+      or (any other: Record { leads_to(ram, record, other) })
+      or (record.kind is :task and ram.word(record.address + 28) is some(1..=5)))
+}
+
 // Whether the records include the kernel's, all are credible, and no pointer leads out of them.
 pub spec fn is_closed(records: [Record], ram: Ram) -> Bool {
   records.has(layout.kernel(ram))
@@ -62,7 +72,7 @@ pub fn find_records(ram: Ram) -> List<Record> fails NoRecords {
   claim if succeeds {
     every record in result {
       record.kind is :kernel
-        or record.is_sealed(ram)
+        or is_self_evident(ram, record)
         or any other in result { leads_to(ram, other, record) }
     }
   }
