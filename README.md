@@ -8,6 +8,7 @@ Build it with `stet release -o out/autopsy`, and try the sample:
 
 - The image is a raw dump of RAM, from its first byte. `--base ADDRESS` gives that byte's address, which is 0x20000000 by default.
 - `--overwritten START..END` names what startup code wrote, such as .data, .bss and its own stack. Take the addresses from the linker map. They're hex, and END isn't included. Repeat the option for each region. If nothing was overwritten, give an empty one, such as `0x20000000..0x20000000`.
+- What's past the end of a short dump doesn't count as overwritten, so pointers into it are contradictions. Pad such a dump to the size of RAM, and name the padding as overwritten.
 - The exit code is 0 if no contradiction is found, 1 if any is, 2 if the input can't be used, and 3 if output was lost.
 
 ## Reading the report
@@ -47,11 +48,27 @@ A timer or message leaves no trace of a list if its next, prev and home are all 
 - `may be free` is a message whose surviving fields are all 0, as a free one's are. It could also have been pending.
 - `stopped, or else due …` is a timer that was either stopped, or armed and hidden by a gap in kernel.timers. The details hold only if it was armed.
 
+### Stray seals
+Any data can equal a seal by chance, as the paint in a stack or in spare RAM can. So if a task, timer, queue or message has one intact seal, and its other survives and is wrong, it's a record only if one of these bears it out:
+
+- A believed pointer in a found record leads to it. A pointer is believed if it leads to the kernel, or to a record that has an intact seal or has lost both.
+- One of its own pointers is believed. A queue's head that points at itself counts, and a pointer of 0 doesn't.
+- It's a task, and its state word survives and is 1 to 5.
+
+Otherwise the seal is *stray*. It isn't counted, and isn't a contradiction. It gets one line, in a section that's left out if there are none:
+
+    Stray seals
+      0x2006cbec matches a task's closing seal
+
+The kernel's seals are never stray, and nor is one whose other seal is overwritten or outside the image. An image with only stray seals is refused.
+
+The image can't always tell chance data from a smashed record. So chance data can still invent a record, and a badly smashed record may show only as a stray seal.
+
 ## What's proved
 These hold for every image, however damaged.
 
 - **Overwritten bytes are never evidence.** Two images that differ only in those bytes load as the same value, which is all that the rest of the program is given. Reading a byte or a word gives nothing exactly when part of it is overwritten or outside the image, and otherwise gives what the dump holds there.
-- **No surviving record is missed.** Every record with an intact seal is found, if it's in a place that KERNEL.md allows, and so is every record that a believed pointer in a found one leads to. Apart from the kernel's, each found record has such a seal or such a pointer.
+- **Records are found by the rule above.** A record with an intact seal, in a place that KERNEL.md allows, is found if its other seal isn't wrong, or if its own pointers or state word bear it out. So is every record that a believed pointer in a found one leads to. Apart from the kernel's, each found record is one of these.
 - **Every repair has its support.** Each link is either the node's own surviving pointer in the image, or is marked with one there that leads back to that node. The two directions always agree. Each repair gets one line, and the address that ends the line is where the supporting pointer survives.
 - **Mending neither gives up nor guesses.** One undisputed direction in the image is always enough. A repair passes over a rival only if that rival is linked both ways somewhere else.
 - **No task appears twice, or is left out.** Each task that's found has one row, with its label and its likely state. Each task, timer and message gets one line in all the lists together, counting the stopped and the unplaced, except that a message that's taken to be free gets none.

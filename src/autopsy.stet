@@ -1,16 +1,17 @@
 // Runs each stage of the examination.
 import ./graph { Graph }
 import ./healthy
-import ./layout { Record }
+import ./layout { Record, SealWord }
 import ./lists { Lists, holds_data }
 import ./ram { Ram }
 import ./state_checks
 import ./states { Task }
 import ./structure_checks
-import ./survey
+import ./survey { Survey, is_self_evident }
 
 pub data Findings {
   records: List<Record>,
+  strays: List<SealWord>,
   graph: Graph,
   lists: Lists,
   tasks: List<Task>,
@@ -35,11 +36,11 @@ pub fn examine(ram: Ram) -> Findings {
   claim terminates
   claim if succeeds { result.fit_together(ram) }
 
-  // No task is assessed twice, and none that has a seal is left out.
+  // No task is assessed twice, and none that its own words bear out is left out.
   claim if succeeds {
     every record: Record {
       times = result.tasks.map(task => task.record).count_of(record)
-      times <= 1 and if record.kind is :task and record.is_sealed(ram) { times == 1 }
+      times <= 1 and if record.kind is :task and is_self_evident(ram, record) { times == 1 }
     }
   }
 
@@ -64,12 +65,12 @@ pub fn examine(ram: Ram) -> Findings {
     healthy.has_true_complete_lists(ram, result.graph, result.lists)
   }
 
-  records = survey.find_records(ram)
+  Survey { records, strays } = survey.find_records(ram)
   graph = Graph.of(ram, records)
   lists = Lists.of(ram, graph)
   proof healthy.findings_are_true(ram, graph, lists)
   tasks = states.assess(ram, records, graph, lists)
   contradictions = structure_checks.contradictions(ram, records, graph, lists)
     + state_checks.contradictions(ram, tasks, graph, lists)
-  Findings { records, graph, lists, tasks, contradictions }
+  Findings { records, strays, graph, lists, tasks, contradictions }
 }

@@ -103,7 +103,19 @@ fn Scene.is_sealed(self, record: Int, tag: Int) -> Bool {
   [record, record + @records[record].1 - 4].all(seal => @get(seal) == tag ^ seal)
 }
 
-// Whether everything that KERNEL.md says of a healthy kernel holds.
+// Whether a timer or a message is known only by one seal, since its other is broken, it's on no
+// list and it points at nothing.
+fn Scene.is_stray(self, record: Int) -> Bool {
+  (tag, pointer) = match @records[record].0 {
+    :timer => (0x91CC_70CA, 36)
+    :message => (0xE5A9_6E12, 16)
+    else => return false
+  }
+
+  not @is_sealed(record, tag) and [4, 8, 12, pointer].all(at => @get(record + at) == 0)
+}
+
+// Whether everything that KERNEL.md says of a healthy kernel holds, leaving out what's stray.
 fn Scene.is_healthy(self) -> Bool {
   var list_of = Map<Int, Int>()
   for kind in Kind.all {
@@ -113,7 +125,7 @@ fn Scene.is_healthy(self) -> Bool {
     }
   }
 
-  @records.keys().all(record => {
+  @records.keys().filter(record => not @is_stray(record)).all(record => {
     list = list_of.get(record)
     is_unlinked = [4, 8, 12].all(at => @get(record + at) == 0)
     match @records[record].0 {
@@ -143,6 +155,8 @@ test "with nothing overwritten, there's a contradiction just when KERNEL.md is b
     plant_fault(edit scene, edit rng)
     report = report_on(scene.board, []) else panic("a seal survives")
     expect finds_nothing(report) == scene.is_healthy()
+    expect report.contains("\nStray seals\n")
+      == scene.records.keys().any(record => scene.is_stray(record))
   }
 }
 

@@ -71,6 +71,19 @@ pub table Role | owner: Kind | offset: Offset | member: Kind {
   message_link | :message    | 4              | :message
 }
 
+// The values of a task's state word, and the sort of list that goes with each.
+pub table StateWord | value: u32 | list: Role {
+  running           | 1          | :ready
+  ready             | 2          | :ready
+  sleeping          | 3          | :sleeping
+  waiting           | 4          | :waiters
+  suspended         | 5          | :suspended
+}
+
+pub fn StateWord.of(value: u32) -> StateWord? {
+  StateWord.all.first_where(word => word.value == value)
+}
+
 pub data Node { record: Record, role: Role } where role.owner == record.kind
 
 pub table Side | offset: Offset {
@@ -160,6 +173,17 @@ pub spec fn Record.is_well_placed(self, ram: Ram) -> Bool {
 
 pub spec fn Record.is_sealed(self, ram: Ram) -> Bool {
   @is_well_placed(ram) and @has_intact_seal(ram)
+}
+
+// The word at one end of a record.
+pub data SealWord { record: Record, address: Int }
+
+// Whether it survives as it should be, in a place that KERNEL.md allows.
+pub spec fn SealWord.is_intact(self, ram: Ram) -> Bool {
+  @record.is_well_placed(ram)
+    and (@address == @record.address or @address == @record.address + @record.kind.size - 4)
+    and ram.word(@address) is some(word)
+    and word ^ u32.wrap(@address) == @record.kind.tag
 }
 
 // Returns the record of this kind at an address, if the kernel could have put one there.

@@ -3,7 +3,7 @@ import unicode
 import ./autopsy { Findings }
 import ./details
 import ./graph { Graph }
-import ./layout { Kind, Node, Record, Side }
+import ./layout { Kind, Node, Record, SealWord, Side }
 import ./lists { Piece }
 import ./mend { Slot }
 import ./pages { Page }
@@ -65,6 +65,10 @@ fn compose(ram: Ram, findings: Findings) -> Page {
     "Repaired links",
     (edit body) => add_repairs(edit body, ram, findings.graph),
   )
+  if not findings.strays.is_empty() {
+    add_section(edit out, "Stray seals", (edit body) => add_strays(edit body, findings.strays))
+  }
+
   add_section(edit out, "Contradictions", (edit body) => {
     for contradiction in findings.contradictions { body.add("  {contradiction}\n") }
   })
@@ -399,4 +403,11 @@ fn add_repair(edit out: Page, ram: Ram, graph: Graph, slot: Slot, support: Slot)
       + ", supported by {graph.slot_label(ram, support)}"
       + " at {hex(supporter.address() + support.side.offset)}\n",
   )
+}
+
+fn add_strays(edit out: Page, strays: [SealWord]) {
+  for seal in strays {
+    end = if seal.address == seal.record.address { "opening" } else { "closing" }
+    out.add("  {hex(seal.address)} matches a {seal.record.kind.name}'s {end} seal\n")
+  }
 }

@@ -1,27 +1,14 @@
-// Finds the surviving records, in one pass over the image.
+// Finds the surviving seals, in one pass over the image.
 must not panic
 
-import ./layout { Kind, Record, record_alignment }
+import ./layout { Kind, Record, SealWord, record_alignment }
 import ./ram { Ram }
 
-// Returns a record for each intact seal, so a record that has both comes twice.
-pub fn sealed_records(ram: Ram) -> List<Record> {
-  claim every record in result { record.is_sealed(ram) }
-  claim every record: Record {
-    if record.is_sealed(ram) { result.has(record) }
-  }
+// Returns each intact seal, in order of its own address.
+pub fn intact_seals(ram: Ram) -> List<SealWord> {
+  claim every seal: SealWord { result.has(seal) == seal.is_intact(ram) }
 
-  seals = find_seals(ram)
-  prove every record: Record {
-    if record.is_sealed(ram) {
-      any address in seals { sealed_at(ram, address) == record }
-    }
-  } by {
-    prove (seals.has(record.address) and sealed_at(ram, record.address) == record)
-      or (seals.has(record.end() - 4) and sealed_at(ram, record.end() - 4) == record)
-  }
-
-  seals.filter_map(address => sealed_at(ram, address))
+  find_seals(ram).filter_map(address => seal_at(ram, address))
 }
 
 // Returns the address of each surviving word that looks like a seal.
@@ -45,11 +32,13 @@ inline fn is_tag(value: u32) -> Bool {
 }
 
 // Every record's size is a multiple of its alignment, so a seal's address says which end it is.
-fn sealed_at(ram: Ram, address: Int) -> Record? {
-  claim if result is some(record) { record.is_sealed(ram) }
+fn seal_at(ram: Ram, address: Int) -> SealWord? {
+  claim every seal: SealWord {
+    (result == seal) == (seal.address == address and seal.is_intact(ram))
+  }
 
   tag = (try ram.word(address)) ^ u32.wrap(address)
   kind = try Kind.all.first_where(kind => kind.tag == tag)
   start = if address % record_alignment == 0 { address } else { address + 4 - kind.size }
-  Record.placed(ram, kind, start)
+  SealWord { record: try Record.placed(ram, kind, start), address }
 }

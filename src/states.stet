@@ -1,22 +1,9 @@
 // Works out what each task was most likely doing.
 import ./graph { Graph }
-import ./layout { Node, Record, Role }
+import ./layout { Node, Record, Role, StateWord }
 import ./lists { Lists }
 import ./pointers
 import ./ram { Ram }
-
-// The values of a task's state word, and the sort of list that goes with each.
-pub table StateWord | value: u32 | list: Role {
-  running           | 1          | :ready
-  ready             | 2          | :ready
-  sleeping          | 3          | :sleeping
-  waiting           | 4          | :waiters
-  suspended         | 5          | :suspended
-}
-
-pub fn StateWord.of(value: u32) -> StateWord? {
-  StateWord.all.first_where(word => word.value == value)
-}
 
 pub table State | text: Str          | list: Role? {
   running       | "running"          | :ready

@@ -1,8 +1,12 @@
 // Lists the records that the image gives evidence of.
-import ./layout { Field, Kind, Node, Record, Role, Side }
+import ./layout { Field, Kind, Node, Record, Role, SealWord, Side, StateWord }
 import ./pointers { is_credible, names_home, points, refers }
 import ./ram { Ram }
 import ./scan
+
+// `records` has each record once. `strays` has the intact seals that belong to none of them. Both
+// are in order of address.
+pub data Survey { records: List<Record>, strays: List<SealWord> }
 
 pub type NoRecords {}
 
@@ -50,44 +54,59 @@ pub spec fn is_closed(records: [Record], ram: Ram) -> Bool {
     }
 }
 
-// Returns each record once, in order of address. That includes those whose seals were both
-// overwritten, if a surviving pointer leads to them.
-pub fn find_records(ram: Ram) -> List<Record> fails NoRecords {
+// The records include those whose seals were both overwritten, if a surviving pointer leads to
+// them.
+pub fn find_records(ram: Ram) -> Survey fails NoRecords {
   claim if succeeds {
-    every record in result { result.count(other => other == record) == 1 }
+    every record in result.records { result.records.count(other => other == record) == 1 }
   }
 
-  claim if succeeds { is_closed(result, ram) }
+  claim if succeeds { is_closed(result.records, ram) }
 
-  // No record that has a seal is left out, and an image is refused only if there's none.
+  // No record that shows itself is left out, and an image is refused only if there's none.
   claim every record: Record {
-    if record.is_sealed(ram) { succeeds and result.has(record) }
+    if is_self_evident(ram, record) { succeeds and result.records.has(record) }
   }
 
   claim if succeeds {
-    any record in result { record.is_sealed(ram) }
+    any record in result.records { record.is_sealed(ram) }
   }
 
   // No record is made up.
   claim if succeeds {
-    every record in result {
+    every record in result.records {
       record.kind is :kernel
         or is_self_evident(ram, record)
-        or any other in result { leads_to(ram, other, record) }
+        or any other in result.records { leads_to(ram, other, record) }
     }
   }
 
-  sealed = scan.sealed_records(ram)
-  if sealed.is_empty() { fail NoRecords {} }
-
+  seals = scan.intact_seals(ram)
   var records = Set<Record>()
   records.add(layout.kernel(ram))
-  records.extend(sealed)
-  prove records.has(sealed[0]) and sealed[0].is_sealed(ram)
+  for seal in seals {
+    if needs_no_pointer_to_it(ram, seal.record) { records.add(seal.record) }
+  }
+
+  // Even a kernel with no seal may point at a record, so only now is it known what's stray.
   follow_pointers(edit records, ram)
-  sorted = by_address(records)
-  prove sorted.has(sealed[0])
-  sorted
+  strays = seals.filter(seal => not records.has(seal.record))
+  if strays.size == seals.size { fail NoRecords {} }
+  Survey { records: by_address(records), strays }
+}
+
+fn needs_no_pointer_to_it(ram: Ram, record: Record) -> Bool {
+  proved require record.is_sealed(ram)
+  claim result == is_self_evident(ram, record)
+
+  is_broken = record.opening_seal(ram) is :broken or record.closing_seal(ram) is :broken
+  if record.kind is :kernel or not is_broken { return true }
+  var targets = Set<Record>()
+  add_targets(edit targets, ram, record)
+  not targets.is_empty()
+    or (record.kind is :task
+      and record.get(ram, :state) is some(value)
+      and StateWord.of(value) is not none)
 }
 
 fn by_address(take records: Set<Record>) -> List<Record> {

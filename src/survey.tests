@@ -1,6 +1,8 @@
 import ./firmware { Firmware, ram_start }
 
-fn labels(ram: Ram) -> Text { find_records(ram).map(record => record.label(ram)).join(" ") }
+fn labels(ram: Ram) -> Text {
+  find_records(ram).records.map(record => record.label(ram)).join(" ")
+}
 
 test "each kind of record is found, once" {
   var board = Firmware.new(512)

@@ -7,29 +7,46 @@ import os, struct, subprocess, sys, time
 size = int(sys.argv[1] if sys.argv[1:] else 512) << 10
 TASK, MESSAGE = 0x7A5C91B6, 0xE5A96E12
 
-# A task opens at each multiple of 8, and a message closes in the word after it.
-with open("ram.bin", "wb") as image:
-    for at in range(0, size, 8):
-        image.write(struct.pack("<2I", TASK ^ at, MESSAGE ^ (at + 4)))
 
-started = time.time()
-command = [os.environ["PROGRAM"], "ram.bin", "--base", "0", "--overwritten", "0..48"]
-run = subprocess.run(command, stdout=subprocess.PIPE, text=True, timeout=120)
-print(f"{size >> 10} KiB of seals took {time.time() - started:.2f} s")
+def run_on(tag_at):
+    with open("ram.bin", "wb") as image:
+        image.write(b"".join(struct.pack("<I", tag_at(at) ^ at) for at in range(0, size, 4)))
 
-tasks, messages = range(72, size, 8), range(72, size - 32, 8)
-assert run.returncode == 1, run.returncode
-assert f"Found {len(tasks):,} tasks, 0 timers, 0 queues, {len(messages):,} messages." in run.stdout
+    started = time.time()
+    command = [os.environ["PROGRAM"], "ram.bin", "--base", "0", "--overwritten", "0..48"]
+    run = subprocess.run(command, stdout=subprocess.PIPE, text=True, timeout=120)
+    print(f"{size >> 10} KiB of seals took {time.time() - started:.2f} s")
+    assert run.returncode == 1, run.returncode
+    return run.stdout
 
 
 def addresses(lines):
     return sorted(int(line.split()[0].rstrip(":").rsplit("@", 1)[1], 16) for line in lines)
 
 
-def section(title):
-    return run.stdout.split(f"\n{title}\n")[1].split("\n\n")[0].splitlines()
+def section(report, title):
+    return report.split(f"\n{title}\n")[1].split("\n\n")[0].splitlines()
 
 
-assert addresses(section("Tasks")[1:]) == list(tasks)
-unplaced = [line for line in section("Not placed on any list") if line.startswith("    ")]
-assert addresses(unplaced) == sorted([*tasks, *messages])
+def check_records(report, tasks, messages):
+    assert f"Found {len(tasks):,} tasks, 0 timers, 0 queues, {len(messages):,} messages." in report
+    assert addresses(section(report, "Tasks")[1:]) == list(tasks)
+    unplaced = [line for line in section(report, "Not placed on any list") if line[:4] == "    "]
+    assert addresses(unplaced) == sorted([*tasks, *messages])
+
+
+# A task or a message opens at each multiple of 8, and has both its seals. Their sizes differ by 16,
+# so a closing seal's address shows which of them it ends.
+report = run_on(lambda at: TASK if at % 16 in (0, 4) else MESSAGE)
+check_records(report, tasks=range(80, size, 16), messages=range(72, size, 16))
+assert "Stray seals" not in report
+
+# A task opens at each multiple of 8, and a message closes in the word after it. So each seal is
+# stray, apart from those of the tasks that run past the image's end.
+report = run_on(lambda at: MESSAGE if at % 8 else TASK)
+check_records(report, tasks=range(size - 48, size, 8), messages=[])
+strays = [(at, "task's opening") for at in range(72, size - 48, 8)]
+strays += [(at, "message's closing") for at in range(108, size, 8)]
+assert section(report, "Stray seals") == [
+    f"  0x{at:08x} matches a {end} seal" for at, end in sorted(strays)
+]
