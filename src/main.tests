@@ -1,6 +1,6 @@
 // These tests run the real main on a simulated machine.
 import server/scenarios { CommandResult, run_command }
-import ./firmware { Firmware, ram_start }
+import ./firmware { Firmware, TaskState, ram_start }
 
 fn run_on(image: [u8], arguments: Str) -> CommandResult {
   var result = CommandResult {}
@@ -123,4 +123,160 @@ test "painting a healthy kernel's spare RAM doesn't invent a task" with scenario
 test "an image with only a stray seal is refused" with scenarios {
   expect run_on([0x5a; 256], "ram.bin --base 2006cb00 --overwritten 2006cb00..2006cb00")
     == refusal("none of the kernel's records survives: check --base and --overwritten")
+}
+
+const small_start = 0x2006_7f00
+const nav_at = 0x2006_80c8
+const gps_at = 0x2006_81c8
+
+// A kernel whose own record is then overwritten, with nav running and gps asleep.
+fn small_kernel(size: Size, gps_state: TaskState? = :sleeping) -> Firmware {
+  var board = Firmware.new(size, base: small_start, tick: 10_000)
+  board.next_free = nav_at
+  board.add_task("nav", :running, priority: 7)
+  board.next_free = gps_at
+  if gps_state is some(state) { board.add_task("gps", state, priority: 5) }
+  board
+}
+
+const kernel_record = (small_start, small_start + 72)
+
+// Returns the exit code, the counts, and what follows the repairs.
+fn outline(result: CommandResult) -> Text {
+  ending = result.stdout.cut_text("\nRepaired links\n").1?.cut_text("\n\n").1 else ""
+  "exit {result.exit_code}\n{result.stdout.lines()[1]}\n{ending.trim_end()}"
+}
+
+test "a stray seal gets one line, just before the contradictions" with scenarios {
+  var board = small_kernel(0x4d00)
+  board.paint(gps_at + 56, small_start + 0x4d00)
+  expect run_after_reset(board, [kernel_record]) == CommandResult {
+    stdout: """
+      RAM 0x20067f00..0x2006cc00, overwritten 0x20067f00..0x20067f48
+      Found 2 tasks, 0 timers, 0 queues, 0 messages.
+      At an unknown tick, nav@200680c8 was running.
+
+      Tasks
+        task          record  priority  likely state                   evidence          pending
+        nav@200680c8  whole   7         running                        links+home+state  no inbox
+        gps@200681c8  whole   5         sleeping, wakes at tick 10010  links+home+state  no inbox
+
+      Task lists
+        kernel.ready: 1, complete [next repaired] [prev repaired]
+          nav@200680c8
+        kernel.sleeping: 1, complete [next repaired] [prev repaired]
+          gps@200681c8
+        kernel.suspended: 0 found, count lost
+          (gap)
+
+      Pending messages
+        none
+
+      Timers
+        kernel.timers: 0 found, count lost
+          (gap)
+
+      Not placed on any list
+        none
+
+      Repaired links
+        kernel.ready.next -> nav@200680c8, supported by nav@200680c8.prev at 0x200680d0
+        kernel.ready.prev -> nav@200680c8, supported by nav@200680c8.next at 0x200680cc
+        kernel.sleeping.next -> gps@200681c8, supported by gps@200681c8.prev at 0x200681d0
+        kernel.sleeping.prev -> gps@200681c8, supported by gps@200681c8.next at 0x200681cc
+
+      Stray seals
+        0x2006cbec matches a task's closing seal
+
+      Contradictions
+        none
+
+      """,
+  }
+}
+
+test "a record's own pointer bears its seal out" with scenarios {
+  var board = small_kernel(512, none)
+  board.paint(nav_at + 28, nav_at + 56)
+  expect outline(run_after_reset(board, [kernel_record])) == """
+    exit 1
+    Found 1 task, 0 timers, 0 queues, 0 messages.
+    Contradictions
+      nav@200680c8 has a broken closing seal
+      nav@200680c8.inbox is 0x5a5a5a5a, where there's no queue
+      nav@200680c8.state is 0x5a5a5a5a, which is no state
+    """
+}
+
+test "a found record's pointer bears a seal out" with scenarios {
+  var board = small_kernel(768, :ready)
+  board.paint(gps_at, gps_at + 32)
+  expect outline(run_after_reset(board, [kernel_record])) == """
+    exit 1
+    Found 2 tasks, 0 timers, 0 queues, 0 messages.
+    Contradictions
+      ZZZZZZZZZZZZ@200681c8 has a broken opening seal
+      nav@200680c8.next is ZZZZZZZZZZZZ@200681c8, but ZZZZZZZZZZZZ@200681c8.prev is 0x5a5a5a5a
+      ZZZZZZZZZZZZ@200681c8.next is 0x5a5a5a5a, which is no node of a task list
+      ZZZZZZZZZZZZ@200681c8.prev is 0x5a5a5a5a, which is no node of a task list
+      ZZZZZZZZZZZZ@200681c8.home is 0x5a5a5a5a, which is no head of a task list
+      ZZZZZZZZZZZZ@200681c8.state is 0x5a5a5a5a, which is no state
+    """
+}
+
+test "a pointer of 0 bears nothing out, and stray seals hide no contradiction" with scenarios {
+  var board = small_kernel(768)
+  board.paint(gps_at, gps_at + 32)
+  board.next_free = 0x2006_7f80
+  timer = board.add_timer("failsafe", 0, none)
+  board.paint(timer + 44, timer + 48)
+  board.set(nav_at + 44, 0x2007_0040)
+  board.set(nav_at + 48, 0x2007_0020)
+  expect outline(run_after_reset(board, [kernel_record])) == """
+    exit 1
+    Found 1 task, 0 timers, 0 queues, 0 messages.
+    Stray seals
+      0x20067f80 matches a timer's opening seal
+      0x200681fc matches a task's closing seal
+
+    Contradictions
+      nav@200680c8 overflowed its stack: its stack pointer 0x20070020 is below its limit 0x20070040
+    """
+}
+
+test "a task's state word bears its seal out" with scenarios {
+  var board = small_kernel(768)
+  board.paint(gps_at, gps_at + 16)
+  expect outline(run_after_reset(board, [kernel_record])) == """
+    exit 1
+    Found 2 tasks, 0 timers, 0 queues, 0 messages.
+    Contradictions
+      gps@200681c8 has a broken opening seal
+      gps@200681c8.next is 0x5a5a5a5a, which is no node of a task list
+      gps@200681c8.prev is 0x5a5a5a5a, which is no node of a task list
+      gps@200681c8.home is 0x5a5a5a5a, which is no head of a task list
+    """
+}
+
+test "a seal whose other one is overwritten needs nothing more" with scenarios {
+  var board = small_kernel(768)
+  board.paint(gps_at, gps_at + 32, '.')
+  expect outline(run_after_reset(board, [kernel_record, (gps_at, gps_at + 32)])) == """
+    exit 0
+    Found 2 tasks, 0 timers, 0 queues, 0 messages.
+    Contradictions
+      none
+    """
+}
+
+test "a queue's head that points at itself bears its seal out" with scenarios {
+  var board = Firmware.new(120, base: 0x2006_34b0)
+  radio = board.add_queue("radio")
+  board.paint(radio + 44, radio + 48)
+  expect outline(run_after_reset(board, [(board.base, radio)])) == """
+    exit 1
+    Found 0 tasks, 0 timers, 1 queue, 0 messages.
+    Contradictions
+      radio@200634f8 has a broken closing seal
+    """
 }

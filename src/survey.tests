@@ -72,3 +72,28 @@ test "a pointer to surviving bytes, or to no possible place, makes no record" {
   board.set(ram_start + 20, ram_start + each(-56, 8, 128, 260, 512))
   expect labels(board.after_reset([(ram_start + 256, ram_start + 512)])) == "kernel"
 }
+
+test "a kernel with no seal still bears out the seal that it points at" {
+  var board = Firmware.new(256)
+  task = board.add_task("nav", :ready)
+  board.paint(task, task + 52)
+  unsealed = [(ram_start, ram_start + 4), (ram_start + 68, task)]
+  expect labels(board.after_reset(unsealed)) == "kernel ZZZZZZZZZZZZ@20000048"
+  expect find_records(board.after_reset([(ram_start, task)])) fails NoRecords {}
+}
+
+test "the kernel's seal is never stray" {
+  var board = Firmware.new(256)
+  start = ram_start + each(0, 4)
+  board.paint(start, start + 68)
+  survey = find_records(board.after_reset())
+  expect survey.records.size == 1 and survey.strays.is_empty()
+}
+
+test "an overwritten pointer or state word bears nothing out" {
+  var board = Firmware.new(256)
+  task = board.add_task("nav", :ready)
+  board.paint(task, task + 4)
+  survey = find_records(board.after_reset([(ram_start + 8, ram_start + 16), (task + 4, task + 29)]))
+  expect survey.records.size == 1 and survey.strays.map(seal => seal.address) == [task + 52]
+}
