@@ -4,6 +4,7 @@ import ./healthy
 import ./layout { Record, SealWord }
 import ./lists { Lists, holds_data }
 import ./ram { Ram }
+import ./scan
 import ./state_checks
 import ./states { Task }
 import ./structure_checks
@@ -35,6 +36,9 @@ pub fn examine(ram: Ram) -> Findings {
   claim never panics
   claim terminates
   claim if succeeds { result.fit_together(ram) }
+
+  // Whatever the seals are, no more than the limit of them are examined.
+  claim if succeeds { scan.seal_count(ram, ram.extent.end) <= 500_000 }
 
   // No task is assessed twice, and none that its own words bear out is left out.
   claim if succeeds {

@@ -4,6 +4,18 @@ must not panic
 import ./layout { Kind, Record, SealWord, record_alignment }
 import ./ram { Ram }
 
+// How many of the image's words before `end` are intact seals.
+pub spec fn seal_count(ram: Ram, end: Int) -> Int {
+  decreases end - ram.extent.start
+
+  if end <= ram.extent.start { return 0 }
+  seal_count(ram, end - 1) + Int(is_seal(ram, end - 1))
+}
+
+spec fn is_seal(ram: Ram, address: Int) -> Bool {
+  any seal: SealWord { seal.address == address and seal.is_intact(ram) }
+}
+
 // Returns each intact seal, in order of its own address.
 pub fn intact_seals(ram: Ram) -> List<SealWord> {
   claim every seal: SealWord { result.has(seal) == seal.is_intact(ram) }
