@@ -1,7 +1,7 @@
 # Notes
 
 ## Open questions
-- **Should there be a limit on the number of records?** There's none. An image that's crafted so that every word is a seal needs about 500 times its size in memory, so a large one would run out, despite rule 6.
+None.
 
 ## Rules that must always hold
 1. Bytes in the overwritten region are never used as evidence.
@@ -9,7 +9,7 @@
 3. No task appears twice, even when the damaged lists contain loops, and no surviving task is left out, though a badly smashed one may show only as a stray seal.
 4. A link is mended whenever one direction survives undisputed, and never by a guess between rivals.
 5. Overwriting alone never makes the report say something false: no contradiction, no wrong state and no invented record.
-6. No image, however damaged, crashes or hangs the command.
+6. No image crashes or hangs the command, however damaged it is and however many seals it has.
 7. If the kernel was healthy, then whatever was overwritten, the report never says outright that a free message was sent, that a stopped timer was due, or that an armed timer was stopped.
 8. A message or timer that's placed on a list is shown there with its details, and never as free or stopped.
 9. Every intact seal in an allowed place either belongs to a found record or is listed once as stray, and never both.

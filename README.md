@@ -9,6 +9,7 @@ Build it with `stet release -o out/autopsy`, and try the sample:
 - The image is a raw dump of RAM, from its first byte. `--base ADDRESS` gives that byte's address, which is 0x20000000 by default.
 - `--overwritten START..END` names what startup code wrote, such as .data, .bss and its own stack. Take the addresses from the linker map. They're hex, and END isn't included. Repeat the option for each region. If nothing was overwritten, give an empty one, such as `0x20000000..0x20000000`.
 - What's past the end of a short dump doesn't count as overwritten, so pointers into it are contradictions. Pad such a dump to the size of RAM, and name the padding as overwritten.
+- An image with more than 500,000 intact seals is refused. That counts each one that survives in a place that KERNEL.md allows, including stray ones and the kernel's.
 - The exit code is 0 if no contradiction is found, 1 if any is, 2 if the input can't be used, and 3 if output was lost.
 
 ## Reading the report
@@ -98,4 +99,4 @@ The tests generate healthy kernels, overwrite them, and compare the printed summ
 
 Other tests plant a fault. With nothing overwritten, the report has to have a contradiction just when a separate statement of KERNEL.md's rules is broken. With overwriting, a report that has none has to read as a healthy kernel's.
 
-The whole image and the whole report are held in memory. By hand, 4 GiB with 2,000 tasks took 3 seconds, and with 4 million tasks it took 21 seconds and about 6 GiB. An image in which every word is a seal costs far more for its size: 2 MiB took 4 seconds and about 1 GiB.
+The whole image and the whole report are held in memory. By hand, 4 GiB with 2,000 tasks took 3 seconds. Refusing 256 MiB of seals took 0.2 seconds, and 14 MiB beyond the image's own. The costliest image that was tried within the limit has 500,000 seals, whose records point at 2 million lost ones. It took 10 seconds and 2 GiB.

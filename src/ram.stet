@@ -140,28 +140,26 @@ pub proof fn reads_give_the_image(base: Start, image: List<u8>, regions: [Region
   }
 }
 
-// Returns the addresses of the surviving aligned words that pass a test, in order. The test is
-// given a word's address and its value.
-pub simd fn Ram.find_words(self, is_wanted: fn(u32, u32) -> Bool) -> List<Int> {
-  claim every address in result { @word(address) is not none }
-  claim every n in 0..@bytes.size / 4 {
-    if @is_match(n, is_wanted) { result.has(@extent.start + 4 * n) }
-  }
+// Returns the address of the first surviving aligned word that passes a test, starting at `from`.
+// The test is given a word's address and its value.
+pub simd fn Ram.find_word(self, from: Int, is_wanted: fn(u32, u32) -> Bool) -> Int? {
+  require @extent.start <= from <= @extent.end and from % 4 == 0
+  claim if result is some(address) { from <= address <= @extent.end - 4 and address % 4 == 0 }
+  claim @has_no_match(from, result else @extent.end, is_wanted)
 
-  var found = List<Int>()
-  for start in 0..@bytes.size by block_size {
+  for start in from - @extent.start..@bytes.size by block_size {
+    invariant @has_no_match(from, @extent.start + start, is_wanted)
+
     block = @bytes[start..min(start + block_size, @bytes.size)]
     first = @extent.start + start
-    spec done = start / 4
-    prove start == 4 * done
 
     // Most of RAM isn't records. This loop is vectorized, and rules out most blocks.
     var hits = u32(0)
     for i in 0..block.size / 4 {
-      invariant hits != 0 or @has_matches(done + i, found, is_wanted)
+      invariant hits != 0 or @has_no_match(from, first + 4 * i, is_wanted)
 
-      prove block.load_le32(4 * i) == @bytes.load_le32(4 * (done + i))
-      prove if @is_match(done + i, is_wanted) {
+      prove block.load_le32(4 * i) == @bytes.load_le32(start + 4 * i)
+      prove if @is_match(first + 4 * i, is_wanted) {
         is_wanted(u32.wrap(first) +% u32.wrap(4 * i), block.load_le32(4 * i))
       }
 
@@ -170,27 +168,26 @@ pub simd fn Ram.find_words(self, is_wanted: fn(u32, u32) -> Bool) -> List<Int> {
 
     if hits == 0 { continue }
     for i in 0..block.size / 4 {
-      invariant @has_matches(done + i, found, is_wanted)
+      invariant @has_no_match(from, first + 4 * i, is_wanted)
 
       address = first + 4 * i
       if is_wanted(u32.wrap(address), block.load_le32(4 * i)) and @survives(address, 4) {
-        found.push(address)
+        return address
       }
     }
   }
 
-  found
+  none
 }
 
-// Whether the image's nth word survives and passes a test.
-pub spec fn Ram.is_match(self, n: Int, is_wanted: fn(u32, u32) -> Bool) -> Bool {
-  address = @extent.start + 4 * n
-  @extent.has(address) and @word(address) is some(word) and is_wanted(u32.wrap(address), word)
+// Whether there's an aligned word at an address that survives and passes a test.
+pub spec fn Ram.is_match(self, address: Int, is_wanted: fn(u32, u32) -> Bool) -> Bool {
+  @extent.has(address)
+    and address % 4 == 0
+    and @word(address) is some(word)
+    and is_wanted(u32.wrap(address), word)
 }
 
-// Whether `found` has the address of each match among the first `count` words.
-spec fn Ram.has_matches(self, count: Int, found: [Int], is_wanted: fn(u32, u32) -> Bool) -> Bool {
-  every n in 0..min(count, @bytes.size / 4) {
-    if @is_match(n, is_wanted) { found.has(@extent.start + 4 * n) }
-  }
+pub spec fn Ram.has_no_match(self, from: Int, to: Int, is_wanted: fn(u32, u32) -> Bool) -> Bool {
+  every address in from..to { not @is_match(address, is_wanted) }
 }

@@ -4,6 +4,16 @@ must not panic
 import ./layout { Kind, Record, SealWord, record_alignment }
 import ./ram { Ram }
 
+const max_seals = 500_000
+
+pub type TooManySeals {}
+
+pub TooManySeals is Shown {
+  fn text(self) -> Text {
+    "the image has too many seals: the limit is {max_seals.with_commas()}"
+  }
+}
+
 // How many of the image's words before `end` are intact seals.
 pub spec fn seal_count(ram: Ram, end: Int) -> Int {
   decreases end - ram.extent.start
@@ -16,27 +26,39 @@ spec fn is_seal(ram: Ram, address: Int) -> Bool {
   any seal: SealWord { seal.address == address and seal.is_intact(ram) }
 }
 
-// Returns each intact seal, in order of its own address.
-pub fn intact_seals(ram: Ram) -> List<SealWord> {
-  claim every seal: SealWord { result.has(seal) == seal.is_intact(ram) }
-
-  find_seals(ram).filter_map(address => seal_at(ram, address))
-}
-
-// Returns the address of each surviving word that looks like a seal.
-fn find_seals(ram: Ram) -> List<Int> {
-  claim every address in ram.extent.start..ram.extent.end {
-    if address % 4 == 0 and ram.word(address) is some(word) and is_tag(word ^ u32.wrap(address)) {
-      result.has(address)
-    }
+// Returns each intact seal, in order of its own address. It stops at the first that's over the
+// limit, so refusing an image takes little memory.
+pub fn intact_seals(ram: Ram) -> List<SealWord> fails TooManySeals {
+  claim fails == (seal_count(ram, ram.extent.end) > 500_000)
+  claim if succeeds {
+    every seal: SealWord { result.has(seal) == seal.is_intact(ram) }
   }
 
-  ram.find_words((address, word) => is_tag(word ^ address))
+  var seals = List<SealWord>(), from = ram.extent.start
+  while find_candidate(ram, from) is some(address) {
+    if seal_at(ram, address) is some(seal) {
+      if seals.size == max_seals { fail TooManySeals {} }
+      seals.push(seal)
+    }
+
+    from = address + 4
+  }
+
+  seals
 }
 
-// This runs on every word, so it has no branches.
-inline fn is_tag(value: u32) -> Bool {
-  (value == Kind.kernel.tag)
+// Returns the address of the next surviving word that looks like a seal.
+fn find_candidate(ram: Ram, from: Int) -> Int? {
+  require ram.extent.start <= from <= ram.extent.end and from % 4 == 0
+
+  start = u32.wrap(ram.extent.start)
+  ram.find_word(from, (address, word) => is_tag(word ^ address, address -% start))
+}
+
+// This runs on every word, so it has no branches. The kernel's tag is passed over outside its own
+// record, since it doesn't count toward the limit there, and an image could be full of it.
+inline fn is_tag(value: u32, offset: u32) -> Bool {
+  ((value == Kind.kernel.tag) & (offset < Kind.kernel.size))
     | (value == Kind.task.tag)
     | (value == Kind.timer.tag)
     | (value == Kind.queue.tag)

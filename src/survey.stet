@@ -2,7 +2,7 @@
 import ./layout { Field, Kind, Node, Record, Role, SealWord, Side, StateWord }
 import ./pointers { is_credible, names_home, points, refers }
 import ./ram { Ram }
-import ./scan
+import ./scan { TooManySeals }
 
 // `records` has each record once. `strays` has the intact seals that belong to none of them. Both
 // are in order of address.
@@ -56,16 +56,21 @@ pub spec fn is_closed(records: [Record], ram: Ram) -> Bool {
 
 // The records include those whose seals were both overwritten, if a surviving pointer leads to
 // them.
-pub fn find_records(ram: Ram) -> Survey fails NoRecords {
+pub fn find_records(ram: Ram) -> Survey fails NoRecords | TooManySeals {
   claim if succeeds {
     every record in result.records { result.records.count(other => other == record) == 1 }
   }
 
   claim if succeeds { is_closed(result.records, ram) }
 
-  // No record that shows itself is left out, and an image is refused only if there's none.
+  spec is_over_limit = scan.seal_count(ram, ram.extent.end) > 500_000
+  claim (fails TooManySeals) == is_over_limit
+
+  // Within the limit, no record that shows itself is left out, and such an image isn't refused.
   claim every record: Record {
-    if is_self_evident(ram, record) { succeeds and result.records.has(record) }
+    if is_self_evident(ram, record) and not is_over_limit {
+      succeeds and result.records.has(record)
+    }
   }
 
   claim if succeeds {
