@@ -152,6 +152,7 @@ pub simd fn Ram.find_word(self, from: Int, is_wanted: fn(u32, u32) -> Bool) -> I
 
     block = @bytes[start..min(start + block_size, @bytes.size)]
     first = @extent.start + start
+    prove first % 4 == 0
 
     // Most of RAM isn't records. This loop is vectorized, and rules out most blocks.
     var hits = u32(0)
@@ -163,6 +164,7 @@ pub simd fn Ram.find_word(self, from: Int, is_wanted: fn(u32, u32) -> Bool) -> I
         is_wanted(u32.wrap(first) +% u32.wrap(4 * i), block.load_le32(4 * i))
       }
 
+      prove every address in first + 4 * i + 1..first + 4 * i + 4 { address % 4 != 0 }
       hits |= u32(is_wanted(u32.wrap(first) +% u32.wrap(4 * i), block.load_le32(4 * i)))
     }
 

@@ -38,6 +38,8 @@ pub spec fn leads_to(ram: Ram, record: Record, other: Record) -> Bool {
 // Whether a record's own words show that it's there, even if nothing points at it. Any data can
 // equal one seal by chance, so that isn't enough if the other is broken.
 pub spec fn is_self_evident(ram: Ram, record: Record) -> Bool {
+  opaque
+
   record.is_sealed(ram)
     and (record.kind is :kernel
       or not record.has_broken_seal(ram)
@@ -87,17 +89,60 @@ pub fn find_records(ram: Ram) -> Survey fails NoRecords | TooManySeals {
   }
 
   seals = scan.intact_seals(ram)
-  var records = Set<Record>()
-  records.add(layout.kernel(ram))
-  for seal in seals {
-    if needs_no_pointer_to_it(ram, seal.record) { records.add(seal.record) }
-  }
+  var records = starting_records(ram, seals)
 
   // Even a kernel with no seal may point at a record, so only now is it known what's stray.
   follow_pointers(edit records, ram)
+  prove every record: Record {
+    if record.is_sealed(ram) {
+      any seal in seals { seal.record == record }
+    }
+  } by {
+    prove seals.has(SealWord { record, address: record.address })
+      or seals.has(SealWord { record, address: record.end() - 4 })
+  }
+
+  if not seals.any(seal => records.has(seal.record)) { fail NoRecords {} }
+  prove every record in records { is_credible(ram, record) }
   strays = seals.filter(seal => not records.has(seal.record))
-  if strays.size == seals.size { fail NoRecords {} }
-  Survey { records: by_address(records), strays }
+  spec found = records
+  sorted = by_address(records)
+  prove every record in sorted {
+    if record.kind is not :kernel and not is_self_evident(ram, record) {
+      any other in sorted { leads_to(ram, other, record) }
+    }
+  } by {
+    prove found.has(record)
+    prove any other in found { sorted.has(other) and leads_to(ram, other, record) }
+  }
+
+  Survey { records: sorted, strays }
+}
+
+fn starting_records(ram: Ram, seals: [SealWord]) -> Set<Record> {
+  proved require every seal: SealWord { seals.has(seal) == seal.is_intact(ram) }
+  claim every record: Record {
+    result.has(record) == (record == layout.kernel(ram) or is_self_evident(ram, record))
+  } by {
+    prove if record.is_sealed(ram) {
+      seals.has(SealWord { record, address: record.address })
+        or seals.has(SealWord { record, address: record.end() - 4 })
+    }
+  }
+
+  var records = Set<Record>()
+  records.add(layout.kernel(ram))
+  for at, seal in seals {
+    invariant every record: Record {
+      records.has(record)
+        == (record == layout.kernel(ram)
+          or (is_self_evident(ram, record) and any done in seals[..at] { done.record == record }))
+    }
+
+    if needs_no_pointer_to_it(ram, seal.record) { records.add(seal.record) }
+  }
+
+  records
 }
 
 fn needs_no_pointer_to_it(ram: Ram, record: Record) -> Bool {
