@@ -69,7 +69,9 @@ The image can't always tell chance data from a smashed record. So chance data ca
 These hold for every image, however damaged.
 
 - **Overwritten bytes are never evidence.** Two images that differ only in those bytes load as the same value, which is all that the rest of the program is given. Reading a byte or a word gives nothing exactly when part of it is overwritten or outside the image, and otherwise gives what the dump holds there.
-- **Records are found by the rule above.** A record with an intact seal, in a place that KERNEL.md allows, is found if its other seal isn't wrong, or if its own pointers or state word bear it out. So is every record that a believed pointer in a found one leads to. Apart from the kernel's, each found record is one of these.
+- **The limit is exact.** An image is refused for too many seals just when it has more than 500,000 intact ones.
+- **Records are found by the rule above.** Within that limit, a record with an intact seal, in a place that KERNEL.md allows, is found if its other seal isn't wrong, or if its own pointers or state word bear it out. Unless the image is refused, so is the kernel's, and every record that a believed pointer in a found one leads to. Each found record is one of these.
+- **Every intact seal is accounted for.** One in an allowed place either belongs to a found record or is among the stray seals, and never both. Those are in order of address, with none twice. A seal is stray only if its other one survives and is wrong, and the kernel's never is. Printing them is only tested.
 - **Every repair has its support.** Each link is either the node's own surviving pointer in the image, or is marked with one there that leads back to that node. The two directions always agree. Each repair gets one line, and the address that ends the line is where the supporting pointer survives.
 - **Mending neither gives up nor guesses.** One undisputed direction in the image is always enough. A repair passes over a rival only if that rival is linked both ways somewhere else.
 - **No task appears twice, or is left out.** Each task that's found has one row, with its label and its likely state. Each task, timer and message gets one line in all the lists together, counting the stopped and the unplaced, except that a message that's taken to be free gets none.
@@ -91,12 +93,15 @@ These hold if the kernel was healthy, whatever was overwritten.
 
 ## What's only tested
 - That overwriting alone never causes a contradiction, a wrong state, an invented record, or a wrong member of a list that has a gap.
+- That an image isn't refused when its only seals are borne out by the pointers of a kernel that has none. Also the wording of stray seals, and that they change nothing else in the report.
 - Which list most of a chain's homes name, the order of a list's pieces, and which evidence wins when a task's disagrees.
 - Finding contradictions. There's an example of each. Some that only follow from weighing several unplaced records together aren't found.
 - The summary, the lists' headings and gaps, the `[repaired]` marks, the `stopped:` lines' wording, a task's other columns, reading the options, and writing the report out with its exit code.
 
 The tests generate healthy kernels, overwrite them, and compare the printed summary, each task's row, and each list, timer and message with what was really there. They work out the expected text without the command's code. They also tangle the lists, and check in the printed report that each task appears once, and that each repair's support is really in the image.
 
-Other tests plant a fault. With nothing overwritten, the report has to have a contradiction just when a separate statement of KERNEL.md's rules is broken. With overwriting, a report that has none has to read as a healthy kernel's.
+Other tests plant a fault. With nothing overwritten, the report has to have a contradiction just when a separate statement of KERNEL.md's rules is broken, unless the fault leaves only a stray seal. With overwriting, a report that has none has to read as a healthy kernel's.
+
+Others plant chance seals in spare RAM, or smash records, and check the counts and the stray seals against a separate statement of the rule. A script runs the built command on each side of the limit on seals.
 
 The whole image and the whole report are held in memory. By hand, 4 GiB with 2,000 tasks took 3 seconds. Refusing 256 MiB of seals took 0.2 seconds, and 14 MiB beyond the image's own. The costliest image that was tried within the limit has 500,000 seals, whose records point at 2 million lost ones. It took 10 seconds and 2 GiB.

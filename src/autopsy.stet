@@ -40,6 +40,10 @@ pub fn examine(ram: Ram) -> Findings {
   // Whatever the seals are, no more than the limit of them are examined.
   claim if succeeds { scan.seal_count(ram, ram.extent.end) <= 500_000 }
 
+  claim if succeeds {
+    survey.accounts_for_seals(result.records, result.strays, ram)
+  }
+
   // No task is assessed twice, and none that its own words bear out is left out.
   claim if succeeds {
     every record: Record {

@@ -56,6 +56,14 @@ pub spec fn is_closed(records: [Record], ram: Ram) -> Bool {
     }
 }
 
+// Whether each intact seal either belongs to one of the records or is listed as stray, and never
+// both. The strays are in order, so none is listed twice.
+pub spec fn accounts_for_seals(records: [Record], strays: [SealWord], ram: Ram) -> Bool {
+  scan.are_in_order(strays) and every seal: SealWord {
+    strays.has(seal) == (seal.is_intact(ram) and not records.has(seal.record))
+  }
+}
+
 // The records include those whose seals were both overwritten, if a surviving pointer leads to
 // them.
 pub fn find_records(ram: Ram) -> Survey fails NoRecords | TooManySeals {
@@ -77,6 +85,15 @@ pub fn find_records(ram: Ram) -> Survey fails NoRecords | TooManySeals {
 
   claim if succeeds {
     any record in result.records { record.is_sealed(ram) }
+  }
+
+  claim if succeeds { accounts_for_seals(result.records, result.strays, ram) }
+
+  // Only a surviving word can make a seal stray, and nothing can make the kernel's.
+  claim if succeeds {
+    every seal in result.strays {
+      seal.record.has_broken_seal(ram) and seal.record.kind is not :kernel
+    }
   }
 
   // No record is made up.
