@@ -1,7 +1,7 @@
 # Notes
 
 ## Open questions
-None.
+- **Should a pointer to a lost record bear a seal out?** It does, since such a pointer is believed, and it survives itself. Rule 10 is taken to mean that what's in the overwritten bytes makes no difference. So chance data that has both a seal and an address in an overwritten region still invents a record.
 
 ## Rules that must always hold
 1. Bytes in the overwritten region are never used as evidence.
@@ -19,7 +19,7 @@ None.
 - A region that isn't wholly inside the image is refused, and so is an image in which no seal survives, or only stray ones.
 - A word is lost if any of its bytes is. A name keeps its surviving bytes, and any that isn't plainly printable is escaped.
 - "No task appears twice" means that a task has one row in the table of tasks, and at most one place in all the lists together. It may still be mentioned elsewhere, such as in a repair or as a message's sender.
-- A pointer is believed if the record that it leads to has an intact seal, or has lost both. So two records that each have a broken seal are both found if either points at the other, and one that points at a lost record is found too.
+- Two records that each have one intact seal and one broken are both found if either points at the other.
 - The kernel's record is always read, and pointers to it are believed, even if its seals are broken. Its own pointers can bear a seal out even then.
 - Two nodes that point at each other stay joined, whatever else points at them. A surviving pointer that's wrong can be repaired as a lost one is, and is reported as a contradiction too.
 - A gap is never closed by a count or by elimination, since no surviving link would support that.

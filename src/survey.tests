@@ -97,3 +97,13 @@ test "an overwritten pointer or state word bears nothing out" {
   survey = find_records(board.after_reset([(ram_start + 8, ram_start + 16), (task + 4, task + 29)]))
   expect survey.records.size == 1 and survey.strays.map(seal => seal.address) == [task + 52]
 }
+
+test "a pointer bears a seal out even if it leads to a lost record, or one with a broken seal" {
+  var board = Firmware.new(256)
+  queue = board.add_queue("imu")
+  timer = board.add_timer("tick", queue, none)
+  board.paint(queue, queue + 44)
+  board.paint(timer, timer + 4)
+  expect labels(board.after_reset()) == "kernel ZZZZZZZZZZZZ@20000048 tick@20000078"
+  expect labels(board.after_reset([(queue, timer)])) == "kernel queue@20000048 tick@20000078"
+}
