@@ -148,8 +148,6 @@ pub simd fn Ram.find_word(self, from: Int, is_wanted: fn(u32, u32) -> Bool) -> I
   claim @has_no_match(from, result else @extent.end, is_wanted)
 
   for start in from - @extent.start..@bytes.size by block_size {
-    invariant @has_no_match(from, @extent.start + start, is_wanted)
-
     block = @bytes[start..min(start + block_size, @bytes.size)]
     first = @extent.start + start
     prove first % 4 == 0
@@ -164,7 +162,6 @@ pub simd fn Ram.find_word(self, from: Int, is_wanted: fn(u32, u32) -> Bool) -> I
         is_wanted(u32.wrap(first) +% u32.wrap(4 * i), block.load_le32(4 * i))
       }
 
-      prove every address in first + 4 * i + 1..first + 4 * i + 4 { address % 4 != 0 }
       hits |= u32(is_wanted(u32.wrap(first) +% u32.wrap(4 * i), block.load_le32(4 * i)))
     }
 

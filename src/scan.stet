@@ -50,7 +50,6 @@ pub fn intact_seals(ram: Ram) -> List<SealWord> fails TooManySeals {
   var seals = List<SealWord>(), from = ram.extent.start
   while find_candidate(ram, from) is some(address) {
     decreases ram.extent.end - from
-    invariant ram.extent.start <= from <= ram.extent.end and from % 4 == 0
     invariant seals.size == seal_count(ram, from) and seals.size <= max_seals
     invariant are_in_order(seals)
     invariant every seal: SealWord {
@@ -68,7 +67,6 @@ pub fn intact_seals(ram: Ram) -> List<SealWord> fails TooManySeals {
     from = address + 4
   }
 
-  proof count_between(ram, from, ram.extent.end)
   seals
 }
 
