@@ -64,8 +64,7 @@ pub spec fn accounts_for_seals(records: [Record], strays: [SealWord], ram: Ram) 
   }
 }
 
-// The records include those whose seals were both overwritten, if a surviving pointer leads to
-// them.
+// A record whose seals were both overwritten is found too, if a surviving pointer leads to it.
 pub fn find_records(ram: Ram) -> Survey fails NoRecords | TooManySeals {
   claim if succeeds {
     every record in result.records { result.records.count(other => other == record) == 1 }
@@ -106,19 +105,11 @@ pub fn find_records(ram: Ram) -> Survey fails NoRecords | TooManySeals {
   }
 
   seals = scan.intact_seals(ram)
+  proof sealed_records_are_seen(ram, seals)
   var records = starting_records(ram, seals)
 
   // Even a kernel with no seal may point at a record, so only now is it known what's stray.
   follow_pointers(edit records, ram)
-  prove every record: Record {
-    if record.is_sealed(ram) {
-      any seal in seals { seal.record == record }
-    }
-  } by {
-    prove seals.has(SealWord { record, address: record.address })
-      or seals.has(SealWord { record, address: record.end() - 4 })
-  }
-
   if not seals.any(seal => records.has(seal.record)) { fail NoRecords {} }
   prove every record in records { is_credible(ram, record) }
   strays = seals.filter(seal => not records.has(seal.record))
@@ -136,17 +127,26 @@ pub fn find_records(ram: Ram) -> Survey fails NoRecords | TooManySeals {
   Survey { records: sorted, strays }
 }
 
+proof fn sealed_records_are_seen(ram: Ram, seals: [SealWord]) {
+  require every seal: SealWord { seals.has(seal) == seal.is_intact(ram) }
+  claim every record: Record {
+    if record.is_sealed(ram) {
+      any seal in seals { seal.record == record }
+    }
+  } by {
+    prove seals.has(SealWord { record, address: record.address })
+      or seals.has(SealWord { record, address: record.end() - 4 })
+  }
+}
+
+// Returns the kernel's record, and each one whose own words show that it's there.
 fn starting_records(ram: Ram, seals: [SealWord]) -> Set<Record> {
   proved require every seal: SealWord { seals.has(seal) == seal.is_intact(ram) }
   claim every record: Record {
     result.has(record) == (record == layout.kernel(ram) or is_self_evident(ram, record))
-  } by {
-    prove if record.is_sealed(ram) {
-      seals.has(SealWord { record, address: record.address })
-        or seals.has(SealWord { record, address: record.end() - 4 })
-    }
   }
 
+  proof sealed_records_are_seen(ram, seals)
   var records = Set<Record>()
   records.add(layout.kernel(ram))
   for at, seal in seals {
