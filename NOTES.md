@@ -1,7 +1,8 @@
 # Notes
 
 ## Open questions
-- **Should a pointer to a lost record bear a seal out?** It does, since such a pointer is believed, and it survives itself. Rule 10 is taken to mean that what's in the overwritten bytes makes no difference. So chance data that has both a seal and an address in an overwritten region still invents a record.
+- **Is a task still a suspect if its own stack limit is in a damaged stretch?** It is, if it was unbroken at first. That limit has already split the stretches, so suspects go by the limits as they were first read.
+- **What if only stray seals are left once the damage is treated as overwritten?** The image is refused with 2, just as it is if those stretches are named, so the damage isn't shown. It takes records that overlap.
 
 ## Rules that must always hold
 1. Bytes in the overwritten region are never used as evidence.
@@ -12,21 +13,24 @@
 6. No image crashes or hangs the command, however damaged it is and however many seals it has.
 7. If the kernel was healthy, then whatever was overwritten, the report never says outright that a free message was sent, that a stopped timer was due, or that an armed timer was stopped.
 8. A message or timer that's placed on a list is shown there with its details, and never as free or stopped.
-9. Every intact seal in an allowed place either belongs to a found record or is listed once as stray, and never both.
+9. Every intact seal in an allowed place either belongs to a found record or is listed once as stray, and never both. With `--find-damage`, that's each seal that was intact at first.
 10. Overwritten bytes never bear a seal out, and never make one stray.
+11. With `--find-damage`, apart from the first line, "Damage", "Stray seals" and the exit code, the report is exactly the one that's given without it when the damaged stretches are named as overwritten too.
+12. Overwriting alone never shows as damage, and what's in overwritten bytes never moves a stretch or picks a suspect.
 
 ## Other rules
 - A region that isn't wholly inside the image is refused, and so is an image in which no seal survives, or only stray ones.
 - A word is lost if any of its bytes is. A name keeps its surviving bytes, and any that isn't plainly printable is escaped.
 - "No task appears twice" means that a task has one row in the table of tasks, and at most one place in all the lists together. It may still be mentioned elsewhere, such as in a repair or as a message's sender.
 - Two records that each have one intact seal and one broken are both found if either points at the other.
+- A pointer to a lost record bears a seal out, since it's believed and survives itself. Rule 10 means that what's in the overwritten bytes makes no difference.
 - The kernel's record is always read, and pointers to it are believed, even if its seals are broken. Its own pointers can bear a seal out even then.
 - Two nodes that point at each other stay joined, whatever else points at them. A surviving pointer that's wrong can be repaired as a lost one is, and is reported as a contradiction too.
 - A gap is never closed by a count or by elimination, since no surviving link would support that.
 - A chain belongs to the head that it's linked to, and between two different heads, to the one that it follows. One that reaches no head goes on the list that more than half of its usable homes name, unless that list is complete. Otherwise it's shown as not placed.
 - A task that the kernel names as current is running, whatever else is said of it. For any other, two of links, home and state word beat the third, and with no two alike they're believed in that order.
 - A task on the ready list is "ready or running" if neither the kernel nor its state word settles which.
-- The summary counts free messages too. One that's known to be free isn't shown anywhere else.
+- The summary counts free messages too. One that's known to be free isn't shown anywhere else, unless a damaged stretch hits it.
 - A message with a surviving field that isn't 0 is never taken to be free. If its link says that it's on no list, it's shown as not placed, and is a contradiction.
 - A record that isn't placed is still checked. A chain of tasks, or of two or more timers, is a contradiction unless a list that suits it has a gap, and room for it by that list's count. That doesn't place it.
 - Such a chain takes up a list's room only if no other list could have it. A task in it isn't given its neighbor's state, so its wake tick is checked only if its own state is known.
@@ -35,3 +39,7 @@
 - Stopped timers are shown in order of address.
 - Any surviving next or prev of a known record that holds a link's address counts as pointing at it, even one that's disputed or belongs to another kind of list. Such a timer or message keeps its details.
 - kernel.timers rules a timer out only if its ring closes, whatever its count says.
+- A stack limit splits a stretch at any byte. If that's inside a broken seal, both parts are damaged.
+- Pointers that aren't believed count one for each field, even if they hold the same address, or if records overlap and share the word.
+- A stretch ends where the image does, so an address outside the image is in none. A stack limit that's the image's end can still make a suspect.
+- A seal that was stray at first isn't listed if its record is found once the damage is treated as overwritten, even if the seal is in a damaged stretch.
