@@ -2,6 +2,8 @@
 // and reading one gives none, so no other module can use them as evidence.
 must not panic
 
+import ./regions { gaps }
+
 pub const address_space = 1 << 32
 const block_size = 512
 
@@ -41,6 +43,7 @@ pub fn parse_address(text: Str) -> Address? {
 pub type Ram {
   pub readonly extent: Region,
   pub readonly overwritten: List<Region>,
+  surviving: List<Region>,  // the longest runs that aren't overwritten, in order
   bytes: List<u8>,
 } where bytes.size == extent.end - extent.start, extent.start % 8 == 0
 
@@ -85,7 +88,8 @@ pub fn Ram.load(base: Start, take image: List<u8>, overwritten: [Region]) -> Ram
     image[region.start - base..region.end - base].fill(0)
   }
 
-  Ram { extent, overwritten: copy overwritten, bytes: image }
+  surviving = gaps(extent, overwritten.filter(region => region.start < region.end))
+  Ram { extent, overwritten: copy overwritten, surviving, bytes: image }
 }
 
 // Two images that differ only in overwritten bytes load as the same value, so nothing that's worked
@@ -105,8 +109,14 @@ pub proof fn overwritten_bytes_are_ignored(
 
 // Whether the `size` bytes at an address are all in the image, and none of them was overwritten.
 pub fn Ram.survives(self, address: Int, size: Size) -> Bool {
-  @extent.start <= address <= @extent.end - size
-    and @overwritten.all(region => max(region.start, address) >= min(region.end, address + size))
+  require size > 0
+  claim result
+    == (@extent.start <= address <= @extent.end - size
+      and @overwritten.all(region => max(region.start, address) >= min(region.end, address + size)))
+
+  if not (@extent.start <= address <= @extent.end - size) { return false }
+  at = @surviving.partition_point(run => run.end <= address)
+  @surviving.get(at) is some(run) and run.start <= address <= run.end - size
 }
 
 pub fn Ram.byte(self, address: Int) -> u8? {

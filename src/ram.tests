@@ -13,3 +13,19 @@ test "an image may end where the address space does" {
   expect Ram.load(address_space - 8, [0, 0, 0, 0, 1, 0, 0, 0], []).word(address_space - 4) == 1
   expect Ram.load(address_space - 8, [0, 0, 0, 0, 1, 0, 0, 0, 0], []) fails :past_address_space
 }
+
+type Place = Int where 0 <= it <= 24
+
+test "bytes survive unless a region has one of them, however the regions lie" (
+  ends: List<(Place, Place)>,
+) {
+  overwritten = ends.first_items(5).map(((a, b)) => Region { start: min(a, b), end: max(a, b) })
+  ram = Ram.load(0, List.filled(24, u8(1)), overwritten)
+  for address in -1..=24 {
+    for size in [1, 4, 12] {
+      expect ram.survives(address, size) == every at in address..address + size {
+        0 <= at < 24 and not overwritten.any(region => region.has(at))
+      }
+    }
+  }
+}
