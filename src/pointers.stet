@@ -80,6 +80,45 @@ pub fn home(ram: Ram, link: Node) -> Pointer<Node> {
   })
 }
 
+// One of a record's pointers that survives and isn't 0. It's at `address`, and holds `value`.
+pub data PointerWord { record: Record, address: Int, value: Address, is_believed: Bool }
+
+// Returns each next, prev, home and pointer field of a record, unless it's lost or 0.
+pub fn words_of(ram: Ram, record: Record) -> List<PointerWord> {
+  var words = List<PointerWord>()
+  for field in Field.all {
+    if field.owner != record.kind or field.points_to is none { continue }
+    address = record.address + field.offset
+    add_word(edit words, ram, record, address, follow(ram, record, field) is :to(_))
+  }
+
+  for role in Role.all {
+    node = record.node(role) else continue
+    for side in Side.all {
+      address = node.address() + side.offset
+      add_word(edit words, ram, record, address, neighbor(ram, node, side) is :to(_))
+    }
+
+    if node.is_head() { continue }
+    address = node.address() + layout.home_offset
+    add_word(edit words, ram, record, address, home(ram, node) is :to(_))
+  }
+
+  words
+}
+
+fn add_word(
+  edit words: List<PointerWord>,
+  ram: Ram,
+  record: Record,
+  address: Int,
+  is_believed: Bool,
+) {
+  if ram.word(address) is some(value) and value != 0 {
+    words.push(PointerWord { record, address, value, is_believed })
+  }
+}
+
 fn resolve<T>(word: u32?, target_at: fn(Address) -> T?) -> Pointer<T> {
   address = word else return :lost
   if address == 0 { return :null }
