@@ -40,3 +40,10 @@ pub fn gaps(extent: Region, take barriers: List<Region>) -> List<Region> {
   if start < extent.end { found.push(Region { start, end: extent.end }) }
   found
 }
+
+// Returns the items whose addresses are from `start` up to `end`, which isn't included.
+pub fn between<T: Any>(items: [T], start: Int, end: Int, address_of: fn(T) -> Int) -> [T] {
+  first = items.partition_point(item => address_of(item) < start)
+  rest = items[first..]
+  rest[..rest.partition_point(item => address_of(item) < end)]
+}
