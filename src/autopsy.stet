@@ -1,4 +1,5 @@
 // Runs each stage of the examination.
+import ./damage { Damage }
 import ./graph { Graph }
 import ./healthy
 import ./layout { Record, SealWord }
@@ -17,6 +18,11 @@ pub data Findings {
   lists: Lists,
   tasks: List<Task>,
   contradictions: List<Text>,
+  damage: List<Damage>? = none,  // none if it wasn't looked for
+}
+
+pub fn Findings.show_a_fault(self) -> Bool {
+  not @contradictions.is_empty() or (@damage is some(found) and not found.is_empty())
 }
 
 // Whether each part has all that the others refer to.
@@ -73,7 +79,7 @@ pub fn examine(ram: Ram) -> Findings {
     healthy.has_true_complete_lists(ram, result.graph, result.lists)
   }
 
-  Survey { records, strays } = survey.find_records(ram)
+  Survey { records, strays, .. } = survey.find_records(ram)
   graph = Graph.of(ram, records)
   lists = Lists.of(ram, graph)
   proof healthy.findings_are_true(ram, graph, lists)
@@ -81,4 +87,24 @@ pub fn examine(ram: Ram) -> Findings {
   contradictions = structure_checks.contradictions(ram, records, graph, lists)
     + state_checks.contradictions(ram, tasks, graph, lists)
   Findings { records, strays, graph, lists, tasks, contradictions }
+}
+
+// Finds the damage that nobody named, marks it as overwritten in `ram`, and examines what's left.
+pub fn examine_with_damage(edit ram: Ram) -> Findings {
+  claim never panics
+  claim terminates
+  claim if succeeds { result.fit_together(ram) }
+
+  // A seal that was intact at first is accounted for, even if it's in a damaged stretch.
+  claim if succeeds {
+    survey.accounts_for_seals(result.records, result.strays, old ram)
+  }
+
+  first = survey.find_records(ram)
+  found = damage.find(ram, first.records)
+  ram.overwrite(found.map(each => each.stretch))
+  findings = examine(ram)
+  records = Set.of(findings.records)
+  strays = first.seals.filter(seal => not records.has(seal.record))
+  Findings { ..findings, strays, damage: found }
 }

@@ -195,7 +195,7 @@ test "overwriting alone never makes the report wrong about a timer or a message"
     ram = scene.board.after_reset(regions_over_nodes(edit rng, scene))
     findings = examine(ram) catch survey.NoRecords {} { continue }
     expect findings.contradictions == []
-    text = report.write(ram, findings)
+    text = report.write(ram, ram.overwritten, findings)
     for link in timer_and_message_links(findings.graph) {
       record = findings.graph.node(link).record
       shown = printed(text, record.label(ram))
@@ -243,7 +243,7 @@ test "however the lists are tangled, only a record with no trace of its link is 
     if rng.chance(0.7) { corrupt(edit scene, edit rng) }
     ram = scene.board.after_reset(regions_over_nodes(edit rng, scene))
     findings = examine(ram) catch survey.NoRecords {} { continue }
-    text = report.write(ram, findings)
+    text = report.write(ram, ram.overwritten, findings)
     for link in timer_and_message_links(findings.graph) {
       record = findings.graph.node(link).record
       shown = printed(text, record.label(ram))

@@ -1,10 +1,11 @@
-// autopsy IMAGE --overwritten START..END [--base ADDRESS]
+// autopsy IMAGE --overwritten START..END [--base ADDRESS] [--find-damage]
 //
-// Exits with 1 if there are contradictions, 2 if the input can't be used, and 3 if output was lost.
+// Exits with 1 if there's damage or a contradiction, 2 if the input can't be used, and 3 if output
+// was lost.
 import cli
 import io
 import system
-import ./autopsy
+import ./autopsy { Findings }
 import ./ram { Ram, Region, Start, address_space, hex, parse_address }
 import ./report
 
@@ -13,6 +14,7 @@ data Options {
   image: cli.File,
   overwritten: Regions,  // hex addresses that startup code wrote, up to but not including END
   base: Base = Base { address: 0x2000_0000 },  // the hex address of the image's first byte
+  find_damage: Bool,  // find smashed stretches, and treat them as overwritten too
 }
 
 Options is cli.Cli {
@@ -43,6 +45,14 @@ fn load(options: Options) -> Ram {
   Ram.load(base, image, options.overwritten)
 }
 
+fn examine(edit memory: Ram, options: Options) -> Findings {
+  if options.find_damage {
+    autopsy.examine_with_damage(edit memory)
+  } else {
+    autopsy.examine(memory)
+  }
+}
+
 fn report_error(exit_code: u8, message: Str) -> u8 {
   io.report(exit_code, "autopsy: {system.unquoted_line(message)}")
 }
@@ -51,11 +61,11 @@ fn main() -> u8 {
   claim never panics
 
   options = cli.read<Options>("autopsy") catch e { return cli.report(e) }
-  memory = load(options) catch e { return report_error(2, "{e}") }
-  findings = autopsy.examine(memory) catch e { return report_error(2, "{e}") }
-  io.write_stdout(report.write(memory, findings)) catch e {
+  var memory = load(options) catch e { return report_error(2, "{e}") }
+  findings = examine(edit memory, options) catch e { return report_error(2, "{e}") }
+  io.write_stdout(report.write(memory, options.overwritten, findings)) catch e {
     return report_error(3, "output was lost: {e}")
   }
 
-  if findings.contradictions.is_empty() { 0 } else { 1 }
+  if findings.show_a_fault() { 1 } else { 0 }
 }

@@ -97,9 +97,9 @@ test "the sample's free message isn't said to be sent when its start is wiped" w
     .contains("\nNot placed on any list\n  1 message\n    message@20000268: may be free\n\n")
 }
 
-fn run_after_reset(board: Firmware, overwritten: [(Int, Int)]) -> CommandResult {
+fn run_after_reset(board: Firmware, overwritten: [(Int, Int)], more: Str = "") -> CommandResult {
   options = overwritten.map(((start, end)) => "--overwritten {hex(start)}..{hex(end)}")
-  run_on(board.bytes, "ram.bin --base {hex(board.base)} {options.join(" ")}")
+  run_on(board.bytes, "ram.bin --base {hex(board.base)} {options.join(" ")} {more}")
 }
 
 // At 0x2006cbec, a word of 0x5a bytes equals a task's closing seal.
@@ -279,4 +279,95 @@ test "a queue's head that points at itself bears its seal out" with scenarios {
     Contradictions
       radio@200634f8 has a broken closing seal
     """
+}
+
+const nav_task = ram_start + 0x130
+const gps_task = ram_start + 0x230
+const spray_task = ram_start + 0x330
+
+const kernel_seals: List<(Int, Int)> = [
+  (ram_start, ram_start + 4),
+  (ram_start + 68, ram_start + 72),
+]
+
+fn set_stack(edit board: Firmware, task: Int, limit: Int) {
+  board.set(task + 44, ram_start + limit)
+  board.set(task + 48, ram_start + limit + 32)
+}
+
+// A kernel with nav running, whose stack limit is 0x400 bytes into RAM.
+fn nav_and_gps(size: Size, gps_state: TaskState = :sleeping, gps_name: Str = "gps") -> Firmware {
+  var board = Firmware.new(size, tick: 10_000)
+  board.next_free = nav_task
+  board.add_task("nav", :running, priority: 7)
+  set_stack(edit board, nav_task, 0x400)
+  board.next_free = gps_task
+  board.add_task(gps_name, gps_state, priority: 5, wakes_in: 12)
+  set_stack(edit board, gps_task, 0x440)
+  board
+}
+
+fn three_tasks() -> Firmware {
+  var board = nav_and_gps(0x540)
+  board.next_free = spray_task
+  board.add_task("spray", :ready, priority: 4)
+  set_stack(edit board, spray_task, 0x500)
+  board
+}
+
+// Fills some of RAM with what a stack might hold.
+fn push_frames(edit board: Firmware, start: Int, end: Int) {
+  frame = [0x0800_1235, 0x2000_0460, 0x31, 0, 0x2000_0468, 0x0800_137d, 7]
+  for at in start..end by 4 { board.set(at, frame[(at - start) / 4 % frame.size]) }
+}
+
+test "an overflow's damage is found, with what it hit and whose stack did it" with scenarios {
+  var board = three_tasks()
+  push_frames(edit board, gps_task + 28, ram_start + 0x440)
+  expect run_after_reset(board, kernel_seals, "--find-damage") == CommandResult {
+    exit_code: 1,
+    stdout: """
+      RAM 0x20000000..0x20000540, overwritten 0x20000000..0x20000004, 0x20000044..0x20000048
+      Found 3 tasks (1 lost), 0 timers, 0 queues, 0 messages.
+      At tick 10000, nav@20000130 was running.
+
+      Damage
+        0x2000024c..0x20000400
+          hit: gps@20000230
+          hit: task@20000330
+          suspect: nav@20000130, whose stack is just above
+          suspect: any task whose stack limit is lost
+
+      Tasks
+        task           record       priority  likely state  evidence                 pending
+        nav@20000130   whole        7         running       kernel+links+home+state  no inbox
+        gps@20000230   partly lost  ?         sleeping      links+home               ?
+        task@20000330  lost         ?         ready         kernel+links             ?
+
+      Task lists
+        kernel.ready: 2, complete
+          nav@20000130
+          task@20000330 [next repaired] [prev repaired]
+        kernel.sleeping: 1, complete
+          gps@20000230
+        kernel.suspended: empty
+
+      Pending messages
+        none
+
+      Timers
+        kernel.timers: empty
+
+      Not placed on any list
+        none
+
+      Repaired links
+        task@20000330.next -> kernel.ready, supported by kernel.ready.prev at 0x2000000c
+        task@20000330.prev -> nav@20000130, supported by nav@20000130.next at 0x20000134
+
+      Contradictions
+        none
+
+      """,
+  }
 }

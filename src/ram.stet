@@ -88,8 +88,26 @@ pub fn Ram.load(base: Start, take image: List<u8>, overwritten: [Region]) -> Ram
     image[region.start - base..region.end - base].fill(0)
   }
 
-  surviving = gaps(extent, overwritten.filter(region => region.start < region.end))
+  surviving = surviving_runs(extent, overwritten)
   Ram { extent, overwritten: copy overwritten, surviving, bytes: image }
+}
+
+// Treats more regions as overwritten, as if they'd been named after the others.
+pub fn Ram.overwrite(edit self, more: [Region]) {
+  proved require every region in more {
+    @extent.start <= region.start and region.end <= @extent.end
+  }
+
+  for region in more {
+    @bytes[region.start - @extent.start..region.end - @extent.start].fill(0)
+  }
+
+  @overwritten.extend(more)
+  @surviving = surviving_runs(@extent, @overwritten)
+}
+
+fn surviving_runs(extent: Region, overwritten: [Region]) -> List<Region> {
+  gaps(extent, overwritten.filter(region => region.start < region.end))
 }
 
 // Two images that differ only in overwritten bytes load as the same value, so nothing that's worked

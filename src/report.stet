@@ -1,6 +1,7 @@
 // Words the findings for a person to read.
 import unicode
 import ./autopsy { Findings }
+import ./damage { Damage }
 import ./details
 import ./graph { Graph }
 import ./layout { Kind, Node, Record, SealWord, Side }
@@ -8,20 +9,22 @@ import ./lists { Piece }
 import ./mend { Slot }
 import ./pages { Page }
 import ./pointers
-import ./ram { Ram, hex }
+import ./ram { Ram, Region, hex }
+import ./regions
 import ./states { Task }
 
 const gap = "    (gap)\n"
 
-pub fn write(ram: Ram, findings: Findings) -> Text {
+// `named` has the regions that the user gave, which leaves out any damage.
+pub fn write(ram: Ram, named: [Region], findings: Findings) -> Text {
   proved require findings.fit_together(ram)
   claim never panics
   claim terminates
 
-  compose(ram, findings).into_text()
+  compose(ram, named, findings).into_text()
 }
 
-fn compose(ram: Ram, findings: Findings) -> Page {
+fn compose(ram: Ram, named: [Region], findings: Findings) -> Page {
   proved require findings.fit_together(ram)
   claim never panics
 
@@ -41,8 +44,16 @@ fn compose(ram: Ram, findings: Findings) -> Page {
   }
 
   var out = Page.new()
-  add_summary(edit out, ram, findings.records)
+  add_summary(edit out, ram, named, findings.records)
   add_last_moment(edit out, ram, findings.tasks)
+  if findings.damage is some(found) {
+    add_section(
+      edit out,
+      "Damage",
+      (edit body) => add_damage(edit body, ram, findings.records, found),
+    )
+  }
+
   add_section(edit out, "Tasks", (edit body) => add_tasks(edit body, ram, findings))
   add_section(edit out, "Task lists", (edit body) => add_lists(edit body, ram, findings, :task))
   add_section(
@@ -83,8 +94,8 @@ fn add_section(edit out: Page, title: Str, add_body: fn(edit Page)) {
   if out.text.size == start { out.add("  none\n") }
 }
 
-fn add_summary(edit out: Page, ram: Ram, records: [Record]) {
-  out.add("RAM {ram.extent}, overwritten {ram.overwritten.map(region => "{region}").join(", ")}\n")
+fn add_summary(edit out: Page, ram: Ram, named: [Region], records: [Record]) {
+  out.add("RAM {ram.extent}, overwritten {named.map(region => "{region}").join(", ")}\n")
   counts = [Kind.task, Kind.timer, Kind.queue, Kind.message].map(kind => {
     all = records.count(record => record.kind == kind).with_noun(kind.name, "{kind.name}s")
     lost = records.count(record => record.kind == kind and record.condition(ram) is :lost)
@@ -105,6 +116,27 @@ fn add_last_moment(edit out: Page, ram: Ram, tasks: [Task]) {
     [] if kernel.get(ram, :current) == 0 => "the processor was idle.\n"
     else => "it isn't known which task was running.\n"
   })
+}
+
+fn add_damage(edit out: Page, ram: Ram, records: [Record], found: [Damage]) {
+  has_lost_limit =
+    records.any(record => record.kind is :task and record.get(ram, :stack_limit) is none)
+  for damage in found {
+    out.add("  {damage.stretch}\n")
+    for record in records_in(damage.stretch, records) { out.add("    hit: {record.label(ram)}\n") }
+    for task in damage.suspects {
+      out.add("    suspect: {task.label(ram)}, whose stack is just above\n")
+    }
+
+    if has_lost_limit { out.add("    suspect: any task whose stack limit is lost\n") }
+  }
+}
+
+// Returns those that have a byte in a stretch. No record is larger than the kernel's.
+fn records_in(stretch: Region, records: [Record]) -> List<Record> {
+  regions
+    .between(records, stretch.start - Kind.kernel.size, stretch.end, record => record.address)
+    .filter(record => record.end() > stretch.start)
 }
 
 fn add_tasks(edit out: Page, ram: Ram, findings: Findings) {

@@ -144,7 +144,7 @@ pub fn regions_over_nodes(edit rng: Rng, scene: Scene) -> List<(Int, Int)> {
 
 pub fn report_on(board: Firmware, regions: [(Int, Int)]) -> Text? {
   ram = board.after_reset(regions)
-  report.write(ram, autopsy.examine(ram) catch survey.NoRecords {} { return none })
+  report.write(ram, ram.overwritten, autopsy.examine(ram) catch survey.NoRecords {} { return none })
 }
 
 pub fn between(text: Str, start: Str, end: Str) -> Str {

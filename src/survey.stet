@@ -4,9 +4,9 @@ import ./pointers { is_credible, names_home, points, refers }
 import ./ram { Ram }
 import ./scan { TooManySeals }
 
-// `records` has each record once. `strays` has the intact seals that belong to none of them. Both
-// are in order of address.
-pub data Survey { records: List<Record>, strays: List<SealWord> }
+// `records` has each record once. `seals` has the intact seals, and `strays` has those that belong
+// to no record. All are in order of address.
+pub data Survey { records: List<Record>, seals: List<SealWord>, strays: List<SealWord> }
 
 pub type NoRecords {}
 
@@ -124,7 +124,7 @@ pub fn find_records(ram: Ram) -> Survey fails NoRecords | TooManySeals {
     prove any other in found { sorted.has(other) and leads_to(ram, other, record) }
   }
 
-  Survey { records: sorted, strays }
+  Survey { records: sorted, seals, strays }
 }
 
 proof fn sealed_records_are_seen(ram: Ram, seals: [SealWord]) {
