@@ -1,6 +1,7 @@
 // These tests run the real main on a simulated machine.
 import server/scenarios { CommandResult, run_command }
 import ./firmware { Firmware, TaskState, ram_start }
+import ./scenes { between }
 
 fn run_on(image: [u8], arguments: Str) -> CommandResult {
   var result = CommandResult {}
@@ -370,4 +371,175 @@ test "an overflow's damage is found, with what it hit and whose stack did it" wi
 
       """,
   }
+}
+
+// Returns the exit code, the counts, the damage, and what follows the repairs.
+fn damage_outline(board: Firmware, overwritten: [(Int, Int)] = kernel_seals) -> Text {
+  result = run_after_reset(board, overwritten, "--find-damage")
+  "{outline(result)}\nDamage\n{between(result.stdout, "\nDamage\n", "\n\nTasks\n")}"
+}
+
+test "overwriting alone isn't damage" with scenarios {
+  var board = three_tasks()
+  wiped = [(ram_start, ram_start + 72), (gps_task - 1, gps_task + 32)]
+  for (start, end) in wiped { board.paint(start, end, '.') }
+  expect damage_outline(board, wiped) == """
+    exit 0
+    Found 3 tasks, 0 timers, 0 queues, 0 messages.
+    Contradictions
+      none
+    Damage
+      none
+    """
+}
+
+test "a task that has vanished is found by the pointers to it" with scenarios {
+  var board = three_tasks()
+  push_frames(edit board, gps_task - 4, gps_task + 56)
+  expect damage_outline(board) == """
+    exit 1
+    Found 3 tasks (1 lost), 0 timers, 0 queues, 0 messages.
+    Contradictions
+      none
+    Damage
+      0x20000168..0x20000330
+        hit: task@20000230
+        suspect: any task whose stack limit is lost
+    """
+}
+
+test "wild pointers into different stretches are only contradictions" with scenarios {
+  var board = three_tasks()
+  board.set(nav_task + 4, ram_start + 0x374)
+  board.set(spray_task + 36, ram_start + 0x420)
+  expect damage_outline(board) == """
+    exit 1
+    Found 3 tasks, 0 timers, 0 queues, 0 messages.
+    Contradictions
+      spray@20000330.inbox is 0x20000420, where there's no queue
+      nav@20000130.next is 0x20000374, which is no node of a task list
+      spray@20000330.prev is nav@20000130, but nav@20000130.next is 0x20000374
+    Damage
+      none
+    """
+}
+
+test "a stretch runs through overwritten bytes, up to a limit that two tasks share" with scenarios {
+  var board = nav_and_gps(0x440)
+  set_stack(edit board, gps_task, 0x400)
+  board.next_free = ram_start + 0x340
+  timer = board.add_timer("heartbeat", 0, 5)
+  board.set(nav_task + 48, timer + 28)
+  push_frames(edit board, timer + 28, ram_start + 0x420)
+  expect damage_outline(board, kernel_seals + [(ram_start + 0x380, ram_start + 0x3a0)]) == """
+    exit 1
+    Found 2 tasks, 1 timer, 0 queues, 0 messages.
+    Contradictions
+      nav@20000130 overflowed its stack: its stack pointer 0x2000035c is below its limit 0x20000400
+    Damage
+      0x2000035c..0x20000400
+        hit: heartbeat@20000340
+        suspect: nav@20000130, whose stack is just above
+        suspect: gps@20000230, whose stack is just above
+    """
+}
+
+test "a stray seal is still listed when it's inside a damaged stretch" with scenarios {
+  var board = nav_and_gps(0x380, :suspended, "twelve_bytes")
+  set_stack(edit board, nav_task, 0x50)
+  set_stack(edit board, gps_task, 0x58)
+  push_frames(edit board, gps_task + 52, ram_start + 0x380)
+  board.set(ram_start + 0x364, 0x7A5C_91B6 ^ (ram_start + 0x364))
+  expect damage_outline(board) == """
+    exit 1
+    Found 2 tasks, 0 timers, 0 queues, 0 messages.
+    Stray seals
+      0x20000364 matches a task's closing seal
+
+    Contradictions
+      none
+    Damage
+      0x20000240..0x20000380
+        hit: task@20000230
+        suspect: any task whose stack limit is lost
+    """
+}
+
+test "the kernel can be hit, and a stack below a stretch is no suspect" with scenarios {
+  var board = nav_and_gps(0x340)
+  set_stack(edit board, nav_task, 0x200)
+  set_stack(edit board, gps_task, 0x300)
+  board.paint(ram_start, ram_start + 8, 0)
+  push_frames(edit board, gps_task - 4, gps_task + 8)
+  expect damage_outline(board, kernel_seals[1..]) == """
+    exit 1
+    Found 2 tasks, 0 timers, 0 queues, 0 messages.
+    Contradictions
+      none
+    Damage
+      0x20000000..0x20000008
+        hit: kernel
+      0x20000200..0x20000238
+        hit: gps@20000230
+    """
+}
+
+const no_records = "none of the kernel's records survives: check --base and --overwritten"
+
+test "an image with only a stray seal is refused before damage is looked for" with scenarios {
+  var board = Firmware.new(384)
+  board.paint(ram_start, ram_start + 72, 0)
+  board.set(ram_start + 0x164, 0x7A5C_91B6 ^ (ram_start + 0x164))
+  expect run_after_reset(board, [(ram_start, ram_start)], "--find-damage") == refusal(no_records)
+}
+
+// The two inboxes lead to a lost queue in the end, as they would if the stretch had been named.
+test "a suspect goes by its limit as first read, and by the name that's left" with scenarios {
+  var board = nav_and_gps(0x540, :sleeping, "twelve_bytes")
+  set_stack(edit board, gps_task, 0x300)
+  board.set(nav_task + 36, ram_start + 0x280)
+  board.set(gps_task + 36, ram_start + 0x280)
+  expect damage_outline(board, [(gps_task + 52, gps_task + 56)]).ends_with("""
+    Damage
+      0x20000240..0x20000300
+        hit: task@20000230
+        hit: queue@20000280
+        suspect: task@20000230, whose stack is just above
+        suspect: any task whose stack limit is lost
+    """)
+}
+
+test "a seal that was stray isn't listed once its record is found" with scenarios {
+  var board = three_tasks()
+  board.next_free = ram_start + 0x3f0
+  message = board.add_free_message()
+  board.set(message, 0)
+  expect run_after_reset(board, kernel_seals).stdout.contains("0x20000414 matches a message's")
+  board.set(spray_task + 52, 0)
+  expect damage_outline(board) == """
+    exit 1
+    Found 3 tasks, 0 timers, 0 queues, 1 message.
+    Contradictions
+      none
+    Damage
+      0x2000034c..0x20000400
+        hit: spray@20000330
+        hit: message@200003f0
+        suspect: nav@20000130, whose stack is just above
+        suspect: any task whose stack limit is lost
+    """
+}
+
+// One task's broken seal is the sound name of a lost one, so only its state word bears it out.
+test "a seal becomes stray if damage takes what bore it out, and may be the last" with scenarios {
+  var board = Firmware.new(512)
+  board.set(ram_start + 20, nav_task - 16)
+  board.set(nav_task, 'x')
+  board.set(nav_task + 28, 2)
+  board.set(nav_task + 52, 0x7A5C_91B6 ^ (nav_task + 52))
+  for at in [8, 12] { board.set(ram_start + at, nav_task + 21) }
+  wiped = [(nav_task - 16, nav_task - 12), (nav_task + 36, nav_task + 40)]
+  expect run_after_reset(board, wiped + kernel_seals).stdout.contains("\nFound 2 tasks,")
+  expect damage_outline(board, wiped).contains("\nStray seals\n  0x20000164 matches a task's")
+  expect run_after_reset(board, wiped + kernel_seals, "--find-damage") == refusal(no_records)
 }
