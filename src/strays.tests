@@ -7,28 +7,28 @@ import ./scenes {
   some_regions, survives,
 }
 
-table Shape | tag: Int    | size: Int {
-  kernel    | 0xC0DE_5EA2 | 72
-  task      | 0x7A5C_91B6 | 56
-  timer     | 0x91CC_70CA | 48
-  queue     | 0xB0A7_D3DE | 48
-  message   | 0xE5A9_6E12 | 40
+pub table Shape | tag: Int    | size: Int {
+  kernel        | 0xC0DE_5EA2 | 72
+  task          | 0x7A5C_91B6 | 56
+  timer         | 0x91CC_70CA | 48
+  queue         | 0xB0A7_D3DE | 48
+  message       | 0xE5A9_6E12 | 40
 }
 
 const counted: List<Shape> = [:task, :timer, :queue, :message]
 
 // Where a record may be.
-data Place { shape: Shape, start: Int }
+pub data Place { shape: Shape, start: Int }
 
-fn Place.seals(self) -> List<Int> { [@start, @start + @shape.size - 4] }
+pub fn Place.seals(self) -> List<Int> { [@start, @start + @shape.size - 4] }
 
-fn Place.stray_line(self, seal: Int) -> Text {
+pub fn Place.stray_line(self, seal: Int) -> Text {
   end = if seal == @start { "opening" } else { "closing" }
   "  0x{seal.hex(8)} matches a {@shape.name}'s {end} seal\n"
 }
 
 // Every address has the same width, so sorting the lines puts them in order of address.
-fn stray_section(lines: [Text]) -> Text {
+pub fn stray_section(lines: [Text]) -> Text {
   if lines.is_empty() { "" } else { "\nStray seals\n{lines.sorted().join("")}" }
 }
 
@@ -57,17 +57,19 @@ test "chance seals in spare RAM add their own lines to the report, and change no
   }
 }
 
-data Dump { board: Firmware, regions: List<(Int, Int)> }
+pub data Dump { board: Firmware, regions: List<(Int, Int)> }
 
-fn Dump.word(self, at: Int) -> Int? {
+pub fn Dump.word(self, at: Int) -> Int? {
   if at + 4 <= ram_start + image_size and survives(@regions, at) { @board.get(at) } else { none }
 }
 
-fn Dump.intact_seals(self, place: Place) -> List<Int> {
+pub fn Dump.intact_seals(self, place: Place) -> List<Int> {
   place.seals().filter(seal => @word(seal) == place.shape.tag ^ seal)
 }
 
-fn Dump.lost_seals(self, place: Place) -> Int { place.seals().count(seal => @word(seal) is none) }
+pub fn Dump.lost_seals(self, place: Place) -> Int {
+  place.seals().count(seal => @word(seal) is none)
+}
 
 fn Place.is_allowed(self) -> Bool {
   if @shape is :kernel { return @start == ram_start }
@@ -76,7 +78,7 @@ fn Place.is_allowed(self) -> Bool {
 
 // Returns each of a record's pointers by its offset, with the kind of record that it may lead to,
 // and how far into that record.
-fn pointers_of(shape: Shape) -> List<(Int, Shape, Int)> {
+pub fn pointers_of(shape: Shape) -> List<(Int, Shape, Int)> {
   match shape {
     :kernel =>
       [(20, Shape.task, 0)] + [8, 24, 40].flat_map(at => ring(at, :task)) + ring(56, :timer)
@@ -105,9 +107,10 @@ fn link(member: Shape) -> List<(Int, Shape, Int)> {
   ring(4, member) + heads_for(member).map(((shape, into)) => (12, shape, into))
 }
 
-// Returns where a record's believed pointers lead.
-fn Dump.targets(self, place: Place) -> List<Place> {
+// Returns where a record's believed pointers lead, or just the one at an offset.
+pub fn Dump.targets(self, place: Place, offset: Int? = none) -> List<Place> {
   pointers_of(place.shape)
+    .filter(((at, _, _)) => offset is none or offset == at)
     .filter_map(((at, shape, into)) => Place { shape, start: (try @word(place.start + at)) - into })
     .filter(
       target => target.is_allowed()
@@ -117,7 +120,7 @@ fn Dump.targets(self, place: Place) -> List<Place> {
     )
 }
 
-fn Dump.sealed(self) -> List<Place> {
+pub fn Dump.sealed(self) -> List<Place> {
   Shape.all
     .flat_map(shape => List.filled_by(image_size / 8, n => Place {
       shape,
@@ -126,7 +129,7 @@ fn Dump.sealed(self) -> List<Place> {
     .filter(place => place.is_allowed() and not @intact_seals(place).is_empty())
 }
 
-fn Dump.found(self) -> List<Place> {
+pub fn Dump.found(self) -> List<Place> {
   var found = @sealed().filter(
     place => @intact_seals(place).size + @lost_seals(place) == 2
       or not @targets(place).is_empty()
@@ -143,7 +146,7 @@ fn Dump.found(self) -> List<Place> {
 }
 
 // Spoils one seal of some records, and most of their other words.
-fn smash(edit scene: Scene, edit rng: Rng) {
+pub fn smash(edit scene: Scene, edit rng: Rng) {
   share = pick(edit rng, [0.2, 0.6, 1.0])
   for record in scene.records.keys() {
     if not rng.chance(share) { continue }

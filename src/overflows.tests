@@ -1,0 +1,194 @@
+// Tests --find-damage on generated kernels, against a slow statement of its rules that goes byte by
+// byte. That works from KERNEL.md and README.md, and shares no code with the command.
+import random { Rng }
+import ./autopsy
+import ./firmware { Firmware, ram_start }
+import ./layout { Record }
+import ./ram { Region }
+import ./report
+import ./scenes {
+  Scene, corrupt, healthy_scene, image_size, pick, regions_over_nodes, report_on, scenes_per_seed,
+  some_regions,
+}
+import ./strays { Dump, Place, pointers_of, smash, stray_section }
+import ./survey
+
+const ram_end = ram_start + image_size
+
+fn report_with_damage(board: Firmware, regions: [(Int, Int)]) -> Text? {
+  var ram = board.after_reset(regions)
+  findings = autopsy.examine_with_damage(edit ram) catch survey.NoRecords {} { return none }
+  report.write(ram, regions.map(((start, end)) => Region { start, end }), findings)
+}
+
+fn is_unbroken(dump: Dump, place: Place) -> Bool {
+  dump.intact_seals(place).size + dump.lost_seals(place) == 2
+}
+
+fn stack_limit(dump: Dump, place: Place) -> Int? {
+  if place.shape is :task { dump.word(place.start + 44) } else { none }
+}
+
+fn pointer_offsets(place: Place) -> List<Int> {
+  Set.of(pointers_of(place.shape).map(pointer => pointer.0)).keys()
+}
+
+// Returns where each of a record's sound words starts.
+fn sound_words(dump: Dump, place: Place) -> List<Int> {
+  believed = pointer_offsets(place).filter(at => not dump.targets(place, at).is_empty())
+  words = dump.intact_seals(place) + believed.map(at => place.start + at)
+  if place.shape is :kernel | :message { return words }
+
+  name = place.start + if place.shape is :queue { 4 } else { 16 }
+  name_words: List<Int> = [name, name + 4, name + 8]
+  if name_words.any(at => dump.word(at) is none) { return words }
+  bytes = dump.board.bytes[name - ram_start..name - ram_start + 12]
+  is_sound = any size in 1..=11 {
+    bytes[..size].all(byte => 0x20 <= byte <= 0x7e) and bytes[size..].all(byte => byte == 0)
+  }
+
+  if is_sound { words + name_words } else { words }
+}
+
+fn damaged_stretches(dump: Dump) -> List<(Int, Int)> {
+  found = dump.found()
+  unbroken = found.filter(place => is_unbroken(dump, place))
+  limits = unbroken.filter_map(place => stack_limit(dump, place))
+  sound = Set.of(found
+    .flat_map(place => sound_words(dump, place))
+    .flat_map(at => [at, at + 1, at + 2, at + 3]))
+
+  var stretches = List<(Int, Int)>()
+  for at in ram_start..ram_end {
+    if sound.has(at) { continue }
+    if at == ram_start or sound.has(at - 1) or limits.has(at) { stretches.push((at, at)) }
+    stretches[stretches.size - 1].1 += 1
+  }
+
+  broken = found.flat_map(
+    place => place.seals()
+      .filter(seal => dump.word(seal) is not none and not dump.intact_seals(place).has(seal))
+  )
+  misled = unbroken.flat_map(
+    place => pointer_offsets(place)
+      .filter(at => dump.targets(place, at).is_empty())
+      .filter_map(at => dump.word(place.start + at))
+  )
+  stretches.filter(
+    ((start, end)) => broken.any(seal => start < seal + 4 and seal < end)
+      or misled.count(address => start <= address < end) >= 2
+  )
+}
+
+// Returns the lines of "Damage". Only the labels are the command's, since they're tested elsewhere.
+fn damage_lines(first: Dump, last: Dump, stretches: [(Int, Int)]) -> List<Text> {
+  ram = last.board.after_reset(last.regions)
+  records = survey.find_records(ram).records
+  tasks = first.found().filter(place => place.shape is :task).sorted_by(place => place.start)
+  has_lost_limit = last.found().any(it => it.shape is :task and stack_limit(last, it) is none)
+
+  var lines = List<Text>()
+  for (start, end) in stretches {
+    lines.push("  0x{start.hex(8)}..0x{end.hex(8)}")
+    for record in records {
+      if start < record.end() and record.address < end {
+        lines.push("    hit: {record.label(ram)}")
+      }
+    }
+
+    for task in tasks {
+      if not is_unbroken(first, task) or stack_limit(first, task) != end { continue }
+      label = Record { kind: :task, address: task.start }.label(ram)
+      lines.push("    suspect: {label}, whose stack is just above")
+    }
+
+    if has_lost_limit {
+      lines.push("    suspect: any task whose stack limit is lost")
+    }
+  }
+
+  if lines.is_empty() { ["  none"] } else { lines }
+}
+
+// Starts from the report that's given when the damaged stretches are named.
+fn expected_report(first: Dump) -> Text? {
+  heading = (try report_on(first.board, first.regions)).cut('\n').0
+  stretches = damaged_stretches(first)
+  last = Dump { board: first.board, regions: first.regions + stretches }
+  named = try report_on(last.board, last.regions)
+  found = last.found()
+  strays = first.sealed()
+    .filter(place => not found.has(place))
+    .flat_map(place => first.intact_seals(place).map(seal => place.stray_line(seal)))
+
+  (middle, contradictions) = named.cut_text("\nContradictions\n")
+  (summary, sections) = (try middle.cut('\n').1).cut_text("\nStray seals\n").0.cut_text("\nTasks\n")
+  "{heading}\n{summary}\nDamage\n{damage_lines(first, last, stretches).join("\n")}\n"
+    + "\nTasks\n{try sections}{stray_section(strays)}\nContradictions\n{try contradictions}"
+}
+
+fn somewhere(edit rng: Rng, scene: Scene) -> Int {
+  ram_start + rng.below(scene.board.next_free + 64 - ram_start)
+}
+
+// Moves the stacks in among the records, and runs some of them below their limits.
+fn overflow(edit scene: Scene, edit rng: Rng) {
+  limits = List.filled_by(4, _ => somewhere(edit rng, scene) & pick(edit rng, [-1, -4, -8]))
+  for task in scene.states.keys() {
+    scene.board.set(task + 44, pick(edit rng, limits + [ram_end]))
+  }
+
+  for limit in limits[..rng.below(3)] {
+    for at in max(ram_start, limit - rng.below(200)) & -4..limit & -4 by 4 {
+      value = match rng.below(6) {
+        0 => pick(edit rng, scene.nodes)
+        1 => somewhere(edit rng, scene)
+        2 if rng.chance(0.3) => pick(edit rng, [0x7A5C_91B6, 0xB0A7_D3DE, 0xE5A9_6E12]) ^ at
+        else => pick(edit rng, [0, 2, 0x31, 0x0800_1235])
+      }
+
+      scene.board.set(at, value)
+    }
+  }
+}
+
+fn damaged_dump(edit rng: Rng) -> Dump {
+  var scene = healthy_scene(edit rng)
+  if rng.chance(0.3) { corrupt(edit scene, edit rng) }
+  if rng.chance(0.2) { smash(edit scene, edit rng) }
+  overflow(edit scene, edit rng)
+  Dump { board: scene.board, regions: some_regions(edit rng, scene) }
+}
+
+test "the report is as if the damage had been named, with its own section and every stray" (
+  seed: u64,
+) {
+  var rng = random.new(seed)
+  for _ in 0..3 {
+    dump = damaged_dump(edit rng)
+    expect report_with_damage(dump.board, dump.regions) == expected_report(dump)
+  }
+}
+
+test "overwriting alone never shows as damage" (seed: u64) {
+  var rng = random.new(seed)
+  for _ in 0..scenes_per_seed {
+    scene = healthy_scene(edit rng)
+    regions = regions_over_nodes(edit rng, scene)
+    expect report_with_damage(scene.board, regions) == report_on(scene.board, regions)
+      .map(text => text.replace("\nTasks\n", "\nDamage\n  none\n\nTasks\n"))
+  }
+}
+
+test "what's in overwritten bytes never moves a stretch or picks a suspect" (seed: u64) {
+  var rng = random.new(seed)
+  dump = damaged_dump(edit rng)
+  var other = damaged_dump(edit rng).board
+  for at, byte in dump.board.bytes {
+    if not dump.regions.any(((start, end)) => start <= ram_start + at < end) {
+      other.bytes[at] = byte
+    }
+  }
+
+  expect report_with_damage(other, dump.regions) == report_with_damage(dump.board, dump.regions)
+}
