@@ -135,7 +135,7 @@ fn somewhere(edit rng: Rng, scene: Scene) -> Int {
 fn overflow(edit scene: Scene, edit rng: Rng) {
   limits = List.filled_by(4, _ => somewhere(edit rng, scene) & pick(edit rng, [-1, -4, -8]))
   for task in scene.states.keys() {
-    scene.board.set(task + 44, pick(edit rng, limits + [ram_end]))
+    scene.board.set(task + 44, pick(edit rng, limits + [ram_end]) + pick(edit rng, [0, 0, 1, -1]))
   }
 
   for limit in limits[..rng.below(3)] {
@@ -152,10 +152,19 @@ fn overflow(edit scene: Scene, edit rng: Rng) {
   }
 }
 
+// Points a few of the nodes' words at about the same place.
+fn mislead(edit scene: Scene, edit rng: Rng) {
+  place = somewhere(edit rng, scene)
+  for _ in 0..1 + rng.below(3) {
+    scene.board.set(pick(edit rng, scene.nodes) + 4 * rng.below(3), place + rng.below(4))
+  }
+}
+
 fn damaged_dump(edit rng: Rng) -> Dump {
   var scene = healthy_scene(edit rng)
   if rng.chance(0.3) { corrupt(edit scene, edit rng) }
   if rng.chance(0.2) { smash(edit scene, edit rng) }
+  for _ in 0..rng.below(3) { mislead(edit scene, edit rng) }
   overflow(edit scene, edit rng)
   Dump { board: scene.board, regions: some_regions(edit rng, scene) }
 }
