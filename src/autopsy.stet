@@ -28,6 +28,7 @@ pub fn Findings.show_a_fault(self) -> Bool {
 // Whether each part has all that the others refer to.
 pub spec fn Findings.fit_together(self, ram: Ram) -> Bool {
   survey.is_closed(@records, ram)
+    and survey.are_by_address(@records)
     and @graph.holds(@records)
     and @graph.has_all_heads(ram)
     and @graph.is_supported(ram)
@@ -94,6 +95,18 @@ pub fn examine_with_damage(edit ram: Ram) -> Findings {
   claim never panics
   claim terminates
   claim if succeeds { result.fit_together(ram) }
+
+  // The damage is that of the image as it first was, and nothing else is overwritten.
+  claim if succeeds {
+    result.damage is some(found)
+      and damage.is_all_damage(old ram, survey.find_records(old ram).records, found)
+      and ram.is_overwriting_of(old ram, found.map(each => each.stretch))
+  }
+
+  // Apart from the damage and the strays, the findings are the usual ones for what's left.
+  claim if succeeds {
+    identical(result, Findings { ..examine(ram), strays: result.strays, damage: result.damage })
+  }
 
   // A seal that was intact at first is accounted for, even if it's in a damaged stretch.
   claim if succeeds {

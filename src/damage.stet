@@ -2,28 +2,125 @@
 import ./layout { Record }
 import ./pointers { PointerWord }
 import ./ram { Ram, Region }
-import ./regions { between }
-import ./stretches { is_unbroken, trusted_limit }
+import ./regions { are_sorted, between }
+import ./stretches { has_limit, is_stretch, is_unbroken, trusted_limit }
 
 // A damaged stretch. Its suspects are the unbroken tasks whose stack limit is its end.
 pub data Damage { stretch: Region, suspects: List<Record> }
 
 data Stack { task: Record, limit: Int }
 
+// Whether one of a record's seals starts at this address, and survives and is wrong.
+spec fn is_broken_seal(ram: Ram, record: Record, address: Int) -> Bool {
+  (address == record.address or address == record.address + record.kind.size - 4)
+    and ram.word(address) is some(word)
+    and word ^ u32.wrap(address) != record.kind.tag
+}
+
+spec fn is_misled(ram: Ram, records: [Record], word: PointerWord) -> Bool {
+  records.has(word.record)
+    and not word.record.has_broken_seal(ram)
+    and word.is_in(ram)
+    and not word.is_believed
+}
+
+// Whether a region has a byte of a broken seal, or is where two misled pointers lead.
+pub spec fn is_damaged(ram: Ram, records: [Record], region: Region) -> Bool {
+  (any seal in region.start - 3..region.end {
+    any record in records { is_broken_seal(ram, record, seal) }
+  })
+    or any one: PointerWord, other: PointerWord {
+      (one.record != other.record or one.address != other.address)
+        and is_misled(ram, records, one)
+        and is_misled(ram, records, other)
+        and region.has(one.value)
+        and region.has(other.value)
+    }
+}
+
+spec fn are_in_order(found: [Damage]) -> Bool {
+  every later in 0..found.size {
+    every earlier in 0..later { found[earlier].stretch.end <= found[later].stretch.start }
+  }
+}
+
+spec fn Damage.has_its_suspects(self, ram: Ram, records: [Record]) -> Bool {
+  every task: Record {
+    @suspects.has(task) == (records.has(task) and has_limit(ram, task, @stretch.end))
+  }
+}
+
+// Whether these are just the damaged stretches, in order, each with just its own suspects.
+pub spec fn is_all_damage(ram: Ram, records: [Record], found: [Damage]) -> Bool {
+  opaque
+
+  are_in_order(found)
+    and (every damage in found { damage.has_its_suspects(ram, records) })
+    and every region: Region {
+      (any damage in found { damage.stretch == region })
+        == (is_stretch(ram, records, region) and is_damaged(ram, records, region))
+    }
+}
+
 // `records` has to be in order of address. The stretches are too, and so are the suspects of each.
 pub fn find(ram: Ram, records: [Record]) -> List<Damage> {
+  proved require every record in records { record.is_well_placed(ram) }
+  claim never panics
+  claim is_all_damage(ram, records, result)
+  claim every damage in result {
+    ram.extent.start <= damage.stretch.start and damage.stretch.end <= ram.extent.end
+  }
+
+  // Missing evidence is never damage, so it takes a surviving word that's wrong.
+  claim result.is_empty()
+    or (any record in records { record.has_broken_seal(ram) })
+    or any word: PointerWord {
+      records.has(word.record) and word.is_in(ram) and not word.is_believed
+    }
+
+  proof pointers.each_word_is_read_one_way(ram)
   seals = broken_seals(ram, records)
   misled = misled_pointers(ram, records)
   stacks = trusted_stacks(ram, records)
-  stretches.of(ram, records)
-    .filter(stretch => has_seal_byte(stretch, seals) or has_two_targets(stretch, misled))
-    .map(stretch => Damage { stretch, suspects: tasks_above(stretch, stacks) })
+  all = stretches.of(ram, records)
+  var found = List<Damage>()
+  for at, stretch in all {
+    invariant are_in_order(found)
+    invariant every damage in found {
+      all[..at].has(damage.stretch)
+        and is_damaged(ram, records, damage.stretch)
+        and damage.has_its_suspects(ram, records)
+    }
+
+    invariant every done in all[..at] {
+      if is_damaged(ram, records, done) {
+        any damage in found { damage.stretch == done }
+      }
+    }
+
+    prove is_damaged(ram, records, stretch)
+      == (has_seal_byte(stretch, seals) or has_two_targets(stretch, misled))
+    if has_seal_byte(stretch, seals) or has_two_targets(stretch, misled) {
+      found.push(Damage { stretch, suspects: tasks_above(stretch, stacks) })
+    }
+  }
+
+  found
 }
 
 // Returns their addresses, in order.
 fn broken_seals(ram: Ram, records: [Record]) -> List<Int> {
+  claim are_sorted(result, address => address)
+  claim every seal: Int {
+    result.has(seal) == any record in records { is_broken_seal(ram, record, seal) }
+  }
+
   var seals = List<Int>()
-  for record in records {
+  for at, record in records {
+    invariant every seal: Int {
+      seals.has(seal) == any done in records[..at] { is_broken_seal(ram, done, seal) }
+    }
+
     if record.opening_seal(ram) is :broken { seals.push(record.address) }
     if record.closing_seal(ram) is :broken { seals.push(record.end() - 4) }
   }
@@ -34,15 +131,31 @@ fn broken_seals(ram: Ram, records: [Record]) -> List<Int> {
 
 // A stack limit can split a seal, so one that starts just below the stretch counts too.
 fn has_seal_byte(stretch: Region, seals: [Int]) -> Bool {
+  proved require are_sorted(seals, address => address)
+  claim result == any seal in seals { stretch.start - 3 <= seal < stretch.end }
+
   not between(seals, stretch.start - 3, stretch.end, address => address).is_empty()
 }
 
 // Returns the unbroken records' pointers that aren't believed, in order of the address they hold.
 fn misled_pointers(ram: Ram, records: [Record]) -> List<PointerWord> {
+  claim are_sorted(result, word => word.value)
+  claim every word: PointerWord { result.has(word) == is_misled(ram, records, word) }
+  claim every word in result { result.count_of(word) == 1 }
+
   var misled = Set<PointerWord>()
-  for record in records {
+  for at, record in records {
+    invariant every word: PointerWord { misled.has(word) == is_misled(ram, records[..at], word) }
+
     if not is_unbroken(ram, record) { continue }
-    for word in pointers.words_of(ram, record) {
+    words = pointers.words_of(ram, record)
+    for number, word in words {
+      invariant every other: PointerWord {
+        misled.has(other)
+          == (is_misled(ram, records[..at], other)
+            or (words[..number].has(other) and not other.is_believed))
+      }
+
       if not word.is_believed { misled.add(word) }
     }
   }
@@ -53,16 +166,34 @@ fn misled_pointers(ram: Ram, records: [Record]) -> List<PointerWord> {
 }
 
 fn has_two_targets(stretch: Region, misled: [PointerWord]) -> Bool {
+  proved require are_sorted(misled, word => word.value)
+  proved require every word in misled { misled.count_of(word) == 1 }
+  claim result == any one in misled {
+    any other in misled {
+      one != other and stretch.has(one.value) and stretch.has(other.value)
+    }
+  }
+
   between(misled, stretch.start, stretch.end, word => word.value).size >= 2
 }
 
 // They're in order of limit, and any that share one stay in the records' order.
 fn trusted_stacks(ram: Ram, records: [Record]) -> List<Stack> {
+  claim are_sorted(result, stack => stack.limit)
+  claim every stack: Stack {
+    result.has(stack) == (records.has(stack.task) and has_limit(ram, stack.task, stack.limit))
+  }
+
   var stacks = records.filter_map(task => Stack { task, limit: try trusted_limit(ram, task) })
   stacks.sort_by_int(stack => stack.limit)
   stacks
 }
 
 fn tasks_above(stretch: Region, stacks: [Stack]) -> List<Record> {
+  proved require are_sorted(stacks, stack => stack.limit)
+  claim every task: Record {
+    result.has(task) == stacks.has(Stack { task, limit: stretch.end })
+  }
+
   between(stacks, stretch.end, stretch.end + 1, stack => stack.limit).map(stack => stack.task)
 }

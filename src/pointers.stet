@@ -83,28 +83,114 @@ pub fn home(ram: Ram, link: Node) -> Pointer<Node> {
 // One of a record's pointers that survives and isn't 0. It's at `address`, and holds `value`.
 pub data PointerWord { record: Record, address: Int, value: Address, is_believed: Bool }
 
+// Whether the image has just such a pointer, as a field, a next, a prev or a home.
+pub spec fn PointerWord.is_in(self, ram: Ram) -> Bool {
+  opaque
+
+  (any field: Field { @is_field(ram, field) }) or any role: Role { @is_in_node(ram, role) }
+}
+
+spec fn PointerWord.is_at(self, ram: Ram, address: Int) -> Bool {
+  @address == address and ram.word(address) is some(word) and word == @value and word != 0
+}
+
+spec fn PointerWord.is_field(self, ram: Ram, field: Field) -> Bool {
+  field.owner == @record.kind
+    and field.points_to is not none
+    and @is_at(ram, @record.address + field.offset)
+    and @is_believed == any other: Record {
+      refers(ram, @record, field, other) and is_credible(ram, other)
+    }
+}
+
+spec fn PointerWord.is_in_node(self, ram: Ram, role: Role) -> Bool {
+  @record.node(role) is some(node)
+    and (@is_side(ram, node, :next) or @is_side(ram, node, :prev) or @is_home(ram, node))
+}
+
+spec fn PointerWord.is_side(self, ram: Ram, node: Node, side: Side) -> Bool {
+  @is_at(ram, node.address() + side.offset)
+    and @is_believed == any other: Node {
+      points(ram, node, side, other) and is_credible(ram, other.record)
+    }
+}
+
+spec fn PointerWord.is_home(self, ram: Ram, link: Node) -> Bool {
+  not link.is_head()
+    and @is_at(ram, link.address() + 8)
+    and @is_believed == any head: Node {
+      names_home(ram, link, head) and is_credible(ram, head.record)
+    }
+}
+
+pub proof fn each_word_is_read_one_way(ram: Ram) {
+  claim every one: PointerWord, other: PointerWord {
+    if one.is_in(ram)
+        and other.is_in(ram)
+        and one.record == other.record
+        and one.address == other.address {
+      one == other
+    }
+  }
+}
+
 // Returns each next, prev, home and pointer field of a record, unless it's lost or 0.
 pub fn words_of(ram: Ram, record: Record) -> List<PointerWord> {
+  claim every word: PointerWord {
+    result.has(word) == (word.record == record and word.is_in(ram))
+  }
+
+  claim every word in result { word.address <= ram.extent.end - 4 }
+
   var words = List<PointerWord>()
-  for field in Field.all {
+  for at, field in Field.all {
+    invariant every word: PointerWord {
+      words.has(word)
+        == (word.record == record and any done in Field.all[..at] { word.is_field(ram, done) })
+    }
+
     if field.owner != record.kind or field.points_to is none { continue }
     address = record.address + field.offset
     add_word(edit words, ram, record, address, follow(ram, record, field) is :to(_))
   }
 
-  for role in Role.all {
-    node = record.node(role) else continue
-    for side in Side.all {
-      address = node.address() + side.offset
-      add_word(edit words, ram, record, address, neighbor(ram, node, side) is :to(_))
+  spec fields = words
+  for at, role in Role.all {
+    invariant every word: PointerWord {
+      words.has(word)
+        == (fields.has(word)
+          or (word.record == record and any done in Role.all[..at] { word.is_in_node(ram, done) }))
     }
 
-    if node.is_head() { continue }
-    address = node.address() + layout.home_offset
-    add_word(edit words, ram, record, address, home(ram, node) is :to(_))
+    if record.node(role) is some(node) { add_node_words(edit words, ram, node) }
   }
 
   words
+}
+
+fn add_node_words(edit words: List<PointerWord>, ram: Ram, node: Node) {
+  claim every word: PointerWord {
+    words.has(word)
+      == ((old words).has(word) or (word.record == node.record and word.is_in_node(ram, node.role)))
+  }
+
+  start = node.address()
+  add_word(
+    edit words,
+    ram,
+    node.record,
+    start + Side.next.offset,
+    neighbor(ram, node, :next) is :to(_),
+  )
+  add_word(
+    edit words,
+    ram,
+    node.record,
+    start + Side.prev.offset,
+    neighbor(ram, node, :prev) is :to(_),
+  )
+  if node.is_head() { return }
+  add_word(edit words, ram, node.record, start + layout.home_offset, home(ram, node) is :to(_))
 }
 
 fn add_word(
@@ -114,6 +200,12 @@ fn add_word(
   address: Int,
   is_believed: Bool,
 ) {
+  claim every word: PointerWord {
+    words.has(word)
+      == ((old words).has(word)
+        or (word.record == record and word.is_at(ram, address) and word.is_believed == is_believed))
+  }
+
   if ram.word(address) is some(value) and value != 0 {
     words.push(PointerWord { record, address, value, is_believed })
   }

@@ -2,7 +2,7 @@
 // and reading one gives none, so no other module can use them as evidence.
 must not panic
 
-import ./regions { gaps }
+import ./regions { are_in_order, gaps }
 
 pub const address_space = 1 << 32
 const block_size = 512
@@ -46,6 +46,22 @@ pub type Ram {
   surviving: List<Region>,  // the longest runs that aren't overwritten, in order
   bytes: List<u8>,
 } where bytes.size == extent.end - extent.start, extent.start % 8 == 0
+  claim are_surviving_runs(@surviving, @extent, @overwritten)
+
+spec fn are_surviving_runs(runs: [Region], extent: Region, overwritten: [Region]) -> Bool {
+  opaque
+
+  are_in_order(runs)
+    and (every region in overwritten { region.end <= extent.end })
+    and (every run in runs {
+      extent.start <= run.start < run.end <= extent.end
+        and (run.end == extent.end or is_overwritten(overwritten, run.end))
+        and every region in overwritten { max(region.start, run.start) >= min(region.end, run.end) }
+    })
+    and every address in extent.start..extent.end {
+      is_overwritten(overwritten, address) or any run in runs { run.has(address) }
+    }
+}
 
 pub type BadImage = past_address_space | region_outside(Region, Region)
 
@@ -73,6 +89,7 @@ pub fn Ram.load(base: Start, take image: List<u8>, overwritten: [Region]) -> Ram
     result.extent.start == base
       and result.bytes.size == (old image).size
       and result.overwritten == overwritten
+      and result.surviving == surviving_runs(result.extent, overwritten)
   }
 
   claim if succeeds {
@@ -98,6 +115,8 @@ pub fn Ram.overwrite(edit self, more: [Region]) {
     @extent.start <= region.start and region.end <= @extent.end
   }
 
+  claim @is_overwriting_of(old self, more)
+
   for region in more {
     @bytes[region.start - @extent.start..region.end - @extent.start].fill(0)
   }
@@ -106,7 +125,34 @@ pub fn Ram.overwrite(edit self, more: [Region]) {
   @surviving = surviving_runs(@extent, @overwritten)
 }
 
+pub spec fn Ram.is_overwriting_of(self, earlier: Ram, more: [Region]) -> Bool {
+  @extent == earlier.extent
+    and @overwritten == earlier.overwritten + more
+    and @surviving == surviving_runs(@extent, @overwritten)
+    and every at, byte in @bytes {
+      byte == if is_overwritten(more, @extent.start + at) { 0 } else { earlier.bytes[at] }
+    }
+}
+
+// Overwriting more later gives the same value as loading the image with all the regions named.
+pub proof fn overwriting_is_like_naming(
+  base: Start,
+  image: List<u8>,
+  named: [Region],
+  more: [Region],
+  later: Ram,
+) {
+  require every region in more { base <= region.start and region.end <= base + image.size }
+
+  claim if Ram.load(base, image, named) returns earlier and later.is_overwriting_of(earlier, more) {
+    later.overwritten == named + more and Ram.load(base, image, later.overwritten) == later
+  }
+}
+
 fn surviving_runs(extent: Region, overwritten: [Region]) -> List<Region> {
+  proved require every region in overwritten { region.end <= extent.end }
+  claim are_surviving_runs(result, extent, overwritten)
+
   gaps(extent, overwritten.filter(region => region.start < region.end))
 }
 

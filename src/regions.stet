@@ -23,16 +23,41 @@ pub spec fn is_gap(extent: Region, barriers: [Region], gap: Region) -> Bool {
     and (gap.end == extent.end or any barrier in barriers { barrier.start == gap.end })
 }
 
+// Whether each address in a range is in a gap or a barrier.
+pub spec fn covers(found: [Region], start: Int, end: Int, barriers: [Region]) -> Bool {
+  every address in start..end {
+    (any gap in found { gap.has(address) }) or any barrier in barriers { barrier.has(address) }
+  }
+}
+
 // Returns the parts of `extent` that lie between the barriers, which may overlap and be in any
 // order. An empty barrier takes up no room, but splits the gap that it's in.
 pub fn gaps(extent: Region, take barriers: List<Region>) -> List<Region> {
   proved require every barrier in barriers { barrier.end <= extent.end }
   claim are_in_order(result)
   claim every gap: Region { result.has(gap) == is_gap(extent, old barriers, gap) }
+  claim covers(result, extent.start, extent.end, old barriers)
 
   barriers.sort_by_int(barrier => barrier.start)
+  prove every barrier: Region { barriers.has(barrier) == (old barriers).has(barrier) }
+  prove every gap: Region {
+    is_gap(extent, barriers, gap) == is_gap(extent, old barriers, gap)
+  }
+
   var found = List<Region>(), start = extent.start
-  for barrier in barriers {
+  for at, barrier in barriers {
+    invariant extent.start <= start <= extent.end
+    invariant start == extent.start or any done in barriers[..at] { done.end == start }
+    invariant every done in barriers[..at] { done.end <= start }
+    invariant are_in_order(found) and every gap in found { gap.end <= start }
+    invariant every gap in found { is_gap(extent, barriers, gap) }
+    invariant every gap: Region {
+      if is_gap(extent, barriers, gap) and gap.start < start { found.has(gap) }
+    }
+
+    invariant covers(found, extent.start, start, barriers)
+
+    prove every other in barriers { other.end <= start or barrier.start <= other.start }
     if start < barrier.start { found.push(Region { start, end: barrier.start }) }
     start = max(start, barrier.end)
   }
@@ -41,8 +66,21 @@ pub fn gaps(extent: Region, take barriers: List<Region>) -> List<Region> {
   found
 }
 
+pub spec fn are_sorted<T: Exact>(items: [T], address_of: fn(T) -> Int) -> Bool {
+  every later in 0..items.size {
+    every earlier in 0..later { address_of(items[earlier]) <= address_of(items[later]) }
+  }
+}
+
 // Returns the items whose addresses are from `start` up to `end`, which isn't included.
-pub fn between<T: Any>(items: [T], start: Int, end: Int, address_of: fn(T) -> Int) -> [T] {
+pub fn between<T: Equal>(items: [T], start: Int, end: Int, address_of: fn(T) -> Int) -> [T] {
+  proved require are_sorted(items, address_of)
+  claim every item: T {
+    result.has(item) == (items.has(item) and start <= address_of(item) < end)
+  }
+
+  claim every item in result { result.count_of(item) <= items.count_of(item) }
+
   first = items.partition_point(item => address_of(item) < start)
   rest = items[first..]
   rest[..rest.partition_point(item => address_of(item) < end)]

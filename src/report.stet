@@ -12,6 +12,7 @@ import ./pointers
 import ./ram { Ram, Region, hex }
 import ./regions
 import ./states { Task }
+import ./survey
 
 const gap = "    (gap)\n"
 
@@ -119,6 +120,8 @@ fn add_last_moment(edit out: Page, ram: Ram, tasks: [Task]) {
 }
 
 fn add_damage(edit out: Page, ram: Ram, records: [Record], found: [Damage]) {
+  proved require survey.are_by_address(records)
+
   has_lost_limit =
     records.any(record => record.kind is :task and record.get(ram, :stack_limit) is none)
   for damage in found {
@@ -134,6 +137,12 @@ fn add_damage(edit out: Page, ram: Ram, records: [Record], found: [Damage]) {
 
 // Returns those that have a byte in a stretch. No record is larger than the kernel's.
 fn records_in(stretch: Region, records: [Record]) -> List<Record> {
+  proved require survey.are_by_address(records)
+  claim every record: Record {
+    result.has(record)
+      == (records.has(record) and record.address < stretch.end and stretch.start < record.end())
+  }
+
   regions
     .between(records, stretch.start - Kind.kernel.size, stretch.end, record => record.address)
     .filter(record => record.end() > stretch.start)

@@ -2,6 +2,7 @@
 import ./layout { Field, Kind, Node, Record, Role, SealWord, Side, StateWord }
 import ./pointers { is_credible, names_home, points, refers }
 import ./ram { Ram }
+import ./regions
 import ./scan { TooManySeals }
 
 // `records` has each record once. `seals` has the intact seals, and `strays` has those that belong
@@ -56,6 +57,12 @@ pub spec fn is_closed(records: [Record], ram: Ram) -> Bool {
     }
 }
 
+pub spec fn are_by_address(records: [Record]) -> Bool {
+  opaque
+
+  regions.are_sorted(records, record => record.address)
+}
+
 // Whether each intact seal either belongs to one of the records or is listed as stray, and never
 // both. The strays are in order, so none is listed twice.
 pub spec fn accounts_for_seals(records: [Record], strays: [SealWord], ram: Ram) -> Bool {
@@ -70,7 +77,11 @@ pub fn find_records(ram: Ram) -> Survey fails NoRecords | TooManySeals {
     every record in result.records { result.records.count(other => other == record) == 1 }
   }
 
-  claim if succeeds { is_closed(result.records, ram) }
+  claim if succeeds {
+    is_closed(result.records, ram) and are_by_address(result.records)
+  }
+
+  claim if succeeds { accounts_for_seals([], result.seals, ram) }
 
   spec is_over_limit = scan.seal_count(ram, ram.extent.end) > 500_000
   claim (fails TooManySeals) == is_over_limit
@@ -178,6 +189,7 @@ fn needs_no_pointer_to_it(ram: Ram, record: Record) -> Bool {
 
 fn by_address(take records: Set<Record>) -> List<Record> {
   claim every record in result { result.count(other => other == record) == 1 }
+  claim are_by_address(result)
   claim every record: Record { result.has(record) == (old records).has(record) }
 
   var sorted = records.into_list()
