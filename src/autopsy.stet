@@ -117,7 +117,6 @@ pub fn examine_with_damage(edit ram: Ram) -> Findings {
   found = damage.find(ram, first.records)
   ram.overwrite(found.map(each => each.stretch))
   findings = examine(ram)
-  records = Set.of(findings.records)
-  strays = first.seals.filter(seal => not records.has(seal.record))
+  strays = survey.strays_among(first.seals, findings.records)
   Findings { ..findings, strays, damage: found }
 }

@@ -85,7 +85,6 @@ pub fn find(ram: Ram, records: [Record]) -> List<Damage> {
   all = stretches.of(ram, records)
   var found = List<Damage>()
   for at, stretch in all {
-    invariant are_in_order(found)
     invariant every damage in found {
       all[..at].has(damage.stretch)
         and is_damaged(ram, records, damage.stretch)

@@ -39,7 +39,6 @@ pub fn gaps(extent: Region, take barriers: List<Region>) -> List<Region> {
   claim covers(result, extent.start, extent.end, old barriers)
 
   barriers.sort_by_int(barrier => barrier.start)
-  prove every barrier: Region { barriers.has(barrier) == (old barriers).has(barrier) }
   prove every gap: Region {
     is_gap(extent, barriers, gap) == is_gap(extent, old barriers, gap)
   }
@@ -47,7 +46,6 @@ pub fn gaps(extent: Region, take barriers: List<Region>) -> List<Region> {
   var found = List<Region>(), start = extent.start
   for at, barrier in barriers {
     invariant extent.start <= start <= extent.end
-    invariant start == extent.start or any done in barriers[..at] { done.end == start }
     invariant every done in barriers[..at] { done.end <= start }
     invariant are_in_order(found) and every gap in found { gap.end <= start }
     invariant every gap in found { is_gap(extent, barriers, gap) }
@@ -57,6 +55,8 @@ pub fn gaps(extent: Region, take barriers: List<Region>) -> List<Region> {
 
     invariant covers(found, extent.start, start, barriers)
 
+    // Each barrier is either behind `start` or no lower than this one, so the space between is
+    // clear.
     prove every other in barriers { other.end <= start or barrier.start <= other.start }
     if start < barrier.start { found.push(Region { start, end: barrier.start }) }
     start = max(start, barrier.end)

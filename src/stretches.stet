@@ -70,12 +70,7 @@ pub fn of(ram: Ram, records: [Record]) -> List<Region> {
   claim every region: Region { result.has(region) == is_stretch(ram, records, region) }
 
   var barriers = List<Region>()
-  for at, record in records {
-    invariant every barrier in barriers { barrier.end <= ram.extent.end }
-    invariant every barrier: Region {
-      barriers.has(barrier) == any done in records[..at] { is_barrier(ram, done, barrier) }
-    }
-
+  for record in records {
     add_sound_parts(edit barriers, ram, record)
     if trusted_limit(ram, record) is some(limit) and limit <= ram.extent.end {
       barriers.push(Region { start: limit, end: limit })
@@ -108,10 +103,6 @@ proof fn gaps_are_stretches(ram: Ram, records: [Record], barriers: [Region]) {
     is_limit(ram, records, at) == barriers.has(Region { start: at, end: at })
   }
 
-  prove every region: Region {
-    if regions.is_gap(ram.extent, barriers, region) { is_stretch(ram, records, region) }
-  }
-
   prove every region: Region, barrier: Region {
     if is_stretch(ram, records, region) and barriers.has(barrier) {
       barrier.end <= region.start or region.end <= barrier.start
@@ -119,9 +110,6 @@ proof fn gaps_are_stretches(ram: Ram, records: [Record], barriers: [Region]) {
   } by {
     shared = max(barrier.start, region.start)
     prove if barrier.has(shared) { is_sound(ram, records, shared) }
-    prove if barrier.start == barrier.end and region.has(barrier.start) {
-      is_limit(ram, records, barrier.start)
-    }
   }
 }
 

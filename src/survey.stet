@@ -138,6 +138,18 @@ pub fn find_records(ram: Ram) -> Survey fails NoRecords | TooManySeals {
   Survey { records: sorted, seals, strays }
 }
 
+// Returns the seals that belong to none of the records.
+pub fn strays_among(seals: [SealWord], records: [Record]) -> List<SealWord> {
+  proved require scan.are_in_order(seals)
+  claim scan.are_in_order(result)
+  claim every seal: SealWord {
+    result.has(seal) == (seals.has(seal) and not records.has(seal.record))
+  }
+
+  found = Set.of(records)
+  seals.filter(seal => not found.has(seal.record))
+}
+
 proof fn sealed_records_are_seen(ram: Ram, seals: [SealWord]) {
   require every seal: SealWord { seals.has(seal) == seal.is_intact(ram) }
   claim every record: Record {
