@@ -3,6 +3,7 @@
 ## Open questions
 - **Is a task still a suspect if its own stack limit is in a damaged stretch?** It is, if it was unbroken at first. That limit has already split the stretches, so suspects go by the limits as they were first read.
 - **What if only stray seals are left once the damage is treated as overwritten?** The image is refused with 2, just as it is if those stretches are named, so the damage isn't shown. It takes records that overlap.
+- **Can a chance seal make overwriting show as damage?** Yes, in the one case that the image can't settle. If its other seal is overwritten it gives an unbroken record, whose words count as pointers like any other's. Rule 12 is taken to leave that out, as rule 5 has to.
 
 ## Rules that must always hold
 1. Bytes in the overwritten region are never used as evidence.

@@ -8,9 +8,10 @@ Build it with `stet release -o out/autopsy`, and try the sample:
 
 - The image is a raw dump of RAM, from its first byte. `--base ADDRESS` gives that byte's address, which is 0x20000000 by default.
 - `--overwritten START..END` names what startup code wrote, such as .data, .bss and its own stack. Take the addresses from the linker map. They're hex, and END isn't included. Repeat the option for each region. If nothing was overwritten, give an empty one, such as `0x20000000..0x20000000`.
+- `--find-damage` also looks for RAM that was smashed, and treats it as overwritten. See [Finding damage](#finding-damage).
 - What's past the end of a short dump doesn't count as overwritten, so pointers into it are contradictions. Pad such a dump to the size of RAM, and name the padding as overwritten.
 - An image with more than 500,000 intact seals is refused. That counts each one that survives in a place that KERNEL.md allows, including stray ones and the kernel's.
-- The exit code is 0 if no contradiction is found, 1 if any is, 2 if the input can't be used, and 3 if output was lost.
+- The exit code is 0 if no contradiction or damage is found, 1 if any is, 2 if the input can't be used, and 3 if output was lost.
 
 ## Reading the report
 This is part of [the sample's report](examples/sprayer.txt), which also has each list, pending message and timer.
@@ -65,13 +66,45 @@ The kernel's seals are never stray, and nor is one whose other seal is overwritt
 
 The image can't always tell chance data from a smashed record. So chance data can still invent a record, and a badly smashed record may show only as a stray seal.
 
+## Finding damage
+A stack that runs below its limit smashes the records there. With `--find-damage`, the records are first found as usual, with the same refusals. In those records, these are *sound*:
+
+- An intact seal.
+- A believed pointer: next, prev, home, current, inbox, queue or sender. 0 is never a pointer here.
+- All 12 bytes of a name, if they survive and are 1 to 11 characters from 0x20 to 0x7e, followed only by zeros.
+
+The rest of the image falls into *stretches*, the longest runs of bytes that aren't sound. Overwritten bytes and stray seals don't end one. A record is *unbroken* unless one of its seals survives and is wrong, and each unbroken task's surviving stack limit starts a new stretch. A stretch is *damaged* if it has a byte of a found record's broken seal, or if two or more surviving pointers in unbroken records hold addresses in it and aren't believed.
+
+The report is then the one that you'd get by naming the damaged stretches as overwritten too, and damage isn't looked for again. But the first line names only your own regions, and each seal that was intact at first and now belongs to no record is listed as stray, even inside a damaged stretch. A section before "Tasks" has each damaged stretch, or else `none`:
+
+    Damage
+      0x2000024c..0x20000400
+        hit: gps@20000230
+        hit: task@20000330
+        suspect: nav@20000130, whose stack is just above
+        suspect: any task whose stack limit is lost
+
+- `hit:` is for each record of the report that has a byte in the stretch.
+- `just above` is for each task that was unbroken at first, and whose stack limit is the stretch's END.
+- The last line ends every stretch if any task in the report has no surviving stack limit, whatever took it.
+
+The image can't settle where damage really ends:
+
+- A stretch may take in good bytes, or stop short at rubbish that looks sound.
+- Damage that breaks no found record's seal, and misleads fewer than two pointers, is missed.
+- A suspect isn't proof.
+- A pointer into a damaged stretch can lead to a lost record, as one into any overwritten region can, even if the pointer was wrong.
+- A record that chance data invents can show as damage, just as it can cause contradictions.
+
 ## What's proved
 These hold for every image, however damaged.
 
 - **Overwritten bytes are never evidence.** Two images that differ only in those bytes load as the same value, which is all that the rest of the program is given. Reading a byte or a word gives nothing exactly when part of it is overwritten or outside the image, and otherwise gives what the dump holds there.
 - **The limit is exact.** An image is refused for too many seals just when it has more than 500,000 intact ones.
 - **Records are found by the rule above.** Within that limit, a record with an intact seal, in a place that KERNEL.md allows, is found if its other seal isn't wrong, or if its own pointers or state word bear it out. Unless the image is refused, so is the kernel's, and every record that a believed pointer in a found one leads to. Each found record is one of these.
-- **Every intact seal is accounted for.** One in an allowed place either belongs to a found record or is among the stray seals, and never both. Those are in order of address, with none twice. A seal is stray only if its other one survives and is wrong, and the kernel's never is. Printing them is only tested.
+- **Every intact seal is accounted for.** One in an allowed place either belongs to a found record or is among the stray seals, and never both. Those are in order of address, with none twice. A seal is stray only if its other one survives and is wrong, and the kernel's never is. With `--find-damage`, each seal that was intact at first is likewise either a found record's or listed once. Printing them is only tested.
+- **Damage is found by the rule above.** The damaged stretches are just those that it gives, in order, and each has just the suspects that it gives. So no sound byte is ever taken for damage, and there's no damage unless a found record has a surviving seal that's wrong, or a surviving pointer that isn't believed. The records that are picked as hit are just those with a byte in the stretch.
+- **Damage is treated as if you'd named it.** The image becomes the same value that loading it with those regions too would give, and the records, lists, states and contradictions are the usual ones for that. What's said here of overwritten bytes then covers the damaged ones, except that the stretches, suspects and stray seals come from the first reading.
 - **Every repair has its support.** Each link is either the node's own surviving pointer in the image, or is marked with one there that leads back to that node. The two directions always agree. Each repair gets one line, and the address that ends the line is where the supporting pointer survives.
 - **Mending neither gives up nor guesses.** One undisputed direction in the image is always enough. A repair passes over a rival only if that rival is linked both ways somewhere else.
 - **No task appears twice, or is left out.** Each task that's found has one row, with its label and its likely state. Each task, timer and message gets one line in all the lists together, counting the stopped and the unplaced, except that a message that's taken to be free gets none.
@@ -92,10 +125,11 @@ These hold if the kernel was healthy, whatever was overwritten.
 - They rely on the libraries' claims, a few of which are assumed and not proved. They don't cover running out of memory, or say how long the command takes.
 
 ## What's only tested
-- That overwriting alone never causes a contradiction, a wrong state, an invented record, or a wrong member of a list that has a gap.
+- That overwriting alone never causes a contradiction, a wrong state, an invented record, damage, or a wrong member of a list that has a gap.
 - That an image isn't refused when its only seals are borne out by the pointers of a kernel that has none. Also the wording of stray seals, and that they change nothing else in the report.
 - Which list most of a chain's homes name, the order of a list's pieces, and which evidence wins when a task's disagrees.
 - Finding contradictions. There's an example of each. Some that only follow from weighing several unplaced records together aren't found.
+- The wording of "Damage", the order of its hits and suspects, and its line on lost stack limits. Also that `--find-damage` refuses just the images that it should.
 - The summary, the lists' headings and gaps, the `[repaired]` marks, the `stopped:` lines' wording, a task's other columns, reading the options, and writing the report out with its exit code.
 
 The tests generate healthy kernels, overwrite them, and compare the printed summary, each task's row, and each list, timer and message with what was really there. They work out the expected text without the command's code. They also tangle the lists, and check in the printed report that each task appears once, and that each repair's support is really in the image.
@@ -104,4 +138,8 @@ Other tests plant a fault. With nothing overwritten, the report has to have a co
 
 Others plant chance seals in spare RAM, or smash records, and check the counts and the stray seals against a separate statement of the rule. A script runs the built command on each side of the limit on seals.
 
+Others run stacks over the records, and compare the whole `--find-damage` report with the one for naming the stretches that a separate statement of the rule finds. A script runs the built command on 100,000 damaged stretches.
+
 The whole image and the whole report are held in memory. By hand, 4 GiB with 2,000 tasks took 3 seconds. Refusing 256 MiB of seals took 0.2 seconds, and 14 MiB beyond the image's own. The costliest image that was tried within the limit has 500,000 seals, whose records point at 2 million lost ones. It took 10 seconds and 2 GiB.
+
+`--find-damage` scans the image twice, without copying it. By hand, 100,000 damaged stretches took 2 seconds, and 142,000 in 4 GiB took 6. The costliest that was tried has 500,000, and 2 million lost records. It took 25 seconds and 1.5 GiB.
