@@ -1,9 +1,8 @@
 # Notes
 
 ## Open questions
-- **Is a task still a suspect if its own stack limit is in a damaged stretch?** It is, if it was unbroken at first. That limit has already split the stretches, so suspects go by the limits as they were first read.
-- **What if only stray seals are left once the damage is treated as overwritten?** The image is refused with 2, just as it is if those stretches are named, so the damage isn't shown. It takes records that overlap.
-- **Can a chance seal make overwriting show as damage?** Yes, in the one case that the image can't settle. If its other seal is overwritten it gives an unbroken record, whose words count as pointers like any other's. Rule 12 is taken to leave that out, as rule 5 has to.
+- **What does `--paint` say where overwritten bytes get in the way?** The ticket doesn't mention them, and rules 1 and 5 outrank it, so they count neither as paint nor as used. Paint that runs up to one gives `at least`. If the task's stack limit is lost, or the byte at that limit is, the line says `?`, and there's no contradiction.
+- **Is paint counted inside a damaged stretch?** No. By rule 11, `--find-damage` treats it as overwritten. A stretch can take in a whole stack that's in fact untouched, which then shows as `?`. Leaving out `--find-damage` gives its count.
 
 ## Rules that must always hold
 1. Bytes in the overwritten region are never used as evidence.
@@ -18,6 +17,8 @@
 10. Overwritten bytes never bear a seal out, and never make one stray.
 11. With `--find-damage`, apart from the first line, "Damage", "Stray seals" and the exit code, the report is exactly the one that's given without it when the damaged stretches are named as overwritten too.
 12. Overwriting alone never shows as damage, and what's in overwritten bytes never moves a stretch or picks a suspect.
+13. With `--paint`, nothing changes but the "Stacks" section, the contradictions for stacks with no paint left, and the exit code that follows from them.
+14. With `--paint`, each task that's found gets exactly one line in "Stacks".
 
 ## Other rules
 - A region that isn't wholly inside the image is refused, and so is an image in which no seal survives, or only stray ones.
@@ -44,3 +45,8 @@
 - Pointers that aren't believed count one for each field, even if they hold the same address, or if records overlap and share the word.
 - A stretch ends where the image does, so an address outside the image is in none. A stack limit that's the image's end can still make a suspect.
 - A seal that was stray at first isn't listed if its record is found once the damage is treated as overwritten, even if the seal is in a damaged stretch.
+- A task that was unbroken at first stays a suspect even if its own stack limit is in a damaged stretch, since suspects go by the limits as they were first read.
+- If only stray seals are left once the damage is treated as overwritten, the image is refused with 2, just as it is if those stretches are named.
+- A chance seal whose other seal is overwritten gives an unbroken record, whose words count as pointers like any other's. The image can't settle that case, so rules 5 and 12 leave it out.
+- A stack limit of 0 gives `?` even if the image starts at address 0.
+- Paint is counted from any surviving stack limit, even that of a task with a broken seal. Only a byte that isn't known to be paint ends the count, so it can run on through another task's limit, or into a record.
