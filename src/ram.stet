@@ -214,6 +214,14 @@ pub proof fn reads_give_the_image(base: Start, image: List<u8>, regions: [Region
   }
 }
 
+// Returns the first address, starting at `from`, whose byte is lost or isn't `value`.
+pub fn Ram.end_of_run(self, from: Address, value: u8) -> Address {
+  if not @survives(from, 1) { return from }
+  run = @surviving[@surviving.partition_point(each => each.end <= from)]
+  rest = @bytes[from - @extent.start..run.end - @extent.start]
+  from + (rest.find_where(byte => byte != value) else rest.size)
+}
+
 // Returns the address of the first surviving aligned word that passes a test, starting at `from`.
 // The test is given a word's address and its value.
 pub simd fn Ram.find_word(self, from: Int, is_wanted: fn(u32, u32) -> Bool) -> Int? {

@@ -29,3 +29,11 @@ test "bytes survive unless a region has one of them, however the regions lie" (
     }
   }
 }
+
+test "a run of one value ends at another, at an overwritten byte or where the image does" {
+  ram = Ram.load(16, [0, 0, 7, 0, 0, 0, 0, 0], [Region { start: 21, end: 22 }])
+  expect ram.end_of_run(each(16, 17, 18), 0) == 18 and ram.end_of_run(18, 7) == 19
+  expect ram.end_of_run(each(19, 20, 21), 0) == 21
+  expect ram.end_of_run(each(22, 23, 24), 0) == 24
+  expect ram.end_of_run(15, 0) == 15
+}
