@@ -6,6 +6,7 @@ import ./layout { Record, SealWord }
 import ./lists { Lists, holds_data }
 import ./ram { Ram }
 import ./scan
+import ./stacks { Stack }
 import ./state_checks
 import ./states { Task }
 import ./structure_checks
@@ -19,6 +20,7 @@ pub data Findings {
   tasks: List<Task>,
   contradictions: List<Text>,
   damage: List<Damage>? = none,  // none if it wasn't looked for
+  stacks: List<Stack>? = none,   // none if no paint was given
 }
 
 pub fn Findings.show_a_fault(self) -> Bool {
@@ -119,4 +121,13 @@ pub fn examine_with_damage(edit ram: Ram) -> Findings {
   findings = examine(ram)
   strays = survey.strays_among(first.seals, findings.records)
   Findings { ..findings, strays, damage: found }
+}
+
+// Measures each task's stack, and adds a contradiction for each that has no paint left.
+pub fn Findings.add_stacks(edit self, ram: Ram, paint: u8) {
+  proved require @fit_together(ram)
+
+  measured = stacks.measure(ram, @tasks.map(task => task.record), paint)
+  @contradictions.append(stacks.contradictions(ram, measured))
+  @stacks = measured
 }

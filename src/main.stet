@@ -1,4 +1,4 @@
-// autopsy IMAGE --overwritten START..END [--base ADDRESS] [--find-damage]
+// autopsy IMAGE --overwritten START..END [--base ADDRESS] [--find-damage] [--paint BYTE]
 //
 // Exits with 1 if there's damage or a contradiction, 2 if the input can't be used, and 3 if output
 // was lost.
@@ -15,10 +15,14 @@ data Options {
   overwritten: Regions,  // hex addresses that startup code wrote, up to but not including END
   base: Base = Base { address: 0x2000_0000 },  // the hex address of the image's first byte
   find_damage: Bool,  // find smashed stretches, and treat them as overwritten too
+  paint: Paint?,  // the hex byte that stacks were painted with, to show how much was never used
 }
 
 Options is cli.Cli {
-  image as "IMAGE", overwritten as "--overwritten START..END", base as "--base ADDRESS"
+  image as "IMAGE",
+  overwritten as "--overwritten START..END",
+  base as "--base ADDRESS",
+  paint as "--paint BYTE"
 }
 
 // There's no default, since forgetting the option would turn overwritten bytes into evidence.
@@ -39,6 +43,18 @@ Base is FromText {
   }
 }
 
+data Paint { byte: u8 }
+
+Paint is Shown {
+  fn text(self) -> Text { "0x{@byte.hex(2)}" }
+}
+
+Paint is FromText {
+  misfit = "must be a hex byte from 0 to ff"
+
+  fn read(text: Str) -> Paint? { Paint { byte: try u8.of(try parse_address(text)) } }
+}
+
 fn load(options: Options) -> Ram {
   base = options.base.address
   image = io.read(options.image.path(), max_bytes: address_space - base)
@@ -46,11 +62,14 @@ fn load(options: Options) -> Ram {
 }
 
 fn examine(edit memory: Ram, options: Options) -> Findings {
-  if options.find_damage {
+  var findings = if options.find_damage {
     autopsy.examine_with_damage(edit memory)
   } else {
     autopsy.examine(memory)
   }
+
+  if options.paint is some(paint) { findings.add_stacks(memory, paint.byte) }
+  findings
 }
 
 fn report_error(exit_code: u8, message: Str) -> u8 {

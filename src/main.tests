@@ -543,3 +543,174 @@ test "a seal becomes stray if damage takes what bore it out, and may be the last
   expect damage_outline(board, wiped).contains("\nStray seals\n  0x20000164 matches a task's")
   expect run_after_reset(board, wiped + kernel_seals, "--find-damage") == refusal(no_records)
 }
+
+const log_task = ram_start + 0x330
+const imu_task = ram_start + 0x430
+
+fn nav_gps_and_log(size: Size) -> Firmware {
+  var board = nav_and_gps(size)
+  board.next_free = log_task
+  board.add_task("log", :ready)
+  board
+}
+
+// Gives a task a stack that has some paint at its limit, and then a byte that it used.
+fn paint_stack(edit board: Firmware, task: Int, limit: Int, size: Int, paint: u8 = 0x55) {
+  set_stack(edit board, task, limit)
+  board.paint(ram_start + limit, ram_start + limit + size + 1, 0x11)
+  board.paint(ram_start + limit, ram_start + limit + size, paint)
+}
+
+test "--paint adds a section just after the tasks, and changes nothing else" with scenarios {
+  var board = nav_gps_and_log(0xb00)
+  paint_stack(edit board, nav_task, 0x600, 1040)
+  paint_stack(edit board, gps_task, 0x500, 1)
+  paint_stack(edit board, log_task, 0x400, 64)
+  board.paint(ram_start + 0x444, ram_start + 0x454, 0x55)
+  plain = run_after_reset(board, kernel_seals)
+  expect plain.exit_code == 0 and not plain.stdout.contains("Stacks")
+  section = """
+    Stacks
+      nav@20000130: 1,040 bytes never used
+      gps@20000230: 1 byte never used
+      log@20000330: 64 bytes never used
+    """
+  expect run_after_reset(board, kernel_seals, "--paint {each("0x55", "55", "0X055")}")
+    == CommandResult { stdout: plain.stdout.replace("Task lists\n", "{section}\n\nTask lists\n") }
+}
+
+// Returns the exit code, the counts, what follows the repairs, and the stacks.
+fn stack_outline(board: Firmware, options: Str, overwritten: [(Int, Int)] = kernel_seals) -> Text {
+  result = run_after_reset(board, overwritten, options)
+  "{outline(result)}\nStacks\n{between(result.stdout, "\nStacks\n", "\n\nTask lists\n")}"
+}
+
+test "stacks with no paint left come last, even if an overflow is reported" with scenarios {
+  var board = nav_gps_and_log(0x700)
+  paint_stack(edit board, nav_task, 0x400, 40, 0x23)
+  board.paint(ram_start + 0x400, ram_start + 0x401, 0x22)
+  paint_stack(edit board, gps_task, 0x510, 0, 0x23)
+  board.set(gps_task + 48, ram_start + 0x508)
+  paint_stack(edit board, log_task, 0x600, 12, 0x23)
+  expect stack_outline(board, "--paint 23") == """
+    exit 1
+    Found 3 tasks, 0 timers, 0 queues, 0 messages.
+    Contradictions
+      gps@20000230 overflowed its stack: its stack pointer 0x20000508 is below its limit 0x20000510
+      nav@20000130 has no paint left at its stack limit 0x20000400
+      gps@20000230 has no paint left at its stack limit 0x20000510
+    Stacks
+      nav@20000130: 0 bytes never used
+      gps@20000230: 0 bytes never used
+      log@20000330: 12 bytes never used
+    """
+}
+
+test "paint may run to the image's end, and a limit may be 0 or outside it" with scenarios {
+  var board = nav_gps_and_log(0x640)
+  board.next_free = imu_task
+  board.add_task("imu", :ready, priority: 9)
+  board.paint(ram_start + 0x600, ram_start + 0x640, 0x55)
+  set_stack(edit board, nav_task, 0x600)
+  set_stack(edit board, gps_task, 0x640)
+  board.set(log_task + 44, 0)
+  set_stack(edit board, imu_task, 0x63f)
+  expect stack_outline(board, "--paint 55") == """
+    exit 0
+    Found 4 tasks, 0 timers, 0 queues, 0 messages.
+    Contradictions
+      none
+    Stacks
+      nav@20000130: at least 64 bytes never used
+      gps@20000230: ?
+      log@20000330: ?
+      imu@20000430: at least 1 byte never used
+    """
+}
+
+test "the paint may be 0, and neither alignment nor the stack pointer matters" with scenarios {
+  var board = Firmware.new(0x380)
+  board.next_free = nav_task
+  board.add_task("nav", :running)
+  paint_stack(edit board, nav_task, 0x303, 35, 0)
+  board.set(nav_task + 48, ram_start + 0x310)
+  expect stack_outline(board, "--paint 0") == """
+    exit 0
+    Found 1 task, 0 timers, 0 queues, 0 messages.
+    Contradictions
+      none
+    Stacks
+      nav@20000130: 35 bytes never used
+    """
+}
+
+test "a stack with no paint left is enough for exit code 1" with scenarios {
+  var board = nav_and_gps(0x380, :ready)
+  paint_stack(edit board, nav_task, 0x302, 2, 0xa5)
+  paint_stack(edit board, gps_task, 0x350, 0, 0xa5)
+  expect run_after_reset(board, kernel_seals).exit_code == 0
+  expect stack_outline(board, "--paint 0xA5") == """
+    exit 1
+    Found 2 tasks, 0 timers, 0 queues, 0 messages.
+    Contradictions
+      gps@20000230 has no paint left at its stack limit 0x20000350
+    Stacks
+      nav@20000130: 2 bytes never used
+      gps@20000230: 0 bytes never used
+    """
+}
+
+test "with no tasks, there are no stacks" with scenarios {
+  var board = Firmware.new(0x180)
+  board.add_timer("beat", 0, 40, period: 100)
+  result = run_after_reset(board, kernel_seals, "--paint ff")
+  expect result.exit_code == 0
+  expect result.stdout.contains("\nTasks\n  none\n\nStacks\n  none\n\nTask lists\n")
+}
+
+test "paint that isn't one hex byte is refused" with scenarios {
+  paint = each("100", "0x100", "a5a5a5a5", "-1", "+1", "0x", "", "g", "0..1")
+  expect run_after_reset(Firmware.new(0x180), kernel_seals, "--paint={paint}")
+    == refusal("--paint must be a hex byte from 0 to ff (see --help)")
+}
+
+test "overwriting leaves a stack in doubt, and never without paint" with scenarios {
+  var board = nav_gps_and_log(0x700)
+  paint_stack(edit board, nav_task, 0x400, 64)
+  paint_stack(edit board, gps_task, 0x500, 64)
+  paint_stack(edit board, log_task, 0x600, 64)
+  wiped: List<(Int, Int)> = [
+    (ram_start + 0x410, ram_start + 0x420),
+    (ram_start + 0x4f0, ram_start + 0x501),
+    (log_task, log_task + 56),
+  ]
+  for (start, end) in wiped { board.paint(start, end, each(u8(0), 0x55)) }
+  expect stack_outline(board, "--paint 55", wiped) == """
+    exit 0
+    Found 3 tasks (1 lost), 0 timers, 0 queues, 0 messages.
+    Contradictions
+      none
+    Stacks
+      nav@20000130: at least 16 bytes never used
+      gps@20000230: ?
+      task@20000330: ?
+    """
+}
+
+// The damaged stretch runs from gps's state word up to nav's limit, and takes in gps's own stack.
+test "paint isn't counted in a damaged stretch" with scenarios {
+  var board = nav_and_gps(0x540)
+  paint_stack(edit board, nav_task, 0x400, 0)
+  paint_stack(edit board, gps_task, 0x300, 64)
+  board.set(gps_task + 52, 0)
+  expect stack_outline(board, "--paint 55").ends_with("gps@20000230: 64 bytes never used")
+  expect stack_outline(board, "--paint 55 --find-damage") == """
+    exit 1
+    Found 2 tasks, 0 timers, 0 queues, 0 messages.
+    Contradictions
+      nav@20000130 has no paint left at its stack limit 0x20000400
+    Stacks
+      nav@20000130: 0 bytes never used
+      gps@20000230: ?
+    """
+}

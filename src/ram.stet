@@ -18,6 +18,8 @@ pub data Region { start: Address, end: Address } where start <= end
 
 pub fn Region.has(self, address: Int) -> Bool { @start <= address < @end }
 
+pub fn Region.size(self) -> Int { @end - @start }
+
 pub Region is Shown {
   fn text(self) -> Text { "{hex(@start)}..{hex(@end)}" }
 }

@@ -11,6 +11,7 @@ import ./pages { Page }
 import ./pointers
 import ./ram { Ram, Region, hex }
 import ./regions
+import ./stacks { Stack }
 import ./states { Task }
 import ./survey
 
@@ -56,6 +57,10 @@ fn compose(ram: Ram, named: [Region], findings: Findings) -> Page {
   }
 
   add_section(edit out, "Tasks", (edit body) => add_tasks(edit body, ram, findings))
+  if findings.stacks is some(measured) {
+    add_section(edit out, "Stacks", (edit body) => add_stacks(edit body, ram, measured))
+  }
+
   add_section(edit out, "Task lists", (edit body) => add_lists(edit body, ram, findings, :task))
   add_section(
     edit out,
@@ -211,6 +216,20 @@ fn pending_text(ram: Ram, findings: Findings, task: Task) -> Text {
     findings.lists.by_head[head].is_complete or (head.count(ram) is some(count) and count == least)
   amount = if is_exact { "{least}" } else if least > 0 { "at least {least}" } else { "?" }
   "{amount} in {queue.label(ram)}"
+}
+
+fn add_stacks(edit out: Page, ram: Ram, measured: [Stack]) {
+  for stack in measured { out.add(stack_line(ram, stack)) }
+}
+
+fn stack_line(ram: Ram, stack: Stack) -> Text {
+  amount = match stack.unused {
+    :exactly(painted) => "{painted.size().with_noun("byte")} never used"
+    :at_least(painted) => "at least {painted.size().with_noun("byte")} never used"
+    :unknown => "?"
+  }
+
+  "  {stack.task.label(ram)}: {amount}\n"
 }
 
 // How many more lines show a link than did on an earlier page.

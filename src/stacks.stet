@@ -1,6 +1,6 @@
 // Works out how close each stack came to its limit, from the paint that's left in it.
 import ./layout { Record }
-import ./ram { Address, Ram, Region }
+import ./ram { Address, Ram, Region, hex }
 
 // The paint that's left, from a stack's limit upward. There's `at_least` that much if the next byte
 // is overwritten or outside the image.
@@ -37,4 +37,15 @@ fn paint_ends(ram: Ram, take limits: List<Address>, paint: u8) -> Map<Address, A
   }
 
   ends
+}
+
+pub fn contradictions(ram: Ram, stacks: [Stack]) -> List<Text> {
+  var out = List<Text>()
+  for stack in stacks {
+    if stack.unused is :exactly(painted) and painted.size() == 0 {
+      out.push("{stack.task.label(ram)} has no paint left at its stack limit {hex(painted.start)}")
+    }
+  }
+
+  out
 }
