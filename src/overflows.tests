@@ -50,7 +50,7 @@ fn sound_words(dump: Dump, place: Place) -> List<Int> {
   if is_sound { words + name_words } else { words }
 }
 
-fn damaged_stretches(dump: Dump) -> List<(Int, Int)> {
+pub fn damaged_stretches(dump: Dump) -> List<(Int, Int)> {
   found = dump.found()
   unbroken = found.filter(place => is_unbroken(dump, place))
   limits = unbroken.filter_map(place => stack_limit(dump, place))
@@ -160,7 +160,7 @@ fn mislead(edit scene: Scene, edit rng: Rng) {
   }
 }
 
-fn damaged_dump(edit rng: Rng) -> Dump {
+pub fn damaged_dump(edit rng: Rng) -> Dump {
   var scene = healthy_scene(edit rng)
   if rng.chance(0.3) { corrupt(edit scene, edit rng) }
   if rng.chance(0.2) { smash(edit scene, edit rng) }

@@ -1,0 +1,125 @@
+// Tests --paint on generated kernels, against a slow statement of its rules that goes byte by byte.
+// That works from the report that's given without the option, and shares no code with the command.
+import random { Rng }
+import ./autopsy
+import ./firmware { ram_start }
+import ./overflows { damaged_dump }
+import ./ram { Region }
+import ./report
+import ./scenes {
+  between, cells, healthy_scene, hex_number, image_size, pick, scenes_per_seed, some_regions,
+}
+import ./strays { Dump }
+import ./survey
+
+const ram_end = ram_start + image_size
+const paints: List<u8> = [0, 0x55, 0xff]
+
+fn report_on(dump: Dump, paint: u8?, finds_damage: Bool = false) -> Text? {
+  var ram = dump.board.after_reset(dump.regions)
+  var findings = (if finds_damage {
+    autopsy.examine_with_damage(edit ram)
+  } else {
+    autopsy.examine(ram)
+  }) catch survey.NoRecords {} {
+    return none
+  }
+
+  if paint is some(byte) { findings.add_stacks(ram, byte) }
+  report.write(ram, dump.regions.map(((start, end)) => Region { start, end }), findings)
+}
+
+fn byte_at(dump: Dump, at: Int) -> u8? {
+  if dump.regions.any(((start, end)) => start <= at < end) { return none }
+  try dump.board.bytes.get(at - ram_start)
+}
+
+fn amount_above(dump: Dump, limit: Int, paint: u8) -> Text {
+  if limit == 0 or byte_at(dump, limit) is none { return "?" }
+  var count = 0
+  while byte_at(dump, limit + count) == paint { count += 1 }
+  bound = if byte_at(dump, limit + count) is none { "at least " } else { "" }
+  "{bound}{count.with_commas()} {if count == 1 { "byte" } else { "bytes" }} never used"
+}
+
+// Adds to the report that's given without --paint.
+fn expected_report(plain: Str, dump: Dump, paint: u8) -> Text {
+  var section = "", bare = ""
+  for row in between(plain, "\nTasks\n", "\n\n").lines()[1..] {
+    label = copy cells(row)[0]
+    limit = dump.word(hex_number(label.last_bytes(8)) + 44) else 0
+    amount = amount_above(dump, limit, paint)
+    section.add("  {label}: {amount}\n")
+    if amount == "0 bytes never used" {
+      bare.add("  {label} has no paint left at its stack limit 0x{limit.hex(8)}\n")
+    }
+  }
+
+  if section.is_empty() { section = "  none\n" }
+  text = plain.replace("\nTask lists\n", "\nStacks\n{section}\nTask lists\n")
+  if bare.is_empty() { return text }
+  text.replace("\nContradictions\n  none\n", "\nContradictions\n") + bare
+}
+
+// Paints around the stack limits, which may be anywhere, and overwrites bytes near some of them.
+fn painted_dump(edit rng: Rng, paint: u8) -> Dump {
+  var dump = damaged_dump(edit rng)
+  for task in dump.found().filter(place => place.shape is :task) {
+    limit = dump.word(task.start + 44) else continue
+    if not (ram_start + 1 < limit < ram_end) or rng.chance(0.5) { continue }
+    size = rng.below(pick(edit rng, [3, 3, 24, 24, 200]))
+    dump.board.paint(limit - rng.below(2), min(limit + size, ram_end), paint)
+    at = min(limit + pick(edit rng, [-1, 0, 1, size, size + 1]), ram_end - 1)
+    if rng.chance(0.3) { dump.regions.push((at, at + 1)) }
+  }
+
+  dump
+}
+
+test "the report gains a line for each task and the bare stacks, and nothing else" (seed: u64) {
+  var rng = random.new(seed)
+  for _ in 0..3 {
+    paint = pick(edit rng, paints)
+    dump = painted_dump(edit rng, paint)
+    expect report_on(dump, paint)
+      == report_on(dump, none).map(plain => expected_report(plain, dump, paint))
+  }
+}
+
+test "with --find-damage, paint is counted as if the damage had been named" (seed: u64) {
+  var rng = random.new(seed)
+  paint = pick(edit rng, paints)
+  dump = painted_dump(edit rng, paint)
+  plain = report_on(dump, none, true) else return
+  named = Dump { ..dump, regions: dump.regions + overflows.damaged_stretches(dump) }
+  expect report_on(dump, paint, true) == expected_report(plain, named, paint)
+}
+
+test "overwriting a healthy kernel never gives a false count or a contradiction" (seed: u64) {
+  var rng = random.new(seed)
+  for _ in 0..scenes_per_seed {
+    var scene = healthy_scene(edit rng), unused = Map<Int, Int>()
+    var regions = some_regions(edit rng, scene)
+    paint = pick(edit rng, paints)
+    for task in scene.states.keys() {
+      limit = ram_start + scene.board.bytes.size
+      unused[task] = 1 + rng.below(8)
+      scene.board.bytes.grow_by(unused[task], paint)
+      scene.board.bytes.push(0x11)
+      for field in [44, 48] { scene.board.set(task + field, limit) }
+      at = limit + rng.below(unused[task] + 1)
+      if rng.chance(0.5) { regions.push((at, at + 1)) }
+    }
+
+    for (start, end) in regions { scene.board.paint(start, end, pick(edit rng, paints)) }
+    text = report_on(Dump { board: scene.board, regions }, paint) else continue
+    expect text.ends_with("\nContradictions\n  none\n")
+    for line in between(text, "\nStacks\n", "\n\n").lines() {
+      (label, some(amount)) = line.cut_text(": ") else continue
+      truth = unused[hex_number(label.last_bytes(8))]
+      expect amount == "?"
+        or amount.starts_with("{truth} ")
+        or any count in 1..=truth { amount.starts_with("at least {count} ") }
+    }
+  }
+}
