@@ -126,8 +126,21 @@ pub fn examine_with_damage(edit ram: Ram) -> Findings {
 // Measures each task's stack, and adds a contradiction for each that has no paint left.
 pub fn Findings.add_stacks(edit self, ram: Ram, paint: u8) {
   proved require @fit_together(ram)
+  claim never panics
+  claim terminates
+  claim @fit_together(ram)
+
+  // Each task has one stack, in the same order, and their contradictions follow all the others.
+  claim @stacks is some(all)
+    and all.map(stack => stack.task) == @tasks.map(task => task.record)
+    and (every stack in all { stack.is_measured(ram, paint) })
+    and @contradictions
+      == old @contradictions + all.filter_map(stack => stacks.contradiction(ram, stack))
+
+  // Nothing else changes.
+  claim identical(self, Findings { ..old self, stacks: @stacks, contradictions: @contradictions })
 
   measured = stacks.measure(ram, @tasks.map(task => task.record), paint)
-  @contradictions.append(stacks.contradictions(ram, measured))
+  @contradictions.append(measured.filter_map(stack => stacks.contradiction(ram, stack)))
   @stacks = measured
 }

@@ -216,8 +216,28 @@ pub proof fn reads_give_the_image(base: Start, image: List<u8>, regions: [Region
   }
 }
 
+// Overwriting more can lose a byte or a word, but never changes what's read.
+pub proof fn overwriting_only_hides(earlier: Ram, later: Ram, more: [Region]) {
+  require later.is_overwriting_of(earlier, more)
+
+  claim every address: Int {
+    if later.byte(address) is some(byte) { earlier.byte(address) == byte }
+  }
+
+  claim every address: Int {
+    if later.word(address) is some(word) { earlier.word(address) == word }
+  }
+}
+
+// Whether each byte from `start` up to `end` survives and is `value`.
+pub spec fn Ram.is_run(self, start: Int, end: Int, value: u8) -> Bool {
+  every address in start..end { @byte(address) == value }
+}
+
 // Returns the first address, starting at `from`, whose byte is lost or isn't `value`.
 pub fn Ram.end_of_run(self, from: Address, value: u8) -> Address {
+  claim from <= result and @is_run(from, result, value) and @byte(result) != value
+
   if not @survives(from, 1) { return from }
   run = @surviving[@surviving.partition_point(each => each.end <= from)]
   rest = @bytes[from - @extent.start..run.end - @extent.start]

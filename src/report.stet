@@ -219,10 +219,21 @@ fn pending_text(ram: Ram, findings: Findings, task: Task) -> Text {
 }
 
 fn add_stacks(edit out: Page, ram: Ram, measured: [Stack]) {
+  claim out.text == old out.text + measured.map(stack => stack_line(ram, stack)).join("")
+
   for stack in measured { out.add(stack_line(ram, stack)) }
 }
 
 fn stack_line(ram: Ram, stack: Stack) -> Text {
+  spec start = "  {stack.task.label(ram)}: "
+  claim match stack.unused {
+    :exactly(Region { start: limit, end }) =>
+      result == start + "{(end - limit).with_noun("byte")} never used\n"
+    :at_least(Region { start: limit, end }) =>
+      result == start + "at least {(end - limit).with_noun("byte")} never used\n"
+    :unknown => result == start + "?\n"
+  }
+
   amount = match stack.unused {
     :exactly(painted) => "{painted.size().with_noun("byte")} never used"
     :at_least(painted) => "at least {painted.size().with_noun("byte")} never used"
