@@ -9,6 +9,7 @@ Build it with `stet release -o out/autopsy`, and try the sample:
 - The image is a raw dump of RAM, from its first byte. `--base ADDRESS` gives that byte's address, which is 0x20000000 by default.
 - `--overwritten START..END` names what startup code wrote, such as .data, .bss and its own stack. Take the addresses from the linker map. They're hex, and END isn't included. Repeat the option for each region. If nothing was overwritten, give an empty one, such as `0x20000000..0x20000000`.
 - `--find-damage` also looks for RAM that was smashed, and treats it as overwritten. See [Finding damage](#finding-damage).
+- `--paint BYTE` also shows how close each stack came to its limit. BYTE is hex from 0 to ff, written as addresses are. See [Stack paint](#stack-paint).
 - What's past the end of a short dump doesn't count as overwritten, so pointers into it are contradictions. Pad such a dump to the size of RAM, and name the padding as overwritten.
 - An image with more than 500,000 intact seals is refused. That counts each one that survives in a place that KERNEL.md allows, including stray ones and the kernel's.
 - The exit code is 0 if no contradiction or damage is found, 1 if any is, 2 if the input can't be used, and 3 if output was lost.
@@ -96,6 +97,26 @@ The image can't settle where damage really ends:
 - A pointer into a damaged stretch can lead to a lost record, as one into any overwritten region can, even if the pointer was wrong.
 - A record that chance data invents can show as damage, just as it can cause contradictions.
 
+## Stack paint
+A stack can run down to its limit and climb back. If your firmware paints every stack with one byte at boot, give that byte to `--paint`. A section just after "Tasks" then has a line for each task, in the same order, or else `none`:
+
+    Stacks
+      nav@20000130: 1,040 bytes never used
+      log@20000330: 0 bytes never used
+      imu@20000430: at least 64 bytes never used
+      cli@20000530: ?
+
+- The count goes upward from the task's stack limit, to the first byte that isn't the paint. The limit needn't be aligned, and the stack pointer plays no part.
+- `at least` means that the paint runs to the end of the image, or up to an overwritten byte.
+- `?` means that the limit is 0, outside the image or lost, or that the byte there is overwritten.
+- With `--find-damage`, damaged stretches count as overwritten here too.
+
+A stack with no paint left is a contradiction, even if its overflow is already reported. These come after all the others, in the tasks' order:
+
+    log@20000330 has no paint left at its stack limit 0x20000400
+
+The count is too high if a task wrote the paint's own value, or skipped bytes without writing them.
+
 ## What's proved
 These hold for every image, however damaged.
 
@@ -111,6 +132,8 @@ These hold for every image, however damaged.
 - **Lists are rebuilt from evidence.** A chain that's linked to a head goes on that head's list. Any other goes on none, or on a list that has a gap and that one of the chain's homes names. A list is taken to be complete exactly when its mended ring closes, and then it has only that ring.
 - **Timers and messages are judged by the rules above.** That includes finding which have no trace of a list. One that's on a list is shown there with its details, and never as free or stopped. One that's in doubt is worded as `may be free` or `stopped, or else …`. A message with a surviving field that isn't 0 is never taken to be free.
 - **A task's state has evidence.** It's never given a state whose list isn't named by the kernel's current task, by the list that it was placed on, or by its surviving home or state word. If the kernel's pointer to its current task survives and is believed, that task is taken to be running, and no other is.
+- **Paint is counted by the rule above.** Each task that's found has one count, in the tasks' order, and each count is worded as one line with that task's label. A task gets the contradiction just when its limit survives and isn't 0, and the byte there survives and isn't the paint. Those follow all the others, and no other finding changes.
+- **Overwriting never falsifies a count.** Whatever more is overwritten, a task's count that's still exact is the same as before, and an `at least` is never 0 or more than it was before. So overwriting never takes a task that had paint left, or a `?`, and shows it with none.
 - **The command can't panic,** whatever its image and arguments. Loading the image, examining it and wording the report always end.
 
 These hold if the kernel was healthy, whatever was overwritten.
@@ -121,7 +144,7 @@ These hold if the kernel was healthy, whatever was overwritten.
 ## Where the proofs stop
 - They take the tags, sizes and offsets in src/layout.stet as given. The tests check those against a separate copy of KERNEL.md's.
 - "Healthy" is as src/healthy.stet says: the surviving words of the list in question, and the pointers into it from every record that was found, agree with what was really there. So it leaves out a record that's only found because some data happens to equal a seal.
-- The claims on printing count the lines that are added for links and repairs, and the rows that are handed to the table's formatter. They don't cover the rest of the text, or how a label or a record's details are worded.
+- The claims on printing count the lines that are added for links, repairs and stacks, and the rows that are handed to the table's formatter. They don't cover the rest of the text, or how a label or a record's details are worded.
 - They rely on the libraries' claims, a few of which are assumed and not proved. They don't cover running out of memory, or say how long the command takes.
 
 ## What's only tested
@@ -130,6 +153,7 @@ These hold if the kernel was healthy, whatever was overwritten.
 - Which list most of a chain's homes name, the order of a list's pieces, and which evidence wins when a task's disagrees.
 - Finding contradictions. There's an example of each. Some that only follow from weighing several unplaced records together aren't found.
 - The wording of "Damage", the order of its hits and suspects, and its line on lost stack limits. Also that `--find-damage` refuses just the images that it should.
+- That "Stacks" is printed just after "Tasks" and only with `--paint`, its `none`, and that the rest of the printed report stays the same.
 - The summary, the lists' headings and gaps, the `[repaired]` marks, the `stopped:` lines' wording, a task's other columns, reading the options, and writing the report out with its exit code.
 
 The tests generate healthy kernels, overwrite them, and compare the printed summary, each task's row, and each list, timer and message with what was really there. They work out the expected text without the command's code. They also tangle the lists, and check in the printed report that each task appears once, and that each repair's support is really in the image.
@@ -140,6 +164,10 @@ Others plant chance seals in spare RAM, or smash records, and check the counts a
 
 Others run stacks over the records, and compare the whole `--find-damage` report with the one for naming the stretches that a separate statement of the rule finds. A script runs the built command on 100,000 damaged stretches.
 
+Others paint around the stack limits, and compare the whole `--paint` report with the one without it, plus a byte-by-byte count. A script runs the built command on 249,999 stacks that share one run of paint.
+
 The whole image and the whole report are held in memory. By hand, 4 GiB with 2,000 tasks took 3 seconds. Refusing 256 MiB of seals took 0.2 seconds, and 14 MiB beyond the image's own. The costliest image that was tried within the limit has 500,000 seals, whose records point at 2 million lost ones. It took 10 seconds and 2 GiB.
 
 `--find-damage` scans the image twice, without copying it. By hand, 100,000 damaged stretches took 2 seconds, and 142,000 in 4 GiB took 6. The costliest that was tried has 500,000, and 2 million lost records. It took 25 seconds and 1.5 GiB.
+
+`--paint` reads each run of paint once, however many stack limits lie in it. By hand, 249,999 tasks that share 4 GiB of paint took 9 seconds.
