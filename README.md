@@ -122,18 +122,18 @@ These hold for every image, however damaged.
 
 - **Overwritten bytes are never evidence.** Two images that differ only in those bytes load as the same value, which is all that the rest of the program is given. Reading a byte or a word gives nothing exactly when part of it is overwritten or outside the image, and otherwise gives what the dump holds there.
 - **The limit is exact.** An image is refused for too many seals just when it has more than 500,000 intact ones.
-- **Records are found by the rule above.** Within that limit, a record with an intact seal, in a place that KERNEL.md allows, is found if its other seal isn't wrong, or if its own pointers or state word bear it out. Unless the image is refused, so is the kernel's, and every record that a believed pointer in a found one leads to. Each found record is one of these.
+- **Records are found by the rule in [Stray seals](#stray-seals).** A record with an intact seal, in a place that KERNEL.md allows, is found if its other seal isn't wrong, or if its own pointers or state word bear it out. Only having too many seals can get such an image refused. The kernel's record is found too, and so is each record that a believed pointer in a found one leads to. No other is.
 - **Every intact seal is accounted for.** One in an allowed place either belongs to a found record or is among the stray seals, and never both. Those are in order of address, with none twice. A seal is stray only if its other one survives and is wrong, and the kernel's never is. With `--find-damage`, each seal that was intact at first is likewise either a found record's or listed once. Printing them is only tested.
-- **Damage is found by the rule above.** The damaged stretches are just those that it gives, in order, and each has just the suspects that it gives. So no sound byte is ever taken for damage, and there's no damage unless a found record has a surviving seal that's wrong, or a surviving pointer that isn't believed. The records that are picked as hit are just those with a byte in the stretch.
+- **Damage is found by the rule in [Finding damage](#finding-damage).** The damaged stretches, their suspects and the records that they hit are just those that the rule gives, and the stretches are in order. So no sound byte is ever taken for damage, and there's no damage unless a found record has a surviving seal that's wrong, or a surviving pointer that isn't believed.
 - **Damage is treated as if you'd named it.** The image becomes the same value that loading it with those regions too would give, and the records, lists, states and contradictions are the usual ones for that. What's said here of overwritten bytes then covers the damaged ones, except that the stretches, suspects and stray seals come from the first reading.
 - **Every repair has its support.** Each link is either the node's own surviving pointer in the image, or is marked with one there that leads back to that node. The two directions always agree. Each repair gets one line, and the address that ends the line is where the supporting pointer survives.
-- **Mending neither gives up nor guesses.** One undisputed direction in the image is always enough. A repair passes over a rival only if that rival is linked both ways somewhere else.
-- **No task appears twice, or is left out.** Each task that's found has one row, with its label and its likely state. Each task, timer and message gets one line in all the lists together, counting the stopped and the unplaced, except that a message that's taken to be free gets none.
+- **Mending neither gives up nor guesses.** Between two found records, one undisputed direction is always enough. A repair passes over a rival only if that rival is linked both ways somewhere else.
+- **No task that's found appears twice, or is left out.** Each has one row, with its label and its likely state. Each found task, timer and message also gets one line in all the lists together, counting the stopped and the unplaced. Only a message that's taken to be free gets none.
 - **Lists are rebuilt from evidence.** A chain that's linked to a head goes on that head's list. Any other goes on none, or on a list that has a gap and that one of the chain's homes names. A list is taken to be complete exactly when its mended ring closes, and then it has only that ring.
-- **Timers and messages are judged by the rules above.** That includes finding which have no trace of a list. One that's on a list is shown there with its details, and never as free or stopped. One that's in doubt is worded as `may be free` or `stopped, or else …`. A message with a surviving field that isn't 0 is never taken to be free.
-- **A task's state has evidence.** It's never given a state whose list isn't named by the kernel's current task, by the list that it was placed on, or by its surviving home or state word. If the kernel's pointer to its current task survives and is believed, that task is taken to be running, and no other is.
-- **Paint is counted by the rule above.** Each task that's found has one count, in the tasks' order, and each count is worded as one line with that task's label. A task gets the contradiction just when its limit survives and isn't 0, and the byte there survives and isn't the paint. Those follow all the others, and no other finding changes.
-- **Overwriting never falsifies a count.** Whatever more is overwritten, a task's count that's still exact is the same as before, and an `at least` is never 0 or more than it was before. So overwriting never takes a task that had paint left, or a `?`, and shows it with none.
+- **Timers and messages are judged by the rules in [Reading the report](#reading-the-report).** That includes finding which have no trace of a list. One that's on a list is shown there with its details, and never as free or stopped. One that's in doubt is worded as `may be free` or `stopped, or else …`. A message with a surviving field that isn't 0 is never taken to be free.
+- **A task's state has evidence.** If the kernel's pointer to its current task survives and is believed, that task is taken to be running, and no other is. Any other state is `unknown`, or else goes with a list that the task's links, home or state word names. Picking the right one of those is only tested.
+- **Paint is counted by the rule in [Stack paint](#stack-paint).** Each task that's found has one count, in the tasks' order, and each count is worded as one line with that task's label. A task gets the `no paint left` contradiction just when its limit survives and isn't 0, and the byte there survives and isn't the paint. Those follow all the others, and no other finding changes.
+- **Overwriting never falsifies a paint count.** Overwriting more can only leave a task's count as it was, or turn it into `?`, or into an `at least` that's from 1 up to the old count. So it never makes a stack seem to have no paint left. With `--find-damage`, this holds only while the damaged stretches stay the same: naming a broken seal as overwritten can remove a stretch, and uncover a count that it hid.
 - **The command can't panic,** whatever its image and arguments. Loading the image, examining it and wording the report always end.
 
 These hold if the kernel was healthy, whatever was overwritten.
@@ -142,9 +142,11 @@ These hold if the kernel was healthy, whatever was overwritten.
 - A list that's taken to be complete has just the links that it really had, in their order.
 
 ## Where the proofs stop
+- They cover only the records that are found. A task, timer, queue or message with no intact seal is found only if both its seals are lost and a found record points at it. Otherwise it's missed, however much of it survives, and its links aren't mended.
+- Each stage is proved, but not every handover to the next. So it's only tested that the states are passed on unchanged, and that a task that's found only by a pointer to it gets its row and its paint count.
 - They take the tags, sizes and offsets in src/layout.stet as given. The tests check those against a separate copy of KERNEL.md's.
 - "Healthy" is as src/healthy.stet says: the surviving words of the list in question, and the pointers into it from every record that was found, agree with what was really there. So it leaves out a record that's only found because some data happens to equal a seal.
-- The claims on printing count the lines that are added for links, repairs and stacks, and the rows that are handed to the table's formatter. They don't cover the rest of the text, or how a label or a record's details are worded.
+- They're mostly about what's worked out, and not what's printed. Of the printing, they cover the lines for list members, repairs and stacks, and the rows that are made for the table of tasks. They don't cover how a label or a record's details are worded, the order in which a list's members are printed, or that the table and the contradictions reach the report.
 - They rely on the libraries' claims, a few of which are assumed and not proved. They don't cover running out of memory, or say how long the command takes.
 
 ## What's only tested
