@@ -714,3 +714,59 @@ test "paint isn't counted in a damaged stretch" with scenarios {
       gps@20000230: ?
     """
 }
+
+const pool = 0x80c2_4200
+
+const pool_seals: List<(Int, Int)> = [
+  (0x80c2_4040, 0x80c2_4044),
+  (0x80c2_4100, 0x80c2_4104),
+  (0x80c2_4134, 0x80c2_4138),
+]
+
+// Three free messages, with nav's stack just above them.
+fn stack_above_pool() -> Firmware {
+  var board = Firmware.new(0x340, base: 0x80c2_4040, tick: 10_000)
+  board.next_free = 0x80c2_4100
+  nav = board.add_task("nav", :ready)
+  board.set(nav + 44, pool + 120)
+  board.set(nav + 48, pool + 320)
+  board.next_free = pool
+  for _ in 0..3 { board.add_free_message() }
+  board
+}
+
+test "an overflow into free messages is damage, and its seal is still stray" with scenarios {
+  var board = stack_above_pool()
+  board.paint(pool + 56, pool + 384, 0x11)
+  expect damage_outline(board, pool_seals) == """
+    exit 1
+    Found 1 task, 0 timers, 0 queues, 1 message.
+    Stray seals
+      0x80c24228 matches a message's opening seal
+
+    Contradictions
+      none
+    Damage
+      0x80c24228..0x80c24278
+        suspect: nav@80c24100, whose stack is just above
+    """
+}
+
+test "a stray seal isn't damage if it's a closing one, or no limit ends its stretch"
+    with scenarios {
+  var board = stack_above_pool()
+  board.paint(pool + 16, pool + 40, 0x11)
+  board.paint(pool + 80, pool + 112, 0x11)
+  expect damage_outline(board, pool_seals) == """
+    exit 0
+    Found 1 task, 0 timers, 0 queues, 1 message.
+    Stray seals
+      0x80c24200 matches a message's opening seal
+      0x80c24274 matches a message's closing seal
+
+    Contradictions
+      none
+    Damage
+      none
+    """
+}
