@@ -1,9 +1,9 @@
 // Finds the stretches that are damaged, and the tasks whose stacks may have done it.
-import ./layout { Record }
+import ./layout { Record, SealWord }
 import ./pointers { PointerWord }
 import ./ram { Ram, Region }
 import ./regions { are_sorted, between }
-import ./stretches { has_limit, is_stretch, is_unbroken, trusted_limit }
+import ./stretches { has_limit, is_limit, is_stretch, is_unbroken, trusted_limit }
 
 // A damaged stretch. Its suspects are the unbroken tasks whose stack limit is its end.
 pub data Damage { stretch: Region, suspects: List<Record> }
@@ -24,11 +24,20 @@ spec fn is_misled(ram: Ram, records: [Record], word: PointerWord) -> Bool {
     and not word.is_believed
 }
 
-// Whether a region has a byte of a broken seal, or is where two misled pointers lead.
+// Whether a record's opening seal is intact, though the record wasn't found.
+spec fn has_stray_opening(ram: Ram, records: [Record], record: Record) -> Bool {
+  SealWord { record, address: record.address }.is_intact(ram) and not records.has(record)
+}
+
+// Whether a region has a byte of a broken seal, or has the start of a stray opening seal and ends
+// at a stack limit, or is where two misled pointers lead.
 pub spec fn is_damaged(ram: Ram, records: [Record], region: Region) -> Bool {
   (any seal in region.start - 3..region.end {
     any record in records { is_broken_seal(ram, record, seal) }
   })
+    or (is_limit(ram, records, region.end) and any record: Record {
+      has_stray_opening(ram, records, record) and region.has(record.address)
+    })
     or any one: PointerWord, other: PointerWord {
       (one.record != other.record or one.address != other.address)
         and is_misled(ram, records, one)

@@ -7,8 +7,8 @@ import ./layout { Record }
 import ./ram { Region }
 import ./report
 import ./scenes {
-  Scene, corrupt, healthy_scene, image_size, pick, regions_over_nodes, report_on, scenes_per_seed,
-  some_regions,
+  Scene, between, corrupt, healthy_scene, image_size, pick, regions_over_nodes, report_on,
+  scenes_per_seed, some_regions,
 }
 import ./strays { Dump, Place, pointers_of, smash, stray_section }
 import ./survey
@@ -74,8 +74,11 @@ pub fn damaged_stretches(dump: Dump) -> List<(Int, Int)> {
       .filter(at => dump.targets(place, at).is_empty())
       .filter_map(at => dump.word(place.start + at))
   )
+  stray_openings = dump.sealed()
+    .filter(place => not found.has(place) and dump.intact_seals(place).has(place.start))
   stretches.filter(
     ((start, end)) => broken.any(seal => start < seal + 4 and seal < end)
+      or (limits.has(end) and stray_openings.any(place => start <= place.start < end))
       or misled.count(address => start <= address < end) >= 2
   )
 }
@@ -160,12 +163,22 @@ fn mislead(edit scene: Scene, edit rng: Rng) {
   }
 }
 
+// Moves a stack to spare RAM, and puts a lone seal below its limit, above it or across it.
+fn strand_seal(edit scene: Scene, edit rng: Rng) {
+  task = rng.choice(scene.states.keys()) else return
+  limit = ram_end - pick(edit rng, [0, rng.below(128), rng.below(128)])
+  scene.board.set(task + 44, limit)
+  at = min(limit + 8 - rng.below(pick(edit rng, [16, 16, 96])), ram_end - 4) & -4
+  scene.board.set(at, pick(edit rng, [0x7A5C_91B6, 0xB0A7_D3DE, 0xE5A9_6E12]) ^ at)
+}
+
 pub fn damaged_dump(edit rng: Rng) -> Dump {
   var scene = healthy_scene(edit rng)
   if rng.chance(0.3) { corrupt(edit scene, edit rng) }
   if rng.chance(0.2) { smash(edit scene, edit rng) }
   for _ in 0..rng.below(3) { mislead(edit scene, edit rng) }
   overflow(edit scene, edit rng)
+  for _ in 0..rng.below(3) { strand_seal(edit scene, edit rng) }
   Dump { board: scene.board, regions: some_regions(edit rng, scene) }
 }
 
@@ -200,4 +213,30 @@ test "what's in overwritten bytes never moves a stretch or picks a suspect" (see
   }
 
   expect report_with_damage(other, dump.regions) == report_with_damage(dump.board, dump.regions)
+}
+
+// This goes by what really happened, and not by the rule for damage.
+test "an overflow that stops inside a record is found and has its suspect, whatever it hit" (
+  seed: u64,
+) {
+  var rng = random.new(seed)
+  for _ in 0..scenes_per_seed {
+    var board = healthy_scene(edit rng).board
+    culprit = board.add_task("culprit", :ready)
+    queue = board.add_queue("inbox")
+    victims = List.filled_by(1 + rng.below(4), _ => match rng.below(6) {
+      0 => board.add_task("victim", :ready)
+      1 => board.add_timer("victim", 0, pick(edit rng, [none, some(5)]))
+      2 => board.add_queue("victim")
+      3 => board.post(queue)
+      else => board.add_free_message()
+    })
+
+    limit = board.next_free + 8 * rng.below(3)
+    for field in [44, 48] { board.set(culprit + field, limit) }
+    board.paint(pick(edit rng, victims) + 4 + rng.below(33), limit, pick(edit rng, [u8(0), 0x11]))
+    text = report_with_damage(board, []) else panic("a seal survives")
+    expect between(text, "\nDamage\n", "\n\n")
+      .contains("suspect: culprit@{culprit.hex(8)}, whose stack is just above")
+  }
 }

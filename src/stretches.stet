@@ -45,7 +45,7 @@ pub spec fn has_limit(ram: Ram, record: Record, address: Int) -> Bool {
     and limit == address
 }
 
-spec fn is_limit(ram: Ram, records: [Record], address: Int) -> Bool {
+pub spec fn is_limit(ram: Ram, records: [Record], address: Int) -> Bool {
   any record in records { has_limit(ram, record, address) }
 }
 
