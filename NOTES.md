@@ -41,12 +41,12 @@
 - Stopped timers are shown in order of address.
 - Any surviving next or prev of a known record that holds a link's address counts as pointing at it, even one that's disputed or belongs to another kind of list. Such a timer or message keeps its details.
 - kernel.timers rules a timer out only if its ring closes, whatever its count says.
-- A stack limit splits a stretch at any byte. If that's inside a broken seal, both parts are damaged.
+- A stack limit splits a stretch at any byte. If that's inside a broken seal, both parts are damaged. A stray opening seal counts only for the part that has its first byte.
 - Pointers that aren't believed count one for each field, even if they hold the same address, or if records overlap and share the word.
 - A stretch ends where the image does, so an address outside the image is in none. A stack limit that's the image's end can still make a suspect.
 - A seal that was stray at first isn't listed if its record is found once the damage is treated as overwritten, even if the seal is in a damaged stretch.
 - A task that was unbroken at first stays a suspect even if its own stack limit is in a damaged stretch, since suspects go by the limits as they were first read.
 - If only stray seals are left once the damage is treated as overwritten, the image is refused with 2, just as it is if those stretches are named.
-- A chance seal whose other seal is overwritten gives an unbroken record, whose words count as pointers like any other's. The image can't settle that case, so rules 5 and 12 leave it out.
+- A chance seal whose other seal is overwritten gives an unbroken record, whose words count as pointers like any other's. The image can't settle that case, so rules 5 and 12 leave it out. Rule 12 also leaves out damage that's due to a chance opening seal below a stack limit.
 - A stack limit of 0 gives `?` even if the image starts at address 0.
 - Paint is counted from any surviving stack limit, even that of a task with a broken seal. Only a byte that isn't known to be paint ends the count, so it can run on through another task's limit, or into a record.

@@ -74,7 +74,11 @@ A stack that runs below its limit smashes the records there. With `--find-damage
 - A believed pointer: next, prev, home, current, inbox, queue or sender. 0 is never a pointer here.
 - All 12 bytes of a name, if they survive and are 1 to 11 characters from 0x20 to 0x7e, followed only by zeros.
 
-The rest of the image falls into *stretches*, the longest runs of bytes that aren't sound. Overwritten bytes and stray seals don't end one. A record is *unbroken* unless one of its seals survives and is wrong, and each unbroken task's surviving stack limit starts a new stretch. A stretch is *damaged* if it has a byte of a found record's broken seal, or if two or more surviving pointers in unbroken records hold addresses in it and aren't believed.
+The rest of the image falls into *stretches*, the longest runs of bytes that aren't sound. Overwritten bytes and stray seals don't end one. A record is *unbroken* unless one of its seals survives and is wrong, and each unbroken task's surviving stack limit starts a new stretch. A stretch is *damaged* if any of these holds:
+
+- It has a byte of a found record's broken seal.
+- Two or more surviving pointers in unbroken records hold addresses in it, and aren't believed.
+- A stray opening seal begins in it, and its END is an unbroken task's stack limit. That's what a stack leaves when it stops inside a free message. A stray closing seal doesn't count.
 
 The report is then the one that you'd get by naming the damaged stretches as overwritten too, and damage isn't looked for again. But the first line names only your own regions, and each seal that was intact at first and now belongs to no record is listed as stray, even inside a damaged stretch. A section before "Tasks" has each damaged stretch, or else `none`:
 
@@ -92,7 +96,8 @@ The report is then the one that you'd get by naming the damaged stretches as ove
 The image can't settle where damage really ends:
 
 - A stretch may take in good bytes, or stop short at rubbish that looks sound.
-- Damage that breaks no found record's seal, and misleads fewer than two pointers, is missed.
+- Damage that meets none of the three conditions is missed. So an overflow that leaves no stray opening seal can still be missed, as when it wipes whole free messages and stops between two, or stays in spare RAM.
+- Data that equals an opening seal by chance can show as damage, if a stack limit ends its stretch.
 - A suspect isn't proof.
 - A pointer into a damaged stretch can lead to a lost record, as one into any overwritten region can, even if the pointer was wrong.
 - A record that chance data invents can show as damage, just as it can cause contradictions.
@@ -124,7 +129,7 @@ These hold for every image, however damaged.
 - **The limit is exact.** An image is refused for too many seals just when it has more than 500,000 intact ones.
 - **Records are found by the rule in [Stray seals](#stray-seals).** A record with an intact seal, in a place that KERNEL.md allows, is found if its other seal isn't wrong, or if its own pointers or state word bear it out. Only having too many seals can get such an image refused. The kernel's record is found too, and so is each record that a believed pointer in a found one leads to. No other is.
 - **Every intact seal is accounted for.** One in an allowed place either belongs to a found record or is among the stray seals, and never both. Those are in order of address, with none twice. A seal is stray only if its other one survives and is wrong, and the kernel's never is. With `--find-damage`, each seal that was intact at first is likewise either a found record's or listed once. Printing them is only tested.
-- **Damage is found by the rule in [Finding damage](#finding-damage).** The damaged stretches, their suspects and the records that they hit are just those that the rule gives, and the stretches are in order. So no sound byte is ever taken for damage, and there's no damage unless a found record has a surviving seal that's wrong, or a surviving pointer that isn't believed.
+- **Damage is found by the rule in [Finding damage](#finding-damage).** The damaged stretches, their suspects and the records that they hit are just those that the rule gives, and the stretches are in order. So no sound byte is ever taken for damage, and there's no damage unless a surviving word is wrong: a found record's seal, a stray seal's other one, or a found record's pointer that isn't believed.
 - **Damage is treated as if you'd named it.** The image becomes the same value that loading it with those regions too would give, and the records, lists, states and contradictions are the usual ones for that. What's said here of overwritten bytes then covers the damaged ones, except that the stretches, suspects and stray seals come from the first reading.
 - **Every repair has its support.** Each link is either the node's own surviving pointer in the image, or is marked with one there that leads back to that node. The two directions always agree. Each repair gets one line, and the address that ends the line is where the supporting pointer survives.
 - **Mending neither gives up nor guesses.** Between two found records, one undisputed direction is always enough. A repair passes over a rival only if that rival is linked both ways somewhere else.

@@ -116,7 +116,7 @@ pub fn examine_with_damage(edit ram: Ram) -> Findings {
   }
 
   first = survey.find_records(ram)
-  found = damage.find(ram, first.records)
+  found = damage.find(ram, first.records, first.strays)
   ram.overwrite(found.map(each => each.stretch))
   findings = examine(ram)
   strays = survey.strays_among(first.seals, findings.records)

@@ -4,6 +4,7 @@ import ./pointers { PointerWord }
 import ./ram { Ram, Region }
 import ./regions { are_sorted, between }
 import ./stretches { has_limit, is_limit, is_stretch, is_unbroken, trusted_limit }
+import ./survey { accounts_for_seals }
 
 // A damaged stretch. Its suspects are the unbroken tasks whose stack limit is its end.
 pub data Damage { stretch: Region, suspects: List<Record> }
@@ -72,8 +73,10 @@ pub spec fn is_all_damage(ram: Ram, records: [Record], found: [Damage]) -> Bool 
 }
 
 // `records` has to be in order of address. The stretches are too, and so are the suspects of each.
-pub fn find(ram: Ram, records: [Record]) -> List<Damage> {
+pub fn find(ram: Ram, records: [Record], strays: [SealWord]) -> List<Damage> {
   proved require every record in records { record.is_well_placed(ram) }
+  proved require accounts_for_seals(records, strays, ram)
+  proved require every seal in strays { seal.record.has_broken_seal(ram) }
   claim never panics
   claim is_all_damage(ram, records, result)
   claim every damage in result {
@@ -83,6 +86,7 @@ pub fn find(ram: Ram, records: [Record]) -> List<Damage> {
   // Missing evidence is never damage, so it takes a surviving word that's wrong.
   claim result.is_empty()
     or (any record in records { record.has_broken_seal(ram) })
+    or (any seal in strays { seal.record.has_broken_seal(ram) })
     or any word: PointerWord {
       records.has(word.record) and word.is_in(ram) and not word.is_believed
     }
@@ -92,6 +96,12 @@ pub fn find(ram: Ram, records: [Record]) -> List<Damage> {
   misled = misled_pointers(ram, records)
   stacks = trusted_stacks(ram, records)
   all = stretches.of(ram, records)
+  prove every record: Record {
+    if has_stray_opening(ram, records, record) {
+      strays.has(SealWord { record, address: record.address })
+    }
+  }
+
   var found = List<Damage>()
   for at, stretch in all {
     invariant every damage in found {
@@ -106,11 +116,22 @@ pub fn find(ram: Ram, records: [Record]) -> List<Damage> {
       }
     }
 
-    prove is_damaged(ram, records, stretch)
-      == (has_seal_byte(stretch, seals) or has_two_targets(stretch, misled))
-    if has_seal_byte(stretch, seals) or has_two_targets(stretch, misled) {
-      found.push(Damage { stretch, suspects: tasks_above(stretch, stacks) })
+    suspects = tasks_above(stretch, stacks)
+    prove suspects.is_empty() != is_limit(ram, records, stretch.end) by {
+      prove if not suspects.is_empty() {
+        has_limit(ram, suspects[0], stretch.end) and records.has(suspects[0])
+      }
     }
+
+    prove has_opening_seal(stretch, strays) == any record: Record {
+      has_stray_opening(ram, records, record) and stretch.has(record.address)
+    }
+
+    is_hit = has_seal_byte(stretch, seals)
+      or (not suspects.is_empty() and has_opening_seal(stretch, strays))
+      or has_two_targets(stretch, misled)
+    prove is_hit == is_damaged(ram, records, stretch)
+    if is_hit { found.push(Damage { stretch, suspects }) }
   }
 
   found
@@ -143,6 +164,17 @@ fn has_seal_byte(stretch: Region, seals: [Int]) -> Bool {
   claim result == any seal in seals { stretch.start - 3 <= seal < stretch.end }
 
   not between(seals, stretch.start - 3, stretch.end, address => address).is_empty()
+}
+
+// A stack grows down, so the record that it stops in keeps its opening seal and loses the other.
+fn has_opening_seal(stretch: Region, strays: [SealWord]) -> Bool {
+  proved require are_sorted(strays, seal => seal.address)
+  claim result == any seal in strays {
+    seal.address == seal.record.address and stretch.has(seal.address)
+  }
+
+  between(strays, stretch.start, stretch.end, seal => seal.address)
+    .any(seal => seal.address == seal.record.address)
 }
 
 // Returns the unbroken records' pointers that aren't believed, in order of the address they hold.

@@ -16,7 +16,8 @@ fn two_tasks() -> Firmware {
 // Returns each damaged stretch's start and end, and the addresses of its suspects.
 fn damage_in(board: Firmware, overwritten: [(Int, Int)] = []) -> Text {
   ram = board.after_reset(overwritten)
-  find(ram, survey.find_records(ram).records)
+  first = survey.find_records(ram)
+  find(ram, first.records, first.strays)
     .map(it => "{it.stretch.start}..{it.stretch.end} {it.suspects.map(task => task.address)}")
     .join(", ")
 }
@@ -82,4 +83,16 @@ test "tasks that share a limit are all suspects, even at the image's end" {
 
   expect damage_in(board) == "184..384 [72, 128]"
   expect damage_in(board, [(nav + 44, nav + 45)]) == "184..384 [128]"
+}
+
+test "a stray opening seal damages the stretch that it begins in, if a limit ends that" {
+  var board = two_tasks()
+  board.set(248, 0xE5A9_6E12 ^ 248)
+  limit = each(249, 251, 252, 300)
+  board.set(nav + 44, limit)
+  expect damage_in(board) == "184..{limit} [72]"
+  expect damage_in(board, [(251, 252)]) == ""
+  board.set(nav + 44, 248)
+  expect damage_in(board) == "248..320 [128]"
+  expect damage_in(board, [(gps + 44, gps + 45)]) == ""
 }
