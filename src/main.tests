@@ -770,3 +770,73 @@ test "a stray seal isn't damage if it's a closing one, or no limit ends its stre
       none
     """
 }
+
+const victim = ram_start + 0x230
+
+fn nav_and_victim() -> Firmware {
+  var board = Firmware.new(0x600, tick: 10_000)
+  board.next_free = nav_task
+  board.add_task("nav", :ready)
+  board.next_free = victim
+  board.add_task("log", :ready)
+  board
+}
+
+test "a task whose record was run over isn't said to have overflowed" with scenarios {
+  var board = nav_and_victim()
+  set_stack(edit board, nav_task, 0x268)
+  board.set(victim + 44, 0x5555_5555)
+  board.paint(victim + 48, ram_start + 0x400, 0x11)
+  expect outline(run_after_reset(board, kernel_seals)) == """
+    exit 1
+    Found 2 tasks, 0 timers, 0 queues, 0 messages.
+    Contradictions
+      log@20000230 has a broken closing seal
+    """
+}
+
+test "a broken closing seal takes a task's paint count, and an opening one doesn't" with scenarios {
+  var board = nav_and_victim()
+  board.next_free = ram_start + 0x330
+  gps = board.add_task("gps", :ready)
+  for task in [nav_task, victim] { paint_stack(edit board, task, 0x400, 64) }
+  paint_stack(edit board, gps, 0x500, 0)
+  board.set(gps + 48, ram_start + 0x470)
+  for seal in [victim + 52, gps] { board.set(seal, 7) }
+  expect stack_outline(board, "--paint 55") == """
+    exit 1
+    Found 3 tasks, 0 timers, 0 queues, 0 messages.
+    Contradictions
+      log@20000230 has a broken closing seal
+      gps@20000330 has a broken opening seal
+      gps@20000330 overflowed its stack: its stack pointer 0x20000470 is below its limit 0x20000500
+      gps@20000330 has no paint left at its stack limit 0x20000500
+    Stacks
+      nav@20000130: 64 bytes never used
+      log@20000230: ?
+      gps@20000330: 0 bytes never used
+    """
+}
+
+test "naming a broken closing seal as overwritten brings a stack's lines back" with scenarios {
+  var board = nav_and_victim()
+  paint_stack(edit board, nav_task, 0x400, 64)
+  paint_stack(edit board, victim, 0x500, 0)
+  board.set(victim + 48, ram_start + 0x470)
+  board.set(victim + 52, 7)
+  expect stack_outline(board, "--paint 55").ends_with("""
+    Contradictions
+      log@20000230 has a broken closing seal
+    Stacks
+      nav@20000130: 64 bytes never used
+      log@20000230: ?
+    """)
+  expect stack_outline(board, "--paint 55", [(victim + 55, victim + 56)]).ends_with("""
+    Contradictions
+      log@20000230 overflowed its stack: its stack pointer 0x20000470 is below its limit 0x20000500
+      log@20000230 has no paint left at its stack limit 0x20000500
+    Stacks
+      nav@20000130: 64 bytes never used
+      log@20000230: 0 bytes never used
+    """)
+}
