@@ -145,8 +145,12 @@ pub spec fn Record.has_intact_seal(self, ram: Ram) -> Bool {
 // Whether either seal survives, and isn't what it should be.
 pub spec fn Record.has_broken_seal(self, ram: Ram) -> Bool {
   (ram.word(@address) is some(first) and first ^ u32.wrap(@address) != @kind.tag)
-    or (ram.word(@address + @kind.size - 4) is some(last)
-      and last ^ u32.wrap(@address + @kind.size - 4) != @kind.tag)
+    or @has_broken_closing_seal(ram)
+}
+
+pub spec fn Record.has_broken_closing_seal(self, ram: Ram) -> Bool {
+  ram.word(@address + @kind.size - 4) is some(last)
+    and last ^ u32.wrap(@address + @kind.size - 4) != @kind.tag
 }
 
 // Whether none of the record, some of it or all of it is left.

@@ -47,8 +47,10 @@ fn expected_report(plain: Str, dump: Dump, paint: u8) -> Text {
   var section = "", bare = ""
   for row in between(plain, "\nTasks\n", "\n\n").lines()[1..] {
     label = copy cells(row)[0]
-    limit = dump.word(hex_number(label.last_bytes(8)) + 44) else 0
-    amount = amount_above(dump, limit, paint)
+    task = hex_number(label.last_bytes(8))
+    limit = dump.word(task + 44) else 0
+    is_run_over = dump.word(task + 52) is some(seal) and seal != 0x7A5C_91B6 ^ (task + 52)
+    amount = if is_run_over { "?" } else { amount_above(dump, limit, paint) }
     section.add("  {label}: {amount}\n")
     if amount == "0 bytes never used" {
       bare.add("  {label} has no paint left at its stack limit 0x{limit.hex(8)}\n")
@@ -120,6 +122,45 @@ test "overwriting a healthy kernel never gives a false count or a contradiction"
       expect amount == "?"
         or amount.starts_with("{truth} ")
         or any count in 1..=truth { amount.starts_with("at least {count} ") }
+    }
+  }
+}
+
+// This goes by what really happened. The culprit's stack is just above the records, and every
+// other task has one of its own, with some paint left.
+test "an overflow never gets another task accused, or gives one a false count" (seed: u64) {
+  var rng = random.new(seed)
+  for _ in 0..scenes_per_seed {
+    var scene = healthy_scene(edit rng), unused = Map<Int, Int>()
+    var rubbish: List<Int> = [0, 0x31, 0x0800_1235, 0xffff_ffff]
+    culprit = rng.choice(scene.states.keys()) else continue
+    lowest = scene.board.next_free - 4 * rng.below(40)
+    for task in scene.states.keys() {
+      limit = ram_start + scene.board.bytes.size
+      unused[task] = 1 + rng.below(8)
+      scene.board.bytes.grow_by(unused[task], 0x55)
+      scene.board.bytes.push(0x11)
+      for field in [44, 48] { scene.board.set(task + field, limit) }
+      rubbish.extend([limit, limit + 1, limit + unused[task]])
+    }
+
+    unused[culprit] = 0
+    scene.board.set(culprit + 44, scene.board.next_free)
+    scene.board.set(culprit + 48, lowest - 4)
+    for at in lowest..scene.board.next_free by 4 { scene.board.set(at, pick(edit rng, rubbish)) }
+
+    finds_damage = rng.chance(0.3)
+    text = report_on(Dump { board: scene.board, regions: [] }, 0x55, finds_damage) else continue
+    for task, truth in unused {
+      label = "@{task.hex(8)}"
+      is_spared = task + 56 <= lowest and not finds_damage
+      for charge in ["overflowed its stack", "has no paint left"] {
+        is_accused = text.contains("{label} {charge}")
+        if task != culprit { expect not is_accused } else if is_spared { expect is_accused }
+      }
+
+      amount = between(text, "\nStacks\n", "\n\n").cut_text("{label}: ").1 else "?"
+      expect amount.starts_with("{truth} ") or (amount.starts_with("?") and not is_spared)
     }
   }
 }

@@ -9,7 +9,9 @@ pub type Unused = exactly(Region) | at_least(Region) | unknown
 pub data Stack { task: Record, unused: Unused }
 
 // Whether the paint is counted from the task's limit, up to the first byte that's lost or isn't it.
+// A task whose closing seal is broken has no count.
 pub spec fn Stack.is_measured(self, ram: Ram, paint: u8) -> Bool {
+  if @task.has_broken_closing_seal(ram) { return @unused is :unknown }
   limit = ram.word(@task.address + 44) else return @unused is :unknown
   if limit == 0 or ram.byte(limit) is none { return @unused is :unknown }
   match @unused {
@@ -25,7 +27,7 @@ pub spec fn Stack.is_measured(self, ram: Ram, paint: u8) -> Bool {
 }
 
 // Overwriting never changes an exact count, or makes a lower bound too high. So it never makes a
-// stack seem to have no paint left.
+// stack seem to have no paint left. That leaves out overwriting a broken closing seal.
 pub proof fn overwriting_never_misleads(
   earlier: Ram,
   later: Ram,
@@ -36,6 +38,7 @@ pub proof fn overwriting_never_misleads(
 ) {
   require later.is_overwriting_of(earlier, more) and before.task == after.task
   require before.is_measured(earlier, paint) and after.is_measured(later, paint)
+  require if before.task.has_broken_closing_seal(earlier) { after.task.has_broken_closing_seal(later) }
 
   claim if after.unused is :exactly(_) { after.unused == before.unused }
   claim if after.unused is :at_least(least) {
@@ -93,13 +96,15 @@ fn paint_ends(ram: Ram, take limits: List<Address>, paint: u8) -> Map<Address, A
 
 // Returns what to say of a stack that has no paint left.
 pub fn contradiction(ram: Ram, stack: Stack) -> Text? {
-  // It takes a surviving limit, and a surviving byte there that isn't the paint.
+  // It takes a surviving limit, a surviving byte there that isn't the paint, and a closing seal
+  // that isn't broken.
   claim every paint: u8 {
     if stack.is_measured(ram, paint) {
       if ram.word(stack.task.address + 44) is some(limit)
           and limit != 0
           and ram.byte(limit) is some(byte)
-          and byte != paint {
+          and byte != paint
+          and not stack.task.has_broken_closing_seal(ram) {
         result == "{stack.task.label(ram)} has no paint left at its stack limit {hex(limit)}"
       } else {
         result is none

@@ -91,6 +91,13 @@ fn check_inbox(edit out: List<Text>, ram: Ram, task: Task) {
 }
 
 fn check_stack(edit out: List<Text>, ram: Ram, task: Record) {
+  // A task is accused just when its own words show an overflow, and it wasn't run over itself.
+  claim (out != old out)
+    == (ram.word(task.address + 44) is some(lowest)
+      and ram.word(task.address + 48) is some(reached)
+      and reached < lowest
+      and not task.has_broken_closing_seal(ram))
+
   limit = task.get(ram, :stack_limit) else return
   pointer = task.get(ram, :stack_pointer) else return
   if pointer < limit {
