@@ -19,6 +19,7 @@
 12. Overwriting alone never shows as damage, and what's in overwritten bytes never moves a stretch or picks a suspect.
 13. With `--paint`, nothing changes but the "Stacks" section, the contradictions for stacks with no paint left, and the exit code that follows from them.
 14. With `--paint`, each task that's found gets exactly one line in "Stacks".
+15. A task that's reported with a broken closing seal is never said to have overflowed, nor given a paint count.
 
 ## Other rules
 - A region that isn't wholly inside the image is refused, and so is an image in which no seal survives, or only stray ones.
@@ -49,4 +50,4 @@
 - If only stray seals are left once the damage is treated as overwritten, the image is refused with 2, just as it is if those stretches are named.
 - A chance seal whose other seal is overwritten gives an unbroken record, whose words count as pointers like any other's. The image can't settle that case, so rules 5 and 12 leave it out. Rule 12 also leaves out damage that's due to a chance opening seal below a stack limit.
 - A stack limit of 0 gives `?` even if the image starts at address 0.
-- Paint is counted from any surviving stack limit, even that of a task with a broken seal. Only a byte that isn't known to be paint ends the count, so it can run on through another task's limit, or into a record.
+- Paint is counted from any surviving stack limit, even that of a task with a broken opening seal. Only a byte that isn't known to be paint ends the count, so it can run on through another task's limit, or into a record.

@@ -46,6 +46,8 @@ This is part of [the sample's report](examples/sprayer.txt), which also has each
 - *Pending* counts the messages in the task's inbox.
 - A list is *complete* if its ring closes. Otherwise each `(gap)` marks where the trail is lost, and may hide any number of records, or none.
 
+A task `overflowed its stack` if its stack pointer is below its limit. That isn't said of a task whose closing seal survives and is wrong, since a stack that ran over the end of its record may have spoiled both words. It gets no `no paint left` line or paint count either, and the broken seal is still a contradiction. A broken opening seal makes no difference, and nor does an overwritten closing one. So naming a broken closing seal as overwritten can bring those lines and the count back.
+
 A timer or message leaves no trace of a list if its next, prev and home are all lost, and no surviving next or prev points at it. Such a timer is shown as `stopped:` if kernel.timers is complete or empty, and such a message was sent if its sender, sent, code or value survives and isn't 0. The image can't settle the rest, so they're under "Not placed on any list", and aren't contradictions:
 
 - `may be free` is a message whose surviving fields are all 0, as a free one's are. It could also have been pending.
@@ -113,7 +115,7 @@ A stack can run down to its limit and climb back. If your firmware paints every 
 
 - The count goes upward from the task's stack limit, to the first byte that isn't the paint. The limit needn't be aligned, and the stack pointer plays no part.
 - `at least` means that the paint runs to the end of the image, or up to an overwritten byte.
-- `?` means that the limit is 0, outside the image or lost, or that the byte there is overwritten.
+- `?` means that the limit is 0, outside the image or lost, that the byte there is overwritten, or that the task's closing seal is broken.
 - With `--find-damage`, damaged stretches count as overwritten here too.
 
 A stack with no paint left is a contradiction, even if its overflow is already reported. These come after all the others, in the tasks' order:
@@ -137,8 +139,9 @@ These hold for every image, however damaged.
 - **Lists are rebuilt from evidence.** A chain that's linked to a head goes on that head's list. Any other goes on none, or on a list that has a gap and that one of the chain's homes names. A list is taken to be complete exactly when its mended ring closes, and then it has only that ring.
 - **Timers and messages are judged by the rules in [Reading the report](#reading-the-report).** That includes finding which have no trace of a list. One that's on a list is shown there with its details, and never as free or stopped. One that's in doubt is worded as `may be free` or `stopped, or else …`. A message with a surviving field that isn't 0 is never taken to be free.
 - **A task's state has evidence.** If the kernel's pointer to its current task survives and is believed, that task is taken to be running, and no other is. Any other state is `unknown`, or else goes with a list that the task's links, home or state word names. Picking the right one of those is only tested.
-- **Paint is counted by the rule in [Stack paint](#stack-paint).** Each task that's found has one count, in the tasks' order, and each count is worded as one line with that task's label. A task gets the `no paint left` contradiction just when its limit survives and isn't 0, and the byte there survives and isn't the paint. Those follow all the others, and no other finding changes.
-- **Overwriting never falsifies a paint count.** Overwriting more can only leave a task's count as it was, or turn it into `?`, or into an `at least` that's from 1 up to the old count. So it never makes a stack seem to have no paint left. With `--find-damage`, this holds only while the damaged stretches stay the same: naming a broken seal as overwritten can remove a stretch, and uncover a count that it hid.
+- **A task that was run over isn't blamed.** Checking a task's stack gives a contradiction just when its stack pointer and limit survive, the pointer is below the limit, and its closing seal isn't broken. A task whose closing seal is broken gets `?` for its paint.
+- **Paint is counted by the rule in [Stack paint](#stack-paint).** Each task that's found has one count, in the tasks' order, and each count is worded as one line with that task's label. A task gets the `no paint left` contradiction just when its closing seal isn't broken, its limit survives and isn't 0, and the byte there survives and isn't the paint. Those follow all the others, and no other finding changes.
+- **Overwriting never falsifies a paint count.** Overwriting more can only leave a task's count as it was, or turn it into `?`, or into an `at least` that's from 1 up to the old count. So it never makes a stack seem to have no paint left. That leaves out overwriting the task's closing seal when it's broken. With `--find-damage`, this holds only while the damaged stretches stay the same: naming a broken seal as overwritten can remove a stretch, and uncover a count that it hid.
 - **The command can't panic,** whatever its image and arguments. Loading the image, examining it and wording the report always end.
 
 These hold if the kernel was healthy, whatever was overwritten.

@@ -703,7 +703,7 @@ test "paint isn't counted in a damaged stretch" with scenarios {
   paint_stack(edit board, nav_task, 0x400, 0)
   paint_stack(edit board, gps_task, 0x300, 64)
   board.set(gps_task + 52, 0)
-  expect stack_outline(board, "--paint 55").ends_with("gps@20000230: 64 bytes never used")
+  expect stack_outline(board, "--paint 55").ends_with("gps@20000230: ?")
   expect stack_outline(board, "--paint 55 --find-damage") == """
     exit 1
     Found 2 tasks, 0 timers, 0 queues, 0 messages.
@@ -713,6 +713,17 @@ test "paint isn't counted in a damaged stretch" with scenarios {
       nav@20000130: 0 bytes never used
       gps@20000230: ?
     """
+}
+
+// The damaged stretch runs from gps's limit up to nav's.
+test "a damaged stretch can hide the count of a stack that's untouched" with scenarios {
+  var board = nav_and_gps(0x540)
+  paint_stack(edit board, nav_task, 0x400, 8)
+  paint_stack(edit board, gps_task, 0x300, 64)
+  board.next_free = ram_start + 0x3d8
+  board.set(board.add_free_message() + 36, 0)
+  expect stack_outline(board, "--paint 55").ends_with("gps@20000230: 64 bytes never used")
+  expect stack_outline(board, "--paint 55 --find-damage").ends_with("gps@20000230: ?")
 }
 
 const pool = 0x80c2_4200

@@ -38,7 +38,9 @@ pub proof fn overwriting_never_misleads(
 ) {
   require later.is_overwriting_of(earlier, more) and before.task == after.task
   require before.is_measured(earlier, paint) and after.is_measured(later, paint)
-  require if before.task.has_broken_closing_seal(earlier) { after.task.has_broken_closing_seal(later) }
+  require if before.task.has_broken_closing_seal(earlier) {
+    after.task.has_broken_closing_seal(later)
+  }
 
   claim if after.unused is :exactly(_) { after.unused == before.unused }
   claim if after.unused is :at_least(least) {
@@ -63,9 +65,15 @@ pub fn measure(ram: Ram, tasks: [Record], paint: u8) -> List<Stack> {
   })
 }
 
-// Returns a task's stack limit, unless that's lost or 0, or the byte there is lost.
+// Returns a task's stack limit, unless that's lost or its closing seal is broken. The limit and the
+// stack pointer lie just below that seal, so a stack that ran over it may have spoiled them.
+pub fn limit_of(ram: Ram, task: Record) -> u32? {
+  if task.closing_seal(ram) is :broken { none } else { task.get(ram, :stack_limit) }
+}
+
+// Returns the limit to count from, unless it's 0 or the byte there is lost.
 fn usable_limit(ram: Ram, task: Record) -> Address? {
-  limit = try task.get(ram, :stack_limit)
+  limit = try limit_of(ram, task)
   if limit != 0 and ram.survives(limit, 1) { Int(limit) } else { none }
 }
 
