@@ -851,3 +851,32 @@ test "naming a broken closing seal as overwritten brings a stack's lines back" w
       log@20000230: 0 bytes never used
     """)
 }
+
+// nav and spray are ready, but their homes name radio's waiters. Only spray's inbox survives.
+fn with_stale_homes() -> CommandResult {
+  var board = Firmware.new(0x640, base: 0x80c2_4040, tick: 10_000)
+  board.next_free = 0x80c2_4100
+  radio = board.add_queue("radio")
+  nozzle = board.add_queue("nozzle")
+  board.next_free = 0x80c2_4200
+  for value in 0..3 { board.post(nozzle, value: value, age: 3 - value) }
+  board.next_free = 0x80c2_4300
+  nav = board.add_task("nav", :ready, inbox: nozzle)
+  spray = board.add_task("spray", :ready, inbox: nozzle)
+  board.next_free = 0x80c2_4400
+  telemetry = board.add_task("telemetry", :waiting, inbox: radio)
+  for task in [nav, spray] { board.set(task + 12, radio + 32) }
+  run_after_reset(board, [
+    (nav + 36, nav + 40),
+    (spray, spray + 4),
+    (telemetry + 36, telemetry + 40),
+  ])
+}
+
+test "a home stands in for a lost inbox only if the task was waiting" with scenarios {
+  expect between(with_stale_homes().stdout, "\nTasks\n", "\n\n").lines()[1..] == [
+    "  nav@80c24300        partly lost  1         ready         links+state       ?",
+    "  spray@80c24338      partly lost  1         ready         links+state       3 in nozzle@80c24130",
+    "  telemetry@80c24400  partly lost  1         waiting       links+home+state  0 in radio@80c24100",
+  ]
+}
