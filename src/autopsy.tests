@@ -5,7 +5,7 @@ import ./firmware { ram_start }
 import ./layout { Side }
 import ./report
 import ./scenes {
-  Scene, between, corrupt, has_a_seal, healthy_scene, hex_number, image_size, pick,
+  Scene, between, corrupt, has_a_seal, healthy_scene, hex_number, image_size, node_address, pick,
   regions_over_nodes, report_on, scenes_per_seed, some_regions, survives,
 }
 
@@ -111,22 +111,6 @@ test "what's in the overwritten region makes no difference to the report" (seed:
   }
 
   expect report_on(other, regions) == report_on(scene.board, regions)
-}
-
-// Returns the address of the node that's printed as a label, such as t@20000048 or kernel.ready.
-fn node_address(label: Str) -> Int {
-  (record, head) = label.cut('.')
-  offsets = Map.of_pairs([
-    ("ready", 8),
-    ("sleeping", 24),
-    ("suspended", 40),
-    ("timers", 56),
-    ("messages", 16),
-    ("waiters", 32),
-    ("", 4),
-  ])
-  start = if record.cut_last('@').1 is some(digits) { hex_number(digits) } else { ram_start }
-  start + offsets[head else ""]
 }
 
 test "however the lists are tangled, each task is printed once and each repair has its support" (

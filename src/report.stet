@@ -207,6 +207,12 @@ fn pending_text(ram: Ram, findings: Findings, task: Task) -> Text {
   proved require findings.fit_together(ram) and findings.tasks.has(task)
   claim never panics
 
+  // A task that wasn't waiting gets a count only from an inbox that survives.
+  claim if task.state is not :waiting
+      and pointers.follow(ram, task.record, :inbox) is :lost | :wild(_) {
+    result == "?"
+  }
+
   inbox = pointers.follow(ram, task.record, :inbox)
   if inbox is :null { return "no inbox" }
   queue = inbox.target() else task.witnesses.awaited_queue() else return "?"

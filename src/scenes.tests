@@ -156,3 +156,19 @@ pub fn cells(row: Str) -> List<Text> {
 }
 
 pub fn hex_number(text: Str) -> Int { text.parse_digits(16) else panic("that isn't hex") }
+
+// Returns the address of the node that's printed as a label, such as t@20000048 or kernel.ready.
+pub fn node_address(label: Str) -> Int {
+  (record, head) = label.cut('.')
+  offsets = Map.of_pairs([
+    ("ready", 8),
+    ("sleeping", 24),
+    ("suspended", 40),
+    ("timers", 56),
+    ("messages", 16),
+    ("waiters", 32),
+    ("", 4),
+  ])
+  start = if record.cut_last('@').1 is some(digits) { hex_number(digits) } else { ram_start }
+  start + offsets[head else ""]
+}
