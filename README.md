@@ -43,7 +43,7 @@ This is part of [the sample's report](examples/sprayer.txt), which also has each
 
 - A record is shown as its name, or its kind if the name is lost, and its address. `?` stands for what was overwritten. A *lost* record is known only from the surviving pointers to it.
 - *Evidence* names what supports the state: the `kernel`'s current task, the `links` that put the task on a list, the task's `home` pointer, and its `state` word.
-- *Pending* counts the messages in the task's inbox.
+- *Pending* counts the messages in the task's inbox. If that pointer is lost or bad, it's `?`, unless the likely state is `waiting` and the task's links or home name a queue.
 - A list is *complete* if its ring closes. Otherwise each `(gap)` marks where the trail is lost, and may hide any number of records, or none.
 
 A task `overflowed its stack` if its stack pointer is below its limit. That isn't said of a task whose closing seal survives and is wrong, since a stack that ran over the end of its record may have spoiled both words. It gets no `no paint left` line or paint count either, and the broken seal is still a contradiction. A broken opening seal makes no difference, and nor does an overwritten closing one. So naming a broken closing seal as overwritten can bring those lines and the count back.
@@ -139,6 +139,7 @@ These hold for every image, however damaged.
 - **Lists are rebuilt from evidence.** A chain that's linked to a head goes on that head's list. Any other goes on none, or on a list that has a gap and that one of the chain's homes names. A list is taken to be complete exactly when its mended ring closes, and then it has only that ring.
 - **Timers and messages are judged by the rules in [Reading the report](#reading-the-report).** That includes finding which have no trace of a list. One that's on a list is shown there with its details, and never as free or stopped. One that's in doubt is worded as `may be free` or `stopped, or else …`. A message with a surviving field that isn't 0 is never taken to be free.
 - **A task's state has evidence.** If the kernel's pointer to its current task survives and is believed, that task is taken to be running, and no other is. Any other state is `unknown`, or else goes with a list that the task's links, home or state word names. Picking the right one of those is only tested.
+- **A task that isn't waiting never borrows a queue's count.** If its likely state isn't `waiting`, and its inbox is lost or bad, what's worked out for *Pending* is `?`.
 - **A task that was run over isn't blamed.** Checking a task's stack gives a contradiction just when its stack pointer and limit survive, the pointer is below the limit, and its closing seal isn't broken. A task whose closing seal is broken gets `?` for its paint.
 - **Paint is counted by the rule in [Stack paint](#stack-paint).** Each task that's found has one count, in the tasks' order, and each count is worded as one line with that task's label. A task gets the `no paint left` contradiction just when its closing seal isn't broken, its limit survives and isn't 0, and the byte there survives and isn't the paint. Those follow all the others, and no other finding changes.
 - **Overwriting never falsifies a paint count.** Overwriting more can only leave a task's count as it was, or turn it into `?`, or into an `at least` that's from 1 up to the old count. So it never makes a stack seem to have no paint left. That leaves out overwriting the task's closing seal when it's broken. With `--find-damage`, this holds only while the damaged stretches stay the same: naming a broken seal as overwritten can remove a stretch, and uncover a count that it hid.

@@ -880,3 +880,13 @@ test "a home stands in for a lost inbox only if the task was waiting" with scena
     "  telemetry@80c24400  partly lost  1         waiting       links+home+state  0 in radio@80c24100",
   ]
 }
+
+test "a ready task's stale home doesn't put its inbox in the wrong" with scenarios {
+  expect outline(with_stale_homes()) == """
+    exit 1
+    Found 3 tasks, 0 timers, 2 queues, 3 messages.
+    Contradictions
+      nav@80c24300.home is radio@80c24100.waiters, but it's on kernel.ready
+      spray@80c24338.home is radio@80c24100.waiters, but it's on kernel.ready
+    """
+}

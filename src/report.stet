@@ -215,7 +215,7 @@ fn pending_text(ram: Ram, findings: Findings, task: Task) -> Text {
 
   inbox = pointers.follow(ram, task.record, :inbox)
   if inbox is :null { return "no inbox" }
-  queue = inbox.target() else task.witnesses.awaited_queue() else return "?"
+  queue = inbox.target() else task.awaited_queue() else return "?"
   head = Node { record: queue, role: :messages }
   least = findings.lists.least_size(ram, head)
   is_exact =

@@ -81,7 +81,7 @@ fn check_state(edit out: List<Text>, ram: Ram, task: Task) {
 }
 
 fn check_inbox(edit out: List<Text>, ram: Ram, task: Task) {
-  awaited = task.witnesses.awaited_queue() else return
+  awaited = task.awaited_queue() else return
   inbox = match pointers.follow(ram, task.record, :inbox) {
     :null => "0"
     :to(queue) if queue != awaited => queue.label(ram)

@@ -123,13 +123,14 @@ pub fn Witnesses.behind(self, state: State) -> List<Str> {
   names
 }
 
-// Returns the queue that the task was waiting on, by its links or its home.
-pub fn Witnesses.awaited_queue(self) -> Record? {
-  if @links is some(head) and head.role is :waiters { return head.record }
-  if @home is some(head) and head.role is :waiters { head.record } else { none }
-}
-
 pub data Task { record: Record, witnesses: Witnesses, state: State }
+
+// Returns the queue that a waiting task's links or home name. Any other task's may be stale.
+pub fn Task.awaited_queue(self) -> Record? {
+  if @state is not :waiting { return none }
+  if @witnesses.links is some(head) and head.role is :waiters { return head.record }
+  if @witnesses.home is some(head) and head.role is :waiters { head.record } else { none }
+}
 
 pub fn assess(ram: Ram, records: [Record], graph: Graph, lists: Lists) -> List<Task> {
   proved require graph.holds(records) and graph.has_all_heads(ram) and lists.covers(graph)
