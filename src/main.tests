@@ -890,3 +890,27 @@ test "a ready task's stale home doesn't put its inbox in the wrong" with scenari
       spray@80c24338.home is radio@80c24100.waiters, but it's on kernel.ready
     """
 }
+
+test "a task that's on no list is said to have a home, and not to be on it" with scenarios {
+  var board = Firmware.new(0x600, tick: 10_000)
+  board.next_free = nav_task
+  board.add_task("nav", :running)
+  board.next_free = ram_start + 0x230
+  log = board.add_task("log", :suspended)
+  for task in [nav_task, log] { board.unlink(task + 4) }
+  board.set(nav_task + 12, ram_start + firmware.sleeping)
+  for at in [4, 8, 12] { board.set(log + at, ram_start + firmware.ready) }
+  expect outline(run_after_reset(board, kernel_seals)) == """
+    exit 1
+    Found 2 tasks, 0 timers, 0 queues, 0 messages.
+    Contradictions
+      log@20000230.next is kernel.ready, but kernel.ready.prev is kernel.ready
+      log@20000230.prev is kernel.ready, but kernel.ready.next is kernel.ready
+      nav@20000130 is half linked: 2 of its next, prev and home are 0
+      nav@20000130.home is kernel.sleeping, but it isn't on that list
+      log@20000230.home is kernel.ready, but it isn't on that list
+      kernel.current is nav@20000130, but its home is kernel.sleeping
+      nav@20000130.state is running, but its home is kernel.sleeping
+      log@20000230.state is suspended, but its home is kernel.ready
+    """
+}

@@ -59,6 +59,18 @@ test "the current task should be ready to run" {
     """
 }
 
+test "a task isn't said to be waiting on a queue whose waiters don't have it" {
+  task = radio + 48
+  waiters = radio + 32
+  expect after_writing([(task + 36, imu), (waiters, waiters), (waiters + 4, waiters)]) == ""
+}
+
+test "a task that's placed by its home alone is on that list" {
+  head = ram_start + firmware.suspended
+  expect after_writing([(log + 28, 3)], [head_at(head), (log + 4, log + 12)])
+    == "log@200000e8.state is sleeping, but it's on kernel.suspended"
+}
+
 test "a task is always on a list" {
   head = ram_start + firmware.suspended
   expect after_writing([(head, head), (head + 4, head), (log + 4, 0), (log + 8, 0), (log + 12, 0)])
