@@ -93,3 +93,66 @@ test "a row counts the task's inbox, and only a waiting task's list stands in fo
     }
   }
 }
+
+// Returns the task that a contradiction is about, which is the first that it names.
+fn subject_of(line: Str, rows: [Row]) -> Row {
+  task = hex_number(between(line, "@", ",").first_bytes(8))
+  rows.first_where(row => row.task == task) else panic("{line}")
+}
+
+test "a contradiction puts a task only where the report shows it" (seed: u64) {
+  var rng = random.new(seed)
+  for _ in 0..scenes_per_seed {
+    dump = torn_dump(edit rng)
+    report = report_on(dump.board, dump.regions) else continue
+    rows = rows_of(report)
+    for line in between(report, "\nContradictions\n", "\n\n").lines() {
+      if line.cut_text(" it's on ").1 is some(list) {
+        expect subject_of(line, rows).list == node_address(list)
+      } else if line.cut_text(" it's waiting on ").1 is some(queue) {
+        row = subject_of(line, rows)
+        expect row.state == "waiting" and row.list == address_in(queue) + 32
+      } else if line.cut_text(" its home is ").1 is some(list) {
+        row = subject_of(line, rows)
+        expect row.list is none and dump.word(row.task + 12) == node_address(list)
+      }
+    }
+  }
+}
+
+fn suits(head: Int, state_word: Int) -> Bool {
+  match state_word {
+    1 | 2 => head == ram_start + 8
+    3 => head == ram_start + 24
+    4 => waiters.has(head)
+    else => head == ram_start + 40
+  }
+}
+
+test "a task's list, or else its home, is reported just when its other words disagree" (seed: u64) {
+  var rng = random.new(seed)
+  for _ in 0..scenes_per_seed {
+    dump = torn_dump(edit rng)
+    report = report_on(dump.board, dump.regions) else continue
+    lines = between(report, "\nContradictions\n", "\n\n")
+      .lines()
+      .filter(
+        line => [" it's on ", " its home is ", " it's waiting on "].any(
+          words => line.contains(words)
+        )
+      )
+    for row in rows_of(report) {
+      head = row.list else dump.word(row.task + 12) else 0
+      is_current = dump.word(ram_start + 20) == row.task
+      expect lines.any(line => line.starts_with("  kernel.current is {row.label},"))
+        == (head != 0 and is_current and not suits(head, 1))
+      expect lines.any(line => line.starts_with("  {row.label}.state is "))
+        == (head != 0 and dump.word(row.task + 28) is some(word) and not suits(head, word))
+      expect lines.any(line => line.starts_with("  {row.label}.inbox is "))
+        == (row.state == "waiting"
+          and row.list is some(list)
+          and waiters.has(list)
+          and inbox_of(dump, row) != list - 32)
+    }
+  }
+}
