@@ -1,6 +1,7 @@
 # Notes
 
 ## Open questions
+- **Does rule 16 cover `imu has 1 message, but 1 task is still waiting for one`?** It's taken not to, since that line names no task. Its number can come from the waiters' count, or from tasks that aren't placed and fit on no other list, so it can be more than the list shows. Without those, a missed wakeup could exit with 0.
 - **What does `--paint` say where overwritten bytes get in the way?** The ticket doesn't mention them, and rules 1 and 5 outrank it, so they count neither as paint nor as used. Paint that runs up to one gives `at least`. If the task's stack limit is lost, or the byte at that limit is, the line says `?`, and there's no contradiction.
 - **Is paint counted inside a damaged stretch?** No. By rule 11, `--find-damage` treats it as overwritten. A stretch can take in a whole stack that's in fact untouched, which then shows as `?`. Leaving out `--find-damage` gives its count.
 
@@ -20,6 +21,7 @@
 13. With `--paint`, nothing changes but the "Stacks" section, the contradictions for stacks with no paint left, and the exit code that follows from them.
 14. With `--paint`, each task that's found gets exactly one line in "Stacks".
 15. A task that's reported with a broken closing seal is never said to have overflowed, nor given a paint count.
+16. No contradiction says that a task is on a list, or waiting on a queue, unless the report shows it there.
 
 ## Other rules
 - A region that isn't wholly inside the image is refused, and so is an image in which no seal survives, or only stray ones.

@@ -44,6 +44,7 @@ This is part of [the sample's report](examples/sprayer.txt), which also has each
 - A record is shown as its name, or its kind if the name is lost, and its address. `?` stands for what was overwritten. A *lost* record is known only from the surviving pointers to it.
 - *Evidence* names what supports the state: the `kernel`'s current task, the `links` that put the task on a list, the task's `home` pointer, and its `state` word.
 - *Pending* counts the messages in the task's inbox. If that pointer is lost or bad, it's `?`, unless the likely state is `waiting` and the task's links or home name a queue.
+- A contradiction says `it's on` a list only of a task that's shown there. Of one that's not placed, it says `its home is`. It says `it's waiting on` a queue only if the task's likely state is `waiting`, and it's shown among that queue's waiters.
 - A list is *complete* if its ring closes. Otherwise each `(gap)` marks where the trail is lost, and may hide any number of records, or none.
 
 A task `overflowed its stack` if its stack pointer is below its limit. That isn't said of a task whose closing seal survives and is wrong, since a stack that ran over the end of its record may have spoiled both words. It gets no `no paint left` line or paint count either, and the broken seal is still a contradiction. A broken opening seal makes no difference, and nor does an overwritten closing one. So naming a broken closing seal as overwritten can bring those lines and the count back.

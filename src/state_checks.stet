@@ -58,9 +58,10 @@ pub fn contradictions(ram: Ram, tasks: [Task], graph: Graph, lists: Lists) -> Li
 fn check_state(edit out: List<Text>, ram: Ram, task: Task) {
   label = task.record.label(ram)
   witnesses = task.witnesses
-  list = witnesses.links else witnesses.home
+  list = task.list else witnesses.home
+  place = if task.list is none { "its home is" } else { "it's on" }
   if witnesses.is_current == true and list is some(head) and head.role is not :ready {
-    out.push("kernel.current is {label}, but it's on {head.label(ram)}")
+    out.push("kernel.current is {label}, but {place} {head.label(ram)}")
   }
 
   value = task.record.get(ram, :state) else return
@@ -70,7 +71,7 @@ fn check_state(edit out: List<Text>, ram: Ram, task: Task) {
   }
 
   if list is some(head) and head.role != word.list {
-    out.push("{label}.state is {word.name}, but it's on {head.label(ram)}")
+    out.push("{label}.state is {word.name}, but {place} {head.label(ram)}")
   }
 
   if witnesses.is_current is some(is_current) and is_current != (word is :running) {
@@ -82,6 +83,7 @@ fn check_state(edit out: List<Text>, ram: Ram, task: Task) {
 
 fn check_inbox(edit out: List<Text>, ram: Ram, task: Task) {
   awaited = task.awaited_queue() else return
+  if task.list != awaited.node(:waiters) { return }
   inbox = match pointers.follow(ram, task.record, :inbox) {
     :null => "0"
     :to(queue) if queue != awaited => queue.label(ram)

@@ -123,7 +123,8 @@ pub fn Witnesses.behind(self, state: State) -> List<Str> {
   names
 }
 
-pub data Task { record: Record, witnesses: Witnesses, state: State }
+// `list` is the one that the task is placed on, and so where the report shows it.
+pub data Task { record: Record, witnesses: Witnesses, state: State, list: Node? }
 
 // Returns the queue that a waiting task's links or home name. Any other task's may be stale.
 pub fn Task.awaited_queue(self) -> Record? {
@@ -150,6 +151,7 @@ pub fn assess(ram: Ram, records: [Record], graph: Graph, lists: Lists) -> List<T
 
   records.filter(record => record.kind is :task).map(record => {
     witnesses = Witnesses.of(ram, graph, lists, record)
-    Task { record, witnesses, state: witnesses.likely_state() }
+    piece = lists.piece_of(graph.number(Node { record, role: :task_link }))
+    Task { record, witnesses, state: witnesses.likely_state(), list: piece.list }
   })
 }
