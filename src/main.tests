@@ -914,3 +914,32 @@ test "a task that's on no list is said to have a home, and not to be on it" with
       log@20000230.state is suspended, but its home is kernel.ready
     """
 }
+
+const half_a_wrap = 1 << 31
+
+// A queue with a message of each age, in this order.
+fn queue_with_ages(ages: [Int]) -> Firmware {
+  var board = Firmware.new(0x240, base: 0x80c2_4040, tick: 1_107_306_256)
+  board.next_free = 0x80c2_4100
+  radio = board.add_queue("radio")
+  board.next_free = 0x80c2_4200
+  for age in ages { board.post(radio, age: age) }
+  board
+}
+
+test "messages that are out of order by exactly 2^31 ticks are a contradiction" with scenarios {
+  wiped = [(0x80c2_4040, 0x80c2_4044)]
+  expect outline(run_after_reset(queue_with_ages([0, half_a_wrap]), wiped)) == """
+    exit 1
+    Found 0 tasks, 0 timers, 1 queue, 2 messages.
+    Contradictions
+      message@80c24200 is ahead of message@80c24228, but was sent 2,147,483,648 ticks after it
+    """
+  expect run_after_reset(queue_with_ages([half_a_wrap, 0]), wiped).exit_code == 0
+}
+
+test "without the kernel's tick, messages that are 2^31 apart may be in either order"
+    with scenarios {
+  board = queue_with_ages(each([0, half_a_wrap], [half_a_wrap, 0]))
+  expect run_after_reset(board, [(0x80c2_4044, 0x80c2_4048)]).exit_code == 0
+}
