@@ -57,7 +57,22 @@ fn dated_messages(ram: Ram, graph: Graph, piece: Piece) -> List<Dated> {
   })
 }
 
+// How long before the kernel's tick a message was sent. Over 2^31, it's in the future.
+spec fn Dated.age(self, now: u32) -> Int { (Int(now) - Int(@sent)).floor_mod(1 << 32) }
+
 fn check_pair(edit out: List<Text>, ram: Ram, ahead: Dated, behind: Dated) {
+  spec now = ram.word(ram.extent.start + 4)
+
+  // Unless one is from the future, there's a contradiction just when the younger is ahead.
+  claim if now is some(tick) and max(ahead.age(tick), behind.age(tick)) <= 1 << 31 {
+    (out != old out) == (ahead.age(tick) < behind.age(tick))
+  }
+
+  // Without the kernel's tick, there's one just when the first is 1 to 2^31 - 1 ticks after.
+  claim if now is none {
+    (out != old out) == (0 < behind.age(ahead.sent) < 1 << 31)
+  }
+
   ticks = Int(i32.wrap(ahead.sent -% behind.sent))
   if ticks > 0 {
     out.push(

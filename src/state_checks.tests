@@ -211,3 +211,17 @@ test "a message that isn't placed can't have been sent in the future" {
   expect of_board(board.after_reset([(imu, posted + 16)]))
     == "message@20000078 was sent in the future, in 50 ticks"
 }
+
+// These are the ages that the report shows, and a negative one is in the future.
+test "two messages are compared by the times shown, unless those are over 2^31 apart" {
+  ages = [0, 1, 5, (1 << 31) - 1, 1 << 31, -1, -5, 5 - (1 << 31), 1 - (1 << 31)]
+  (first, second) = (each(ages), each(ages))
+  if (first - second).abs() > 1 << 31 { return }
+  span = (second - first).with_noun("tick", "ticks")
+  expect with_ages([first, second], []).lines().filter(line => line.contains(" is ahead of "))
+    == if first < second {
+      ["message@20000078 is ahead of message@200000a0, but was sent {span} after it"]
+    } else {
+      []
+    }
+}
