@@ -39,7 +39,7 @@
 - A message with a surviving field that isn't 0 is never taken to be free. If its link says that it's on no list, it's shown as not placed, and is a contradiction.
 - A record that isn't placed is still checked. A chain of tasks, or of two or more timers, is a contradiction unless a list that suits it has a gap, and room for it by that list's count. That doesn't place it.
 - Such a chain takes up a list's room only if no other list could have it. A task in it isn't given its neighbor's state, so its wake tick is checked only if its own state is known.
-- Messages have to be oldest first within a chain, and across a gap where one of the two pieces starts or ends the list. Equal ticks are fine.
+- Messages have to be oldest first within a chain, and across a gap where one of the two pieces starts or ends the list. Equal ticks are fine. Two that are exactly 2^31 apart go by the times that the report shows for them, and may be in either order if the kernel's tick is lost.
 - A tick that's exactly 2^31 from the kernel's is taken to be past.
 - Stopped timers are shown in order of address.
 - Any surviving next or prev of a known record that holds a link's address counts as pointing at it, even one that's disputed or belongs to another kind of list. Such a timer or message keeps its details.

@@ -140,6 +140,7 @@ These hold for every image, however damaged.
 - **Lists are rebuilt from evidence.** A chain that's linked to a head goes on that head's list. Any other goes on none, or on a list that has a gap and that one of the chain's homes names. A list is taken to be complete exactly when its mended ring closes, and then it has only that ring.
 - **Timers and messages are judged by the rules in [Reading the report](#reading-the-report).** That includes finding which have no trace of a list. One that's on a list is shown there with its details, and never as free or stopped. One that's in doubt is worded as `may be free` or `stopped, or else …`. A message with a surviving field that isn't 0 is never taken to be free.
 - **A task's state has evidence.** If the kernel's pointer to its current task survives and is believed, that task is taken to be running, and no other is. Any other state is `unknown`, or else goes with a list that the task's links, home or state word names. Picking the right one of those is only tested.
+- **Two messages that are compared have to be oldest first.** If the kernel's tick survives and neither was sent in the future, they give a contradiction just when the younger is ahead. If it's lost, they give one just when the first was sent 1 to 2^31 - 1 ticks after the second. Choosing which to compare is only tested.
 - **A task that isn't waiting never borrows a queue's count.** If its likely state isn't `waiting`, and its inbox is lost or bad, what's worked out for *Pending* is `?`.
 - **A task that was run over isn't blamed.** Checking a task's stack gives a contradiction just when its stack pointer and limit survive, the pointer is below the limit, and its closing seal isn't broken. A task whose closing seal is broken gets `?` for its paint.
 - **Paint is counted by the rule in [Stack paint](#stack-paint).** Each task that's found has one count, in the tasks' order, and each count is worded as one line with that task's label. A task gets the `no paint left` contradiction just when its closing seal isn't broken, its limit survives and isn't 0, and the byte there survives and isn't the paint. Those follow all the others, and no other finding changes.

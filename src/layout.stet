@@ -51,10 +51,14 @@ pub fn Record.get(self, ram: Ram, field: Field) -> u32? {
 }
 
 // Returns how far a tick is ahead of the kernel's, allowing for the counter wrapping around.
+pub fn ticks_until(ram: Ram, tick: u32) -> Int? {
+  Int(i32.wrap(tick -% (try kernel(ram).get(ram, :tick))))
+}
+
 pub fn Record.ticks_until(self, ram: Ram, field: Field) -> Int? {
   require field.owner == @kind
 
-  Int(i32.wrap((try @get(ram, field)) -% (try kernel(ram).get(ram, :tick))))
+  ticks_until(ram, try @get(ram, field))
 }
 
 // The list nodes that records hold. `member` is the kind of record that such a list is made of.

@@ -1,4 +1,4 @@
-// Finds pending messages that aren't oldest first. It needs only their own ticks, not the kernel's.
+// Finds pending messages that aren't oldest first.
 import ./graph { Graph }
 import ./layout { Node, Record }
 import ./lists { Lists, Piece }
@@ -69,14 +69,20 @@ fn check_pair(edit out: List<Text>, ram: Ram, ahead: Dated, behind: Dated) {
   }
 
   // Without the kernel's tick, there's one just when the first is 1 to 2^31 - 1 ticks after.
-  claim if now is none {
-    (out != old out) == (0 < behind.age(ahead.sent) < 1 << 31)
-  }
+  claim if now is none { (out != old out) == (0 < behind.age(ahead.sent) < 1 << 31) }
 
-  ticks = Int(i32.wrap(ahead.sent -% behind.sent))
+  ticks = ticks_after(ram, ahead.sent, behind.sent) else return
   if ticks > 0 {
     out.push(
       "{ahead.message.label(ram)} is ahead of {behind.message.label(ram)}, but was sent {ticks.with_noun("tick", "ticks")} after it"
     )
   }
+}
+
+// Returns how long one tick is after another. If they're exactly 2^31 apart, either could be the
+// later, so only then does it take the kernel's tick to tell.
+fn ticks_after(ram: Ram, tick: u32, other: u32) -> Int? {
+  ticks = Int(i32.wrap(tick -% other))
+  if ticks.abs() < 1 << 31 { return ticks }
+  (try layout.ticks_until(ram, tick)) - (try layout.ticks_until(ram, other))
 }
