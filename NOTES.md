@@ -2,13 +2,11 @@
 
 ## Open questions
 - **Does rule 16 cover `imu has 1 message, but 1 task is still waiting for one`?** It's taken not to, since that line names no task. Its number can come from the waiters' count, or from tasks that aren't placed and fit on no other list, so it can be more than the list shows. Without those, a missed wakeup could exit with 0.
-- **What does `--paint` say where overwritten bytes get in the way?** The ticket doesn't mention them, and rules 1 and 5 outrank it, so they count neither as paint nor as used. Paint that runs up to one gives `at least`. If the task's stack limit is lost, or the byte at that limit is, the line says `?`, and there's no contradiction.
-- **Is paint counted inside a damaged stretch?** No. By rule 11, `--find-damage` treats it as overwritten. A stretch can take in a whole stack that's in fact untouched, which then shows as `?`. Leaving out `--find-damage` gives its count.
 
 ## Rules that must always hold
 1. Bytes in the overwritten region are never used as evidence.
 2. Every repaired link is marked with the surviving link that supports it.
-3. No task appears twice, even when the damaged lists contain loops, and no surviving task is left out, though a badly smashed one may show only as a stray seal.
+3. No task appears twice, even when the damaged lists contain loops. No task with an intact seal is left out, though a badly smashed one may show only as a stray seal. A task with no intact seal can be missed.
 4. A link is mended whenever one direction survives undisputed, and never by a guess between rivals.
 5. Overwriting alone never makes the report say something false: no contradiction, no wrong state and no invented record.
 6. No image crashes or hangs the command, however damaged it is and however many seals it has.

@@ -14,6 +14,8 @@ Build it with `stet release -o out/autopsy`, and try the sample:
 - An image with more than 500,000 intact seals is refused. That counts each one that survives in a place that KERNEL.md allows, including stray ones and the kernel's.
 - The exit code is 0 if no contradiction or damage is found, 1 if any is, 2 if the input can't be used, and 3 if output was lost.
 
+Run it both with `--find-damage` and without, since each can show what the other hides. See [What can mislead you](#what-can-mislead-you).
+
 ## Reading the report
 This is part of [the sample's report](examples/sprayer.txt), which also has each list, pending message and timer.
 
@@ -115,7 +117,7 @@ A stack can run down to its limit and climb back. If your firmware paints every 
       cli@20000530: ?
 
 - The count goes upward from the task's stack limit, to the first byte that isn't the paint. The limit needn't be aligned, and the stack pointer plays no part.
-- `at least` means that the paint runs to the end of the image, or up to an overwritten byte.
+- Overwritten bytes count neither as paint nor as used. `at least` means that the paint runs up to one, or to the end of the image.
 - `?` means that the limit is 0, outside the image or lost, that the byte there is overwritten, or that the task's closing seal is broken.
 - With `--find-damage`, damaged stretches count as overwritten here too.
 
@@ -123,7 +125,19 @@ A stack with no paint left is a contradiction, even if its overflow is already r
 
     log@20000330 has no paint left at its stack limit 0x20000400
 
-The count is too high if a task wrote the paint's own value, or skipped bytes without writing them.
+The count is too high if a task wrote the paint's own value, or skipped bytes without writing them. It can even be larger than the stack, since one that's all paint runs on into any paint above it, such as the next stack's.
+
+## What can mislead you
+These limits are in addition to those in the sections above.
+
+- **`--find-damage` can hide an overflow.** Nothing in a damaged stretch is evidence. A task whose stack limit or pointer is in one loses its `overflowed its stack` line. A stack whose paint is in one loses its `no paint left` line and shows as `?`, even if it's untouched. The suspect may then be another task. Without the option, those bytes are read as they are.
+- **`--find-damage` can hide a wrong pointer.** If it leads into a damaged stretch, a lost record may appear there in place of the contradiction.
+- **A task that did overflow isn't said to if its own closing seal is broken,** as when its stack ran over its own record. With `--find-damage` it's no suspect either, though the task whose stack is next above may be.
+- **A spoiled stack limit or pointer is believed unless the closing seal is broken.** If that seal was skipped or is overwritten, an overflow's victim can still be blamed, or get another task's paint count.
+- **A task with no intact seal can be missed,** however much of it survives, with no stray seal to show for it. If one seal is overwritten and the other broken, the pointers to it are contradictions, and `--find-damage` may bring it back. If both are overwritten, and so are the pointers to it, the exit code can be 0.
+- **Paint can invent a task,** even with `--paint`. A word of paint can equal a seal, and is believed if the other seal would be in an overwritten region.
+- **A stale home can decide a task's likely state.** It beats the state word of a task that's not placed, even if the list that it names is complete without that task. A reset in the middle of moving a task gives this, so read its evidence and the contradictions.
+- **Some impossible images exit with 0.** Several unplaced tasks may each fit on some list, though there's no room for them all. And a message that fell off its queue, and whose link is overwritten, is only shown as not placed, even if every queue is complete.
 
 ## What's proved
 These hold for every image, however damaged.
@@ -142,7 +156,7 @@ These hold for every image, however damaged.
 - **A task's state has evidence.** If the kernel's pointer to its current task survives and is believed, that task is taken to be running, and no other is. Any other state is `unknown`, or else goes with a list that the task's links, home or state word names. Picking the right one of those is only tested.
 - **Two messages that are compared have to be oldest first.** If the kernel's tick survives and neither was sent in the future, they give a contradiction just when the younger is ahead. If it's lost, they give one just when the first was sent 1 to 2^31 - 1 ticks after the second. Choosing which to compare is only tested.
 - **A task that isn't waiting never borrows a queue's count.** If its likely state isn't `waiting`, and its inbox is lost or bad, what's worked out for *Pending* is `?`.
-- **A task that was run over isn't blamed.** Checking a task's stack gives a contradiction just when its stack pointer and limit survive, the pointer is below the limit, and its closing seal isn't broken. A task whose closing seal is broken gets `?` for its paint.
+- **A task with a broken closing seal isn't blamed.** Checking a task's stack gives a contradiction just when its stack pointer and limit survive, the pointer is below the limit, and its closing seal isn't broken. If it is broken, the task gets `?` for its paint.
 - **Paint is counted by the rule in [Stack paint](#stack-paint).** Each task that's found has one count, in the tasks' order, and each count is worded as one line with that task's label. A task gets the `no paint left` contradiction just when its closing seal isn't broken, its limit survives and isn't 0, and the byte there survives and isn't the paint. Those follow all the others, and no other finding changes.
 - **Overwriting never falsifies a paint count.** Overwriting more can only leave a task's count as it was, or turn it into `?`, or into an `at least` that's from 1 up to the old count. So it never makes a stack seem to have no paint left. That leaves out overwriting the task's closing seal when it's broken. With `--find-damage`, this holds only while the damaged stretches stay the same: naming a broken seal as overwritten can remove a stretch, and uncover a count that it hid.
 - **The command can't panic,** whatever its image and arguments. Loading the image, examining it and wording the report always end.
@@ -164,7 +178,8 @@ These hold if the kernel was healthy, whatever was overwritten.
 - That overwriting alone never causes a contradiction, a wrong state, an invented record, damage, or a wrong member of a list that has a gap.
 - That an image isn't refused when its only seals are borne out by the pointers of a kernel that has none. Also the wording of stray seals, and that they change nothing else in the report.
 - Which list most of a chain's homes name, the order of a list's pieces, and which evidence wins when a task's disagrees.
-- Finding contradictions. There's an example of each. Some that only follow from weighing several unplaced records together aren't found.
+- That a contradiction puts a task only where the report shows it, and which queue a task's *Pending* counts.
+- Finding contradictions, apart from the checks on stacks and on two messages' order above. There's an example of each. Some that only follow from weighing several unplaced records together aren't found.
 - The wording of "Damage", the order of its hits and suspects, and its line on lost stack limits. Also that `--find-damage` refuses just the images that it should.
 - That "Stacks" is printed just after "Tasks" and only with `--paint`, its `none`, and that the rest of the printed report stays the same.
 - The summary, the lists' headings and gaps, the `[repaired]` marks, the `stopped:` lines' wording, a task's other columns, reading the options, and writing the report out with its exit code.
@@ -173,9 +188,11 @@ The tests generate healthy kernels, overwrite them, and compare the printed summ
 
 Other tests plant a fault. With nothing overwritten, the report has to have a contradiction just when a separate statement of KERNEL.md's rules is broken, unless the fault leaves only a stray seal. With overwriting, a report that has none has to read as a healthy kernel's.
 
+Others leave tasks half moved between lists, and check the printed contradictions and pending counts against the printed lists and the image.
+
 Others plant chance seals in spare RAM, or smash records, and check the counts and the stray seals against a separate statement of the rule. A script runs the built command on each side of the limit on seals.
 
-Others run stacks over the records, and compare the whole `--find-damage` report with the one for naming the stretches that a separate statement of the rule finds. A script runs the built command on 100,000 damaged stretches.
+Others run stacks over the records, and compare the whole `--find-damage` report with the one for naming the stretches that a separate statement of the rule finds. They also check that an overflow that stops inside a record has its task as a suspect, and that no other task is said to have overflowed. Scripts run the built command on 100,000 damaged stretches, and on 166,666 overflows into free messages.
 
 Others paint around the stack limits, and compare the whole `--paint` report with the one without it, plus a byte-by-byte count. A script runs the built command on 249,999 stacks that share one run of paint.
 

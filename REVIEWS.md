@@ -1,4 +1,5 @@
 # Reviews
+These are as they were written. Their bugs have since been fixed and their questions settled, and README.md has the limits that still apply.
 
 ## 2027-01-07, after `--paint`
 **No bug was found in the program.** README.md called a little too much proved, and is corrected in the next commit.
