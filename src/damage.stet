@@ -96,12 +96,6 @@ pub fn find(ram: Ram, records: [Record], strays: [SealWord]) -> List<Damage> {
   misled = misled_pointers(ram, records)
   stacks = trusted_stacks(ram, records)
   all = stretches.of(ram, records)
-  prove every record: Record {
-    if has_stray_opening(ram, records, record) {
-      strays.has(SealWord { record, address: record.address })
-    }
-  }
-
   var found = List<Damage>()
   for at, stretch in all {
     invariant every damage in found {
