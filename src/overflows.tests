@@ -221,7 +221,15 @@ test "an overflow that stops inside a record is found and has its suspect, whate
 ) {
   var rng = random.new(seed)
   for _ in 0..scenes_per_seed {
-    var board = healthy_scene(edit rng).board
+    scene = healthy_scene(edit rng)
+    var board = copy scene.board
+
+    // The other stacks move up, to leave room for more records and the culprit's stack.
+    board.bytes.grow_by(512, 0)
+    for task in scene.states.keys() {
+      for field in [44, 48] { board.set(task + field, board.get(task + field) + 512) }
+    }
+
     culprit = board.add_task("culprit", :ready)
     queue = board.add_queue("inbox")
     victims = List.filled_by(1 + rng.below(4), _ => match rng.below(6) {
