@@ -38,7 +38,7 @@ fn Firmware.allocate(edit self, tag: Int, size: Int) -> Int {
   address
 }
 
-fn Firmware.set_name(edit self, address: Int, name: [u8]) {
+pub fn Firmware.set_name(edit self, address: Int, name: [u8]) {
   for i, byte in name { @bytes[address - @base + i] = byte }
 }
 

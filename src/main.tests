@@ -98,6 +98,45 @@ test "the sample's free message isn't said to be sent when its start is wiped" w
     .contains("\nNot placed on any list\n  1 message\n    message@20000268: may be free\n\n")
 }
 
+const nav_task = ram_start + 0x130
+const gps_task = ram_start + 0x230
+const log_task = ram_start + 0x330
+const imu_task = ram_start + 0x430
+
+// A stack limit is given by how far into RAM it is.
+table UsualTask | address: Int | priority: Int | stack_limit: Int {
+  nav           | nav_task     | 7             | 0x400
+  gps           | gps_task     | 5             | 0x440
+  log           | log_task     | 1             | 0x500
+  imu           | imu_task     | 9             | 0x580
+}
+
+// Returns a healthy kernel with one of the usual tasks for each state, starting with nav.
+fn with_tasks(size: Size, states: [TaskState]) -> Firmware {
+  var board = Firmware.new(size, tick: 10_000)
+  for at, state in states {
+    task = UsualTask.all[at]
+    board.next_free = task.address
+    board.add_task(task.name, state, priority: task.priority)
+    set_stack(edit board, task.address, task.stack_limit)
+  }
+
+  board
+}
+
+fn set_stack(edit board: Firmware, task: Int, limit: Int) {
+  board.set(task + 44, ram_start + limit)
+  board.set(task + 48, ram_start + limit + 32)
+}
+
+// Regions that startup code might overwrite. Each pair is a start and an end.
+const kernel_record = (ram_start, ram_start + 72)
+
+const kernel_seals: List<(Int, Int)> = [
+  (ram_start, ram_start + 4),
+  (ram_start + 68, ram_start + 72),
+]
+
 fn run_after_reset(board: Firmware, overwritten: [(Int, Int)], more: Str = "") -> CommandResult {
   options = overwritten.map(((start, end)) => "--overwritten {hex(start)}..{hex(end)}")
   run_on(board.bytes, "ram.bin --base {hex(board.base)} {options.join(" ")} {more}")
@@ -126,22 +165,6 @@ test "an image with only a stray seal is refused" with scenarios {
     == refusal("none of the kernel's records survives: check --base and --overwritten")
 }
 
-const small_start = 0x2006_7f00
-const nav_at = 0x2006_80c8
-const gps_at = 0x2006_81c8
-
-// A kernel whose own record is then overwritten, with nav running and gps asleep.
-fn small_kernel(size: Size, gps_state: TaskState? = :sleeping) -> Firmware {
-  var board = Firmware.new(size, base: small_start, tick: 10_000)
-  board.next_free = nav_at
-  board.add_task("nav", :running, priority: 7)
-  board.next_free = gps_at
-  if gps_state is some(state) { board.add_task("gps", state, priority: 5) }
-  board
-}
-
-const kernel_record = (small_start, small_start + 72)
-
 // Returns the exit code, the counts, and what follows the repairs.
 fn outline(result: CommandResult) -> Text {
   ending = result.stdout.cut_text("\nRepaired links\n").1?.cut_text("\n\n").1 else ""
@@ -149,24 +172,24 @@ fn outline(result: CommandResult) -> Text {
 }
 
 test "a stray seal gets one line, just before the contradictions" with scenarios {
-  var board = small_kernel(0x4d00)
-  board.paint(gps_at + 56, small_start + 0x4d00)
+  var board = with_tasks(0x6_cc00, [:running, :sleeping])
+  board.paint(gps_task + 56, ram_start + 0x6_cc00)
   expect run_after_reset(board, [kernel_record]) == CommandResult {
     stdout: """
-      RAM 0x20067f00..0x2006cc00, overwritten 0x20067f00..0x20067f48
+      RAM 0x20000000..0x2006cc00, overwritten 0x20000000..0x20000048
       Found 2 tasks, 0 timers, 0 queues, 0 messages.
-      At an unknown tick, nav@200680c8 was running.
+      At an unknown tick, nav@20000130 was running.
 
       Tasks
         task          record  priority  likely state                   evidence          pending
-        nav@200680c8  whole   7         running                        links+home+state  no inbox
-        gps@200681c8  whole   5         sleeping, wakes at tick 10010  links+home+state  no inbox
+        nav@20000130  whole   7         running                        links+home+state  no inbox
+        gps@20000230  whole   5         sleeping, wakes at tick 10010  links+home+state  no inbox
 
       Task lists
         kernel.ready: 1, complete [next repaired] [prev repaired]
-          nav@200680c8
+          nav@20000130
         kernel.sleeping: 1, complete [next repaired] [prev repaired]
-          gps@200681c8
+          gps@20000230
         kernel.suspended: 0 found, count lost
           (gap)
 
@@ -181,10 +204,10 @@ test "a stray seal gets one line, just before the contradictions" with scenarios
         none
 
       Repaired links
-        kernel.ready.next -> nav@200680c8, supported by nav@200680c8.prev at 0x200680d0
-        kernel.ready.prev -> nav@200680c8, supported by nav@200680c8.next at 0x200680cc
-        kernel.sleeping.next -> gps@200681c8, supported by gps@200681c8.prev at 0x200681d0
-        kernel.sleeping.prev -> gps@200681c8, supported by gps@200681c8.next at 0x200681cc
+        kernel.ready.next -> nav@20000130, supported by nav@20000130.prev at 0x20000138
+        kernel.ready.prev -> nav@20000130, supported by nav@20000130.next at 0x20000134
+        kernel.sleeping.next -> gps@20000230, supported by gps@20000230.prev at 0x20000238
+        kernel.sleeping.prev -> gps@20000230, supported by gps@20000230.next at 0x20000234
 
       Stray seals
         0x2006cbec matches a task's closing seal
@@ -197,72 +220,71 @@ test "a stray seal gets one line, just before the contradictions" with scenarios
 }
 
 test "a record's own pointer bears its seal out" with scenarios {
-  var board = small_kernel(512, none)
-  board.paint(nav_at + 28, nav_at + 56)
+  var board = with_tasks(512, [:running])
+  board.paint(nav_task + 28, nav_task + 56)
   expect outline(run_after_reset(board, [kernel_record])) == """
     exit 1
     Found 1 task, 0 timers, 0 queues, 0 messages.
     Contradictions
-      nav@200680c8 has a broken closing seal
-      nav@200680c8.inbox is 0x5a5a5a5a, where there's no queue
-      nav@200680c8.state is 0x5a5a5a5a, which is no state
+      nav@20000130 has a broken closing seal
+      nav@20000130.inbox is 0x5a5a5a5a, where there's no queue
+      nav@20000130.state is 0x5a5a5a5a, which is no state
     """
 }
 
 test "a found record's pointer bears a seal out" with scenarios {
-  var board = small_kernel(768, :ready)
-  board.paint(gps_at, gps_at + 32)
+  var board = with_tasks(768, [:running, :ready])
+  board.paint(gps_task, gps_task + 32)
   expect outline(run_after_reset(board, [kernel_record])) == """
     exit 1
     Found 2 tasks, 0 timers, 0 queues, 0 messages.
     Contradictions
-      ZZZZZZZZZZZZ@200681c8 has a broken opening seal
-      nav@200680c8.next is ZZZZZZZZZZZZ@200681c8, but ZZZZZZZZZZZZ@200681c8.prev is 0x5a5a5a5a
-      ZZZZZZZZZZZZ@200681c8.next is 0x5a5a5a5a, which is no node of a task list
-      ZZZZZZZZZZZZ@200681c8.prev is 0x5a5a5a5a, which is no node of a task list
-      ZZZZZZZZZZZZ@200681c8.home is 0x5a5a5a5a, which is no head of a task list
-      ZZZZZZZZZZZZ@200681c8.state is 0x5a5a5a5a, which is no state
+      ZZZZZZZZZZZZ@20000230 has a broken opening seal
+      nav@20000130.next is ZZZZZZZZZZZZ@20000230, but ZZZZZZZZZZZZ@20000230.prev is 0x5a5a5a5a
+      ZZZZZZZZZZZZ@20000230.next is 0x5a5a5a5a, which is no node of a task list
+      ZZZZZZZZZZZZ@20000230.prev is 0x5a5a5a5a, which is no node of a task list
+      ZZZZZZZZZZZZ@20000230.home is 0x5a5a5a5a, which is no head of a task list
+      ZZZZZZZZZZZZ@20000230.state is 0x5a5a5a5a, which is no state
     """
 }
 
 test "a pointer of 0 bears nothing out, and stray seals hide no contradiction" with scenarios {
-  var board = small_kernel(768)
-  board.paint(gps_at, gps_at + 32)
-  board.next_free = 0x2006_7f80
+  var board = with_tasks(768, [:running, :sleeping])
+  board.paint(gps_task, gps_task + 32)
+  board.next_free = ram_start + 0x80
   timer = board.add_timer("failsafe", 0, none)
   board.paint(timer + 44, timer + 48)
-  board.set(nav_at + 44, 0x2007_0040)
-  board.set(nav_at + 48, 0x2007_0020)
+  board.set(nav_task + 48, ram_start + 0x3e0)
   expect outline(run_after_reset(board, [kernel_record])) == """
     exit 1
     Found 1 task, 0 timers, 0 queues, 0 messages.
     Stray seals
-      0x20067f80 matches a timer's opening seal
-      0x200681fc matches a task's closing seal
+      0x20000080 matches a timer's opening seal
+      0x20000264 matches a task's closing seal
 
     Contradictions
-      nav@200680c8 overflowed its stack: its stack pointer 0x20070020 is below its limit 0x20070040
+      nav@20000130 overflowed its stack: its stack pointer 0x200003e0 is below its limit 0x20000400
     """
 }
 
 test "a task's state word bears its seal out" with scenarios {
-  var board = small_kernel(768)
-  board.paint(gps_at, gps_at + 16)
+  var board = with_tasks(768, [:running, :sleeping])
+  board.paint(gps_task, gps_task + 16)
   expect outline(run_after_reset(board, [kernel_record])) == """
     exit 1
     Found 2 tasks, 0 timers, 0 queues, 0 messages.
     Contradictions
-      gps@200681c8 has a broken opening seal
-      gps@200681c8.next is 0x5a5a5a5a, which is no node of a task list
-      gps@200681c8.prev is 0x5a5a5a5a, which is no node of a task list
-      gps@200681c8.home is 0x5a5a5a5a, which is no head of a task list
+      gps@20000230 has a broken opening seal
+      gps@20000230.next is 0x5a5a5a5a, which is no node of a task list
+      gps@20000230.prev is 0x5a5a5a5a, which is no node of a task list
+      gps@20000230.home is 0x5a5a5a5a, which is no head of a task list
     """
 }
 
 test "a seal whose other one is overwritten needs nothing more" with scenarios {
-  var board = small_kernel(768)
-  board.paint(gps_at, gps_at + 32, '.')
-  expect outline(run_after_reset(board, [kernel_record, (gps_at, gps_at + 32)])) == """
+  var board = with_tasks(768, [:running, :sleeping])
+  board.paint(gps_task, gps_task + 32, '.')
+  expect outline(run_after_reset(board, [kernel_record, (gps_task, gps_task + 32)])) == """
     exit 0
     Found 2 tasks, 0 timers, 0 queues, 0 messages.
     Contradictions
@@ -271,49 +293,15 @@ test "a seal whose other one is overwritten needs nothing more" with scenarios {
 }
 
 test "a queue's head that points at itself bears its seal out" with scenarios {
-  var board = Firmware.new(120, base: 0x2006_34b0)
+  var board = Firmware.new(120)
   radio = board.add_queue("radio")
   board.paint(radio + 44, radio + 48)
-  expect outline(run_after_reset(board, [(board.base, radio)])) == """
+  expect outline(run_after_reset(board, [kernel_record])) == """
     exit 1
     Found 0 tasks, 0 timers, 1 queue, 0 messages.
     Contradictions
-      radio@200634f8 has a broken closing seal
+      radio@20000048 has a broken closing seal
     """
-}
-
-const nav_task = ram_start + 0x130
-const gps_task = ram_start + 0x230
-const spray_task = ram_start + 0x330
-
-const kernel_seals: List<(Int, Int)> = [
-  (ram_start, ram_start + 4),
-  (ram_start + 68, ram_start + 72),
-]
-
-fn set_stack(edit board: Firmware, task: Int, limit: Int) {
-  board.set(task + 44, ram_start + limit)
-  board.set(task + 48, ram_start + limit + 32)
-}
-
-// A kernel with nav running, whose stack limit is 0x400 bytes into RAM.
-fn nav_and_gps(size: Size, gps_state: TaskState = :sleeping, gps_name: Str = "gps") -> Firmware {
-  var board = Firmware.new(size, tick: 10_000)
-  board.next_free = nav_task
-  board.add_task("nav", :running, priority: 7)
-  set_stack(edit board, nav_task, 0x400)
-  board.next_free = gps_task
-  board.add_task(gps_name, gps_state, priority: 5, wakes_in: 12)
-  set_stack(edit board, gps_task, 0x440)
-  board
-}
-
-fn three_tasks() -> Firmware {
-  var board = nav_and_gps(0x540)
-  board.next_free = spray_task
-  board.add_task("spray", :ready, priority: 4)
-  set_stack(edit board, spray_task, 0x500)
-  board
 }
 
 // Fills some of RAM with what a stack might hold.
@@ -323,7 +311,7 @@ fn push_frames(edit board: Firmware, start: Int, end: Int) {
 }
 
 test "an overflow's damage is found, with what it hit and whose stack did it" with scenarios {
-  var board = three_tasks()
+  var board = with_tasks(0x540, [:running, :sleeping, :ready])
   push_frames(edit board, gps_task + 28, ram_start + 0x440)
   expect run_after_reset(board, kernel_seals, "--find-damage") == CommandResult {
     exit_code: 1,
@@ -380,7 +368,7 @@ fn damage_outline(board: Firmware, overwritten: [(Int, Int)] = kernel_seals) -> 
 }
 
 test "overwriting alone isn't damage" with scenarios {
-  var board = three_tasks()
+  var board = with_tasks(0x540, [:running, :sleeping, :ready])
   wiped = [(ram_start, ram_start + 72), (gps_task - 1, gps_task + 32)]
   for (start, end) in wiped { board.paint(start, end, '.') }
   expect damage_outline(board, wiped) == """
@@ -394,7 +382,7 @@ test "overwriting alone isn't damage" with scenarios {
 }
 
 test "a task that has vanished is found by the pointers to it" with scenarios {
-  var board = three_tasks()
+  var board = with_tasks(0x540, [:running, :sleeping, :ready])
   push_frames(edit board, gps_task - 4, gps_task + 56)
   expect damage_outline(board) == """
     exit 1
@@ -409,23 +397,23 @@ test "a task that has vanished is found by the pointers to it" with scenarios {
 }
 
 test "wild pointers into different stretches are only contradictions" with scenarios {
-  var board = three_tasks()
+  var board = with_tasks(0x540, [:running, :sleeping, :ready])
   board.set(nav_task + 4, ram_start + 0x374)
-  board.set(spray_task + 36, ram_start + 0x420)
+  board.set(log_task + 36, ram_start + 0x420)
   expect damage_outline(board) == """
     exit 1
     Found 3 tasks, 0 timers, 0 queues, 0 messages.
     Contradictions
-      spray@20000330.inbox is 0x20000420, where there's no queue
+      log@20000330.inbox is 0x20000420, where there's no queue
       nav@20000130.next is 0x20000374, which is no node of a task list
-      spray@20000330.prev is nav@20000130, but nav@20000130.next is 0x20000374
+      log@20000330.prev is nav@20000130, but nav@20000130.next is 0x20000374
     Damage
       none
     """
 }
 
 test "a stretch runs through overwritten bytes, up to a limit that two tasks share" with scenarios {
-  var board = nav_and_gps(0x440)
+  var board = with_tasks(0x440, [:running, :sleeping])
   set_stack(edit board, gps_task, 0x400)
   board.next_free = ram_start + 0x340
   timer = board.add_timer("heartbeat", 0, 5)
@@ -445,7 +433,8 @@ test "a stretch runs through overwritten bytes, up to a limit that two tasks sha
 }
 
 test "a stray seal is still listed when it's inside a damaged stretch" with scenarios {
-  var board = nav_and_gps(0x380, :suspended, "twelve_bytes")
+  var board = with_tasks(0x380, [:running, :suspended])
+  board.set_name(gps_task + 16, "twelve_bytes")
   set_stack(edit board, nav_task, 0x50)
   set_stack(edit board, gps_task, 0x58)
   push_frames(edit board, gps_task + 52, ram_start + 0x380)
@@ -466,7 +455,7 @@ test "a stray seal is still listed when it's inside a damaged stretch" with scen
 }
 
 test "the kernel can be hit, and a stack below a stretch is no suspect" with scenarios {
-  var board = nav_and_gps(0x340)
+  var board = with_tasks(0x340, [:running, :sleeping])
   set_stack(edit board, nav_task, 0x200)
   set_stack(edit board, gps_task, 0x300)
   board.paint(ram_start, ram_start + 8, 0)
@@ -495,7 +484,8 @@ test "an image with only a stray seal is refused before damage is looked for" wi
 
 // The two inboxes lead to a lost queue in the end, as they would if the stretch had been named.
 test "a suspect goes by its limit as first read, and by the name that's left" with scenarios {
-  var board = nav_and_gps(0x540, :sleeping, "twelve_bytes")
+  var board = with_tasks(0x540, [:running, :sleeping])
+  board.set_name(gps_task + 16, "twelve_bytes")
   set_stack(edit board, gps_task, 0x300)
   board.set(nav_task + 36, ram_start + 0x280)
   board.set(gps_task + 36, ram_start + 0x280)
@@ -510,12 +500,12 @@ test "a suspect goes by its limit as first read, and by the name that's left" wi
 }
 
 test "a seal that was stray isn't listed once its record is found" with scenarios {
-  var board = three_tasks()
+  var board = with_tasks(0x540, [:running, :sleeping, :ready])
   board.next_free = ram_start + 0x3f0
   message = board.add_free_message()
   board.set(message, 0)
   expect run_after_reset(board, kernel_seals).stdout.contains("0x20000414 matches a message's")
-  board.set(spray_task + 52, 0)
+  board.set(log_task + 52, 0)
   expect damage_outline(board) == """
     exit 1
     Found 3 tasks, 0 timers, 0 queues, 1 message.
@@ -523,7 +513,7 @@ test "a seal that was stray isn't listed once its record is found" with scenario
       none
     Damage
       0x2000034c..0x20000400
-        hit: spray@20000330
+        hit: log@20000330
         hit: message@200003f0
         suspect: nav@20000130, whose stack is just above
         suspect: any task whose stack limit is lost
@@ -544,16 +534,6 @@ test "a seal becomes stray if damage takes what bore it out, and may be the last
   expect run_after_reset(board, wiped + kernel_seals, "--find-damage") == refusal(no_records)
 }
 
-const log_task = ram_start + 0x330
-const imu_task = ram_start + 0x430
-
-fn nav_gps_and_log(size: Size) -> Firmware {
-  var board = nav_and_gps(size)
-  board.next_free = log_task
-  board.add_task("log", :ready)
-  board
-}
-
 // Gives a task a stack that has some paint at its limit, and then a byte that it used.
 fn paint_stack(edit board: Firmware, task: Int, limit: Int, size: Int, paint: u8 = 0x55) {
   set_stack(edit board, task, limit)
@@ -562,7 +542,7 @@ fn paint_stack(edit board: Firmware, task: Int, limit: Int, size: Int, paint: u8
 }
 
 test "--paint adds a section just after the tasks, and changes nothing else" with scenarios {
-  var board = nav_gps_and_log(0xb00)
+  var board = with_tasks(0xb00, [:running, :sleeping, :ready])
   paint_stack(edit board, nav_task, 0x600, 1040)
   paint_stack(edit board, gps_task, 0x500, 1)
   paint_stack(edit board, log_task, 0x400, 64)
@@ -586,7 +566,7 @@ fn stack_outline(board: Firmware, options: Str, overwritten: [(Int, Int)] = kern
 }
 
 test "stacks with no paint left come last, even if an overflow is reported" with scenarios {
-  var board = nav_gps_and_log(0x700)
+  var board = with_tasks(0x700, [:running, :sleeping, :ready])
   paint_stack(edit board, nav_task, 0x400, 40, 0x23)
   board.paint(ram_start + 0x400, ram_start + 0x401, 0x22)
   paint_stack(edit board, gps_task, 0x510, 0, 0x23)
@@ -607,9 +587,7 @@ test "stacks with no paint left come last, even if an overflow is reported" with
 }
 
 test "paint may run to the image's end, and a limit may be 0 or outside it" with scenarios {
-  var board = nav_gps_and_log(0x640)
-  board.next_free = imu_task
-  board.add_task("imu", :ready, priority: 9)
+  var board = with_tasks(0x640, [:running, :sleeping, :ready, :ready])
   board.paint(ram_start + 0x600, ram_start + 0x640, 0x55)
   set_stack(edit board, nav_task, 0x600)
   set_stack(edit board, gps_task, 0x640)
@@ -629,9 +607,7 @@ test "paint may run to the image's end, and a limit may be 0 or outside it" with
 }
 
 test "the paint may be 0, and neither alignment nor the stack pointer matters" with scenarios {
-  var board = Firmware.new(0x380)
-  board.next_free = nav_task
-  board.add_task("nav", :running)
+  var board = with_tasks(0x380, [:running])
   paint_stack(edit board, nav_task, 0x303, 35, 0)
   board.set(nav_task + 48, ram_start + 0x310)
   expect stack_outline(board, "--paint 0") == """
@@ -645,7 +621,7 @@ test "the paint may be 0, and neither alignment nor the stack pointer matters" w
 }
 
 test "a stack with no paint left is enough for exit code 1" with scenarios {
-  var board = nav_and_gps(0x380, :ready)
+  var board = with_tasks(0x380, [:running, :ready])
   paint_stack(edit board, nav_task, 0x302, 2, 0xa5)
   paint_stack(edit board, gps_task, 0x350, 0, 0xa5)
   expect run_after_reset(board, kernel_seals).exit_code == 0
@@ -675,7 +651,7 @@ test "paint that isn't one hex byte is refused" with scenarios {
 }
 
 test "overwriting leaves a stack in doubt, and never without paint" with scenarios {
-  var board = nav_gps_and_log(0x700)
+  var board = with_tasks(0x700, [:running, :sleeping, :ready])
   paint_stack(edit board, nav_task, 0x400, 64)
   paint_stack(edit board, gps_task, 0x500, 64)
   paint_stack(edit board, log_task, 0x600, 64)
@@ -699,7 +675,7 @@ test "overwriting leaves a stack in doubt, and never without paint" with scenari
 
 // The damaged stretch runs from gps's state word up to nav's limit, and takes in gps's own stack.
 test "paint isn't counted in a damaged stretch" with scenarios {
-  var board = nav_and_gps(0x540)
+  var board = with_tasks(0x540, [:running, :sleeping])
   paint_stack(edit board, nav_task, 0x400, 0)
   paint_stack(edit board, gps_task, 0x300, 64)
   board.set(gps_task + 52, 0)
@@ -717,7 +693,7 @@ test "paint isn't counted in a damaged stretch" with scenarios {
 
 // The damaged stretch runs from gps's limit up to nav's.
 test "a damaged stretch can hide the count of a stack that's untouched" with scenarios {
-  var board = nav_and_gps(0x540)
+  var board = with_tasks(0x540, [:running, :sleeping])
   paint_stack(edit board, nav_task, 0x400, 8)
   paint_stack(edit board, gps_task, 0x300, 64)
   board.next_free = ram_start + 0x3d8
@@ -782,73 +758,60 @@ test "a stray seal isn't damage if it's a closing one, or no limit ends its stre
     """
 }
 
-const victim = ram_start + 0x230
-
-fn nav_and_victim() -> Firmware {
-  var board = Firmware.new(0x600, tick: 10_000)
-  board.next_free = nav_task
-  board.add_task("nav", :ready)
-  board.next_free = victim
-  board.add_task("log", :ready)
-  board
-}
-
 test "a task whose record was run over isn't said to have overflowed" with scenarios {
-  var board = nav_and_victim()
+  var board = with_tasks(0x600, [:ready, :ready])
   set_stack(edit board, nav_task, 0x268)
-  board.set(victim + 44, 0x5555_5555)
-  board.paint(victim + 48, ram_start + 0x400, 0x11)
+  board.set(gps_task + 44, 0x5555_5555)
+  board.paint(gps_task + 48, ram_start + 0x400, 0x11)
   expect outline(run_after_reset(board, kernel_seals)) == """
     exit 1
     Found 2 tasks, 0 timers, 0 queues, 0 messages.
     Contradictions
-      log@20000230 has a broken closing seal
+      gps@20000230 has a broken closing seal
     """
 }
 
 test "a broken closing seal takes a task's paint count, and an opening one doesn't" with scenarios {
-  var board = nav_and_victim()
-  board.next_free = ram_start + 0x330
-  gps = board.add_task("gps", :ready)
-  for task in [nav_task, victim] { paint_stack(edit board, task, 0x400, 64) }
-  paint_stack(edit board, gps, 0x500, 0)
-  board.set(gps + 48, ram_start + 0x470)
-  for seal in [victim + 52, gps] { board.set(seal, 7) }
+  var board = with_tasks(0x600, [:ready, :ready, :ready])
+  for task in [nav_task, gps_task] { paint_stack(edit board, task, 0x400, 64) }
+  paint_stack(edit board, log_task, 0x500, 0)
+  board.set(log_task + 48, ram_start + 0x470)
+  for seal in [gps_task + 52, log_task] { board.set(seal, 7) }
   expect stack_outline(board, "--paint 55") == """
     exit 1
     Found 3 tasks, 0 timers, 0 queues, 0 messages.
     Contradictions
-      log@20000230 has a broken closing seal
-      gps@20000330 has a broken opening seal
-      gps@20000330 overflowed its stack: its stack pointer 0x20000470 is below its limit 0x20000500
-      gps@20000330 has no paint left at its stack limit 0x20000500
+      gps@20000230 has a broken closing seal
+      log@20000330 has a broken opening seal
+      log@20000330 overflowed its stack: its stack pointer 0x20000470 is below its limit 0x20000500
+      log@20000330 has no paint left at its stack limit 0x20000500
     Stacks
       nav@20000130: 64 bytes never used
-      log@20000230: ?
-      gps@20000330: 0 bytes never used
+      gps@20000230: ?
+      log@20000330: 0 bytes never used
     """
 }
 
 test "naming a broken closing seal as overwritten brings a stack's lines back" with scenarios {
-  var board = nav_and_victim()
+  var board = with_tasks(0x600, [:ready, :ready])
   paint_stack(edit board, nav_task, 0x400, 64)
-  paint_stack(edit board, victim, 0x500, 0)
-  board.set(victim + 48, ram_start + 0x470)
-  board.set(victim + 52, 7)
+  paint_stack(edit board, gps_task, 0x500, 0)
+  board.set(gps_task + 48, ram_start + 0x470)
+  board.set(gps_task + 52, 7)
   expect stack_outline(board, "--paint 55").ends_with("""
     Contradictions
-      log@20000230 has a broken closing seal
+      gps@20000230 has a broken closing seal
     Stacks
       nav@20000130: 64 bytes never used
-      log@20000230: ?
+      gps@20000230: ?
     """)
-  expect stack_outline(board, "--paint 55", [(victim + 55, victim + 56)]).ends_with("""
+  expect stack_outline(board, "--paint 55", [(gps_task + 55, gps_task + 56)]).ends_with("""
     Contradictions
-      log@20000230 overflowed its stack: its stack pointer 0x20000470 is below its limit 0x20000500
-      log@20000230 has no paint left at its stack limit 0x20000500
+      gps@20000230 overflowed its stack: its stack pointer 0x20000470 is below its limit 0x20000500
+      gps@20000230 has no paint left at its stack limit 0x20000500
     Stacks
       nav@20000130: 64 bytes never used
-      log@20000230: 0 bytes never used
+      gps@20000230: 0 bytes never used
     """)
 }
 
@@ -892,26 +855,22 @@ test "a ready task's stale home doesn't put its inbox in the wrong" with scenari
 }
 
 test "a task that's on no list is said to have a home, and not to be on it" with scenarios {
-  var board = Firmware.new(0x600, tick: 10_000)
-  board.next_free = nav_task
-  board.add_task("nav", :running)
-  board.next_free = ram_start + 0x230
-  log = board.add_task("log", :suspended)
-  for task in [nav_task, log] { board.unlink(task + 4) }
+  var board = with_tasks(0x600, [:running, :suspended])
+  for task in [nav_task, gps_task] { board.unlink(task + 4) }
   board.set(nav_task + 12, ram_start + firmware.sleeping)
-  for at in [4, 8, 12] { board.set(log + at, ram_start + firmware.ready) }
+  for at in [4, 8, 12] { board.set(gps_task + at, ram_start + firmware.ready) }
   expect outline(run_after_reset(board, kernel_seals)) == """
     exit 1
     Found 2 tasks, 0 timers, 0 queues, 0 messages.
     Contradictions
-      log@20000230.next is kernel.ready, but kernel.ready.prev is kernel.ready
-      log@20000230.prev is kernel.ready, but kernel.ready.next is kernel.ready
+      gps@20000230.next is kernel.ready, but kernel.ready.prev is kernel.ready
+      gps@20000230.prev is kernel.ready, but kernel.ready.next is kernel.ready
       nav@20000130 is half linked: 2 of its next, prev and home are 0
       nav@20000130.home is kernel.sleeping, but it isn't on that list
-      log@20000230.home is kernel.ready, but it isn't on that list
+      gps@20000230.home is kernel.ready, but it isn't on that list
       kernel.current is nav@20000130, but its home is kernel.sleeping
       nav@20000130.state is running, but its home is kernel.sleeping
-      log@20000230.state is suspended, but its home is kernel.ready
+      gps@20000230.state is suspended, but its home is kernel.ready
     """
 }
 
