@@ -65,8 +65,8 @@ test "the exit code says whether there are contradictions" with scenarios {
 
 // A crop sprayer whose nav task overran its stack, so that the nozzle's commands piled up. The
 // reset came while a tick was waking the gps task. Startup code then zeroed part of RAM.
-fn sprayer() -> List<u8> {
-  var board = Firmware.new(1024, tick: 48_210)
+fn sprayer(base: Int = ram_start) -> List<u8> {
+  var board = Firmware.new(1024, base: base, tick: 48_210)
   nozzle = board.add_queue("nozzle", capacity: 4)
   radio = board.add_queue("radio")
   nav = board.add_task("nav", :running, priority: 7)
@@ -91,6 +91,19 @@ test "the README's example" with scenarios {
   expect sample_image == sprayer()
   result = run_on(sample_image, "ram.bin --overwritten 0x20000118..0x2000015c")
   expect result.exit_code == 1 and result.stdout.bytes == sample_report
+}
+
+// Addresses from 2^31 up would be negative if they were ever taken to be signed.
+test "only the addresses in a report depend on where RAM starts" with scenarios {
+  options = each("", "--find-damage --paint 0")
+  base = each(0x8000_0000, 0xffff_f000)
+  usual = run_on(sample_image, "ram.bin --overwritten 20000118..2000015c {options}")
+  moved = run_on(
+    sprayer(base),
+    "ram.bin --base {hex(base)} --overwritten {hex(base + 0x118)}..{hex(base + 0x15c)} {options}",
+  )
+  expect moved
+    == CommandResult { ..usual, stdout: usual.stdout.replace("20000", base.hex(8).first_bytes(5)) }
 }
 
 test "the sample's free message isn't said to be sent when its start is wiped" with scenarios {
@@ -702,21 +715,20 @@ test "a damaged stretch can hide the count of a stack that's untouched" with sce
   expect stack_outline(board, "--paint 55 --find-damage").ends_with("gps@20000230: ?")
 }
 
-const pool = 0x80c2_4200
+const pool = ram_start + 0x200
 
+// The kernel's opening seal, and both of nav's.
 const pool_seals: List<(Int, Int)> = [
-  (0x80c2_4040, 0x80c2_4044),
-  (0x80c2_4100, 0x80c2_4104),
-  (0x80c2_4134, 0x80c2_4138),
+  (ram_start, ram_start + 4),
+  (nav_task, nav_task + 4),
+  (nav_task + 52, nav_task + 56),
 ]
 
 // Three free messages, with nav's stack just above them.
 fn stack_above_pool() -> Firmware {
-  var board = Firmware.new(0x340, base: 0x80c2_4040, tick: 10_000)
-  board.next_free = 0x80c2_4100
-  nav = board.add_task("nav", :ready)
-  board.set(nav + 44, pool + 120)
-  board.set(nav + 48, pool + 320)
+  var board = with_tasks(0x380, [:ready])
+  board.set(nav_task + 44, pool + 120)
+  board.set(nav_task + 48, pool + 320)
   board.next_free = pool
   for _ in 0..3 { board.add_free_message() }
   board
@@ -729,13 +741,13 @@ test "an overflow into free messages is damage, and its seal is still stray" wit
     exit 1
     Found 1 task, 0 timers, 0 queues, 1 message.
     Stray seals
-      0x80c24228 matches a message's opening seal
+      0x20000228 matches a message's opening seal
 
     Contradictions
       none
     Damage
-      0x80c24228..0x80c24278
-        suspect: nav@80c24100, whose stack is just above
+      0x20000228..0x20000278
+        suspect: nav@20000130, whose stack is just above
     """
 }
 
@@ -748,8 +760,8 @@ test "a stray seal isn't damage if it's a closing one, or no limit ends its stre
     exit 0
     Found 1 task, 0 timers, 0 queues, 1 message.
     Stray seals
-      0x80c24200 matches a message's opening seal
-      0x80c24274 matches a message's closing seal
+      0x20000200 matches a message's opening seal
+      0x20000274 matches a message's closing seal
 
     Contradictions
       none
@@ -817,16 +829,12 @@ test "naming a broken closing seal as overwritten brings a stack's lines back" w
 
 // nav and spray are ready, but their homes name radio's waiters. Only spray's inbox survives.
 fn with_stale_homes() -> CommandResult {
-  var board = Firmware.new(0x640, base: 0x80c2_4040, tick: 10_000)
-  board.next_free = 0x80c2_4100
+  var board = Firmware.new(0x640)
   radio = board.add_queue("radio")
   nozzle = board.add_queue("nozzle")
-  board.next_free = 0x80c2_4200
   for value in 0..3 { board.post(nozzle, value: value, age: 3 - value) }
-  board.next_free = 0x80c2_4300
   nav = board.add_task("nav", :ready, inbox: nozzle)
   spray = board.add_task("spray", :ready, inbox: nozzle)
-  board.next_free = 0x80c2_4400
   telemetry = board.add_task("telemetry", :waiting, inbox: radio)
   for task in [nav, spray] { board.set(task + 12, radio + 32) }
   run_after_reset(board, [
@@ -838,9 +846,9 @@ fn with_stale_homes() -> CommandResult {
 
 test "a home stands in for a lost inbox only if the task was waiting" with scenarios {
   expect between(with_stale_homes().stdout, "\nTasks\n", "\n\n").lines()[1..] == [
-    "  nav@80c24300        partly lost  1         ready         links+state       ?",
-    "  spray@80c24338      partly lost  1         ready         links+state       3 in nozzle@80c24130",
-    "  telemetry@80c24400  partly lost  1         waiting       links+home+state  0 in radio@80c24100",
+    "  nav@20000120        partly lost  1         ready         links+state       ?",
+    "  spray@20000158      partly lost  1         ready         links+state       3 in nozzle@20000078",
+    "  telemetry@20000190  partly lost  1         waiting       links+home+state  0 in radio@20000048",
   ]
 }
 
@@ -849,8 +857,8 @@ test "a ready task's stale home doesn't put its inbox in the wrong" with scenari
     exit 1
     Found 3 tasks, 0 timers, 2 queues, 3 messages.
     Contradictions
-      nav@80c24300.home is radio@80c24100.waiters, but it's on kernel.ready
-      spray@80c24338.home is radio@80c24100.waiters, but it's on kernel.ready
+      nav@20000120.home is radio@20000048.waiters, but it's on kernel.ready
+      spray@20000158.home is radio@20000048.waiters, but it's on kernel.ready
     """
 }
 
@@ -878,21 +886,19 @@ const half_a_wrap = 1 << 31
 
 // A queue with a message of each age, in this order.
 fn queue_with_ages(ages: [Int]) -> Firmware {
-  var board = Firmware.new(0x240, base: 0x80c2_4040, tick: 1_107_306_256)
-  board.next_free = 0x80c2_4100
+  var board = Firmware.new(0x240)
   radio = board.add_queue("radio")
-  board.next_free = 0x80c2_4200
   for age in ages { board.post(radio, age: age) }
   board
 }
 
 test "messages that are out of order by exactly 2^31 ticks are a contradiction" with scenarios {
-  wiped = [(0x80c2_4040, 0x80c2_4044)]
+  wiped = [(ram_start, ram_start + 4)]
   expect outline(run_after_reset(queue_with_ages([0, half_a_wrap]), wiped)) == """
     exit 1
     Found 0 tasks, 0 timers, 1 queue, 2 messages.
     Contradictions
-      message@80c24200 is ahead of message@80c24228, but was sent 2,147,483,648 ticks after it
+      message@20000078 is ahead of message@200000a0, but was sent 2,147,483,648 ticks after it
     """
   expect run_after_reset(queue_with_ages([half_a_wrap, 0]), wiped).exit_code == 0
 }
@@ -900,5 +906,5 @@ test "messages that are out of order by exactly 2^31 ticks are a contradiction" 
 test "without the kernel's tick, messages that are 2^31 apart may be in either order"
     with scenarios {
   board = queue_with_ages(each([0, half_a_wrap], [half_a_wrap, 0]))
-  expect run_after_reset(board, [(0x80c2_4044, 0x80c2_4048)]).exit_code == 0
+  expect run_after_reset(board, [(ram_start + 4, ram_start + 8)]).exit_code == 0
 }

@@ -166,55 +166,57 @@ test "the summary says who was running, if anything shows it" {
   expect last_moment(board.after_reset(no_kernel)) == "At an unknown tick, b@20000080 was running."
 }
 
-// The next few tests give each region by the last three digits of its addresses.
-const page = 0x80c2_4000
-
-fn idle_board() -> Firmware { Firmware.new(512, base: page + 0x40, tick: 10_000) }
+fn idle_board() -> Firmware { Firmware.new(512, tick: 10_000) }
 
 // Overwrites the regions and the kernel's opening seal, and expects no contradiction.
 fn wiped(board: Firmware, regions: List<(Int, Int)>) -> Ram {
-  ram = board.after_reset(
-    ([(0x40, 0x44)] + regions).map(((start, end)) => (page + start, page + end))
-  )
+  ram = board.after_reset([(ram_start, ram_start + 4)] + regions)
   expect section(ram, "Contradictions") == "none"
   ram
 }
+
+// A region over the opening seal and the link of a timer or a message.
+fn start_of(record: Int) -> (Int, Int) { (record, record + 16) }
 
 fn unplaced(ram: Ram) -> Text { section(ram, "Not placed on any list") }
 
 test "a message with no trace of its link, and no field but 0, may be free" {
   var board = idle_board()
-  board.next_free = page + 0x100
-  board.add_free_message()
-  expect unplaced(wiped(board, [each((0x100, 0x110), (0x40, 0x124))]))
-    == "1 message\n  message@80c24100: may be free"
+  message = board.add_free_message()
+  expect unplaced(wiped(board, [each(start_of(message), (ram_start, message + 36))]))
+    == "1 message\n  message@20000048: may be free"
 
   // Its home survives here, and says that it's free.
-  expect unplaced(wiped(board, [(0x100, 0x10c)])) == "none"
+  expect unplaced(wiped(board, [(message, message + 12)])) == "none"
 }
+
+const nozzle = ram_start + 0x48
+const nozzle_message = ram_start + 0x78
 
 fn with_one_message(age: Int) -> Firmware {
   var board = idle_board()
-  board.next_free = page + 0x100
   board.post(board.add_queue("nozzle", capacity: 4), code: 0, age: age)
   board
 }
 
 test "a message with no trace of its link was sent if a field isn't 0" {
-  expect unplaced(wiped(with_one_message(age: 10), [(0x100, 0x140)])) == """
+  expect unplaced(wiped(with_one_message(age: 10), [(nozzle, nozzle_message + 16)])) == """
     1 message
-      message@80c24130: code 0, value 0, from a timer or interrupt, sent 10 ticks ago
+      message@20000078: code 0, value 0, from a timer or interrupt, sent 10 ticks ago
     """
 }
 
 test "a message that its queue points at is pending, even if every field is 0" {
-  ram = wiped(with_one_message(age: 10_000), [(0x12c, 0x140)])
+  ram = wiped(with_one_message(age: 10_000), [(nozzle + 44, nozzle_message + 16)])
   expect section(ram, "Pending messages") == """
-    nozzle@80c24100.messages: 1, complete, capacity 4
-      message@80c24130: code 0, value 0, from a timer or interrupt, sent 10,000 ticks ago [next repaired] [prev repaired]
+    nozzle@20000048.messages: 1, complete, capacity 4
+      message@20000078: code 0, value 0, from a timer or interrupt, sent 10,000 ticks ago [next repaired] [prev repaired]
     """
   expect unplaced(ram) == "none"
 }
+
+const timers_head = ram_start + firmware.timers
+const failsafe = ram_start + 0x48
 
 fn with_stopped_failsafe() -> Firmware {
   var board = idle_board()
@@ -223,30 +225,29 @@ fn with_stopped_failsafe() -> Firmware {
 }
 
 test "a timer with no trace of its link is stopped if kernel.timers is empty" {
-  ram = wiped(with_stopped_failsafe(), [(0x88, 0x98)])
-  expect section(ram, "Timers") == "kernel.timers: empty\nstopped: failsafe@80c24088"
+  ram = wiped(with_stopped_failsafe(), [start_of(failsafe)])
+  expect section(ram, "Timers") == "kernel.timers: empty\nstopped: failsafe@20000048"
   expect unplaced(ram) == "none"
 }
 
 test "a timer with no trace of its link is stopped if kernel.timers is complete without it" {
   var board = with_stopped_failsafe()
-  board.next_free = page + 0x158
-  board.add_timer("heartbeat", 0, 40, period: 100)
-  ram = wiped(board, [(0x88, 0x98), (0x158, 0x168)])
+  heartbeat = board.add_timer("heartbeat", 0, 40, period: 100)
+  ram = wiped(board, [start_of(failsafe), start_of(heartbeat)])
   expect section(ram, "Timers") == """
     kernel.timers: 1, complete
-      heartbeat@80c24158: due in 40 ticks, period 100, posts to nothing [next repaired] [prev repaired]
-    stopped: failsafe@80c24088
+      heartbeat@20000078: due in 40 ticks, period 100, posts to nothing [next repaired] [prev repaired]
+    stopped: failsafe@20000048
     """
   expect unplaced(ram) == "none"
 }
 
 test "a timer with no trace of its link may be stopped or armed if kernel.timers has a gap" {
-  ram = wiped(with_stopped_failsafe(), [(0x78, 0x98)])
+  ram = wiped(with_stopped_failsafe(), [(timers_head, failsafe + 16)])
   expect section(ram, "Timers") == "kernel.timers: 0 found, count lost\n  (gap)"
   expect unplaced(ram) == """
     1 timer
-      failsafe@80c24088: stopped, or else due 10,000 ticks ago, once, posts to nothing
+      failsafe@20000048: stopped, or else due 10,000 ticks ago, once, posts to nothing
     """
 }
 
@@ -255,42 +256,44 @@ test "any one of a message's fields shows that it was sent, unless part of it is
   message = board.add_free_message()
   field = each(16, 20, 24, 28)
   board.set(message + field, 1)
-  no_link = [(message, message + 16)]
-  expect unplaced(board.after_reset(no_link)).starts_with("1 message\n  message@80c24088: code ")
+  no_link = [start_of(message)]
+  expect unplaced(board.after_reset(no_link)).starts_with("1 message\n  message@20000048: code ")
   expect unplaced(board.after_reset(no_link + [(message + field + 3, message + field + 4)]))
-    == "1 message\n  message@80c24088: may be free"
+    == "1 message\n  message@20000048: may be free"
 }
 
 test "stopped timers are in order of address, however they're known to be stopped" {
   var board = idle_board()
-  for name in ["a", "b", "c"] { board.add_timer(name, 0, none) }
-  expect section(wiped(board, [(0x88, 0x98), (0xe8, 0xf8)]), "Timers")
-    == "kernel.timers: empty\nstopped: a@80c24088\nstopped: b@80c240b8\nstopped: c@80c240e8"
+  timers = ["a", "b", "c"].map(name => board.add_timer(name, 0, none))
+  expect section(wiped(board, [start_of(timers[0]), start_of(timers[2])]), "Timers")
+    == "kernel.timers: empty\nstopped: a@20000048\nstopped: b@20000078\nstopped: c@200000a8"
 }
 
 test "a count of 0 doesn't show that a timer is stopped" {
-  expect unplaced(wiped(with_stopped_failsafe(), [(0x78, 0x80), (0x88, 0x98)]))
-    .contains("failsafe@80c24088: stopped, or else due ")
+  expect unplaced(wiped(with_stopped_failsafe(), [
+    (timers_head, timers_head + 8),
+    start_of(failsafe),
+  ])).contains("failsafe@20000048: stopped, or else due ")
 }
 
 test "a timer keeps its details if the only pointers at it are disputed" {
   var board = with_stopped_failsafe()
   side = each(0, 4)
   for name in ["a", "b"] {
-    board.set(board.add_timer(name, 0, none) + 4 + side, page + 0x8c)
+    board.set(board.add_timer(name, 0, none) + 4 + side, failsafe + 4)
   }
 
-  ram = board.after_reset([(page + 0x88, page + 0x98)])
+  ram = board.after_reset([start_of(failsafe)])
   expect section(ram, "Timers") == "kernel.timers: empty"
-  expect unplaced(ram).starts_with("1 timer\n  failsafe@80c24088: due 10,000 ticks ago,")
+  expect unplaced(ram).starts_with("1 timer\n  failsafe@20000048: due 10,000 ticks ago,")
 }
 
 test "a message keeps its details if a node of another kind of list points at it" {
   var board = idle_board()
   message = board.add_free_message()
-  board.set(board.base + firmware.ready, message + 4)
-  expect unplaced(board.after_reset([(message, message + 16)]))
-    .starts_with("1 message\n  message@80c24088: code 0,")
+  board.set(ram_start + firmware.ready, message + 4)
+  expect unplaced(board.after_reset([start_of(message)]))
+    .starts_with("1 message\n  message@20000048: code 0,")
 }
 
 test "a message that's filled in but on no list is shown, and is a contradiction" {
