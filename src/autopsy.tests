@@ -1,10 +1,10 @@
 // Examines generated kernels, and compares the findings with what was really there.
 import random
 import ./details
-import ./firmware { ram_start }
+import ./test_support/firmware { ram_start }
 import ./layout { Side }
 import ./report
-import ./scenes {
+import ./test_support/scenes {
   Scene, between, corrupt, has_a_seal, healthy_scene, hex_number, image_size, node_address, pick,
   regions_over_nodes, report_on, scenes_per_seed, some_regions, survives,
 }

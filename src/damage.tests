@@ -1,4 +1,4 @@
-import ./firmware { Firmware }
+import ./test_support/firmware { Firmware }
 import ./survey
 
 const nav = 72

@@ -1,9 +1,9 @@
 // Plants faults in generated kernels, and checks that the report doesn't miss them. It works from
 // KERNEL.md, and shares no code with the command.
 import random { Rng }
-import ./firmware { ram_start }
+import ./test_support/firmware { ram_start }
 import ./layout { Kind }
-import ./scenes {
+import ./test_support/scenes {
   Scene, between, cells, healthy_scene, pick, regions_over_nodes, report_on, scenes_per_seed,
 }
 

@@ -1,7 +1,7 @@
 // These tests run the real main on a simulated machine.
 import server/scenarios { CommandResult, run_command }
-import ./firmware { Firmware, TaskState, ram_start }
-import ./scenes { between }
+import ./test_support/firmware { Firmware, TaskState, ram_start }
+import ./test_support/scenes { between }
 
 fn run_on(image: [u8], arguments: Str) -> CommandResult {
   var result = CommandResult {}

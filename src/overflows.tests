@@ -2,11 +2,11 @@
 // byte. That works from KERNEL.md and README.md, and shares no code with the command.
 import random { Rng }
 import ./autopsy
-import ./firmware { Firmware, ram_start }
+import ./test_support/firmware { Firmware, ram_start }
 import ./layout { Record }
 import ./ram { Region }
 import ./report
-import ./scenes {
+import ./test_support/scenes {
   Scene, between, corrupt, healthy_scene, image_size, pick, regions_over_nodes, report_on,
   scenes_per_seed, some_regions,
 }

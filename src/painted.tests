@@ -2,11 +2,11 @@
 // That works from the report that's given without the option, and shares no code with the command.
 import random { Rng }
 import ./autopsy
-import ./firmware { ram_start }
+import ./test_support/firmware { ram_start }
 import ./overflows { damaged_dump }
 import ./ram { Region }
 import ./report
-import ./scenes {
+import ./test_support/scenes {
   between, cells, healthy_scene, hex_number, image_size, pick, scenes_per_seed, some_regions,
 }
 import ./strays { Dump }

@@ -1,4 +1,4 @@
-import ./firmware { Firmware, ram_start }
+import ./test_support/firmware { Firmware, ram_start }
 
 // Returns the lines under a title, without their first indent.
 fn section(ram: Ram, title: Str) -> Text {

@@ -1,4 +1,4 @@
-import ./firmware { Firmware }
+import ./test_support/firmware { Firmware }
 
 const first_task = 72
 

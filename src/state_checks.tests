@@ -1,5 +1,5 @@
 import ./autopsy
-import ./firmware { Firmware, ram_start }
+import ./test_support/firmware { Firmware, ram_start }
 
 const imu = 0x2000_0048
 const nav = 0x2000_0078

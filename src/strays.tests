@@ -1,8 +1,8 @@
 // Tests which seals give a record and which are stray. It works from KERNEL.md and README.md, and
 // shares no code with the command.
 import random { Rng }
-import ./firmware { Firmware, ram_start }
-import ./scenes {
+import ./test_support/firmware { Firmware, ram_start }
+import ./test_support/scenes {
   Scene, between, corrupt, healthy_scene, image_size, pick, report_on, scenes_per_seed,
   some_regions, survives,
 }

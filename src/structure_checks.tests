@@ -1,5 +1,5 @@
 import ./autopsy
-import ./firmware { Firmware, ram_start }
+import ./test_support/firmware { Firmware, ram_start }
 
 // Three ready tasks, with the addresses of their links, and of the list's head.
 const a = 0x2000_004c

@@ -1,4 +1,4 @@
-import ./firmware { Firmware, ram_start }
+import ./test_support/firmware { Firmware, ram_start }
 
 fn labels(ram: Ram) -> Text {
   find_records(ram).records.map(record => record.label(ram)).join(" ")

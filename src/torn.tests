@@ -1,8 +1,8 @@
 // Generates kernels whose tasks' words disagree, as when a reset comes in the middle of a move, and
 // checks that the parts of the printed report agree. It shares no code with the command.
 import random { Rng }
-import ./firmware { ram_start }
-import ./scenes {
+import ./test_support/firmware { ram_start }
+import ./test_support/scenes {
   Scene, between, cells, healthy_scene, hex_number, node_address, pick, regions_over_nodes,
   report_on, scenes_per_seed,
 }

@@ -2,9 +2,9 @@
 // was really there. It works from KERNEL.md and the image before the reset, and shares no code
 // with the command.
 import random { Rng }
-import ./firmware { ram_start }
+import ./test_support/firmware { ram_start }
 import ./layout { Kind }
-import ./scenes {
+import ./test_support/scenes {
   Scene, between, cells, has_a_seal, healthy_scene, regions_over_nodes, report_on, scenes_per_seed,
   some_regions, survives,
 }

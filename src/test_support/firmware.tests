@@ -1,6 +1,6 @@
 // Builds RAM images as the kernel would. It's written from KERNEL.md, with offsets and tags of its
 // own, so that a slip in layout.stet isn't shared.
-import ./ram { Ram, Region }
+import ../ram { Ram, Region }
 
 pub const ram_start = 0x2000_0000
 

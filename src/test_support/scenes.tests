@@ -1,10 +1,10 @@
 // Generates kernels and damage to them, for the tests that know what was really there.
 import random { Rng }
-import ./autopsy
+import ../autopsy
 import ./firmware { Firmware, TaskState, ram_start }
-import ./layout { Kind }
-import ./report
-import ./survey
+import ../layout { Kind }
+import ../report
+import ../survey
 
 pub const image_size = 2048
 pub const scenes_per_seed = 10
