@@ -1,12 +1,13 @@
 // Examines generated kernels, and compares the findings with what was really there.
 import random
 import ./details
-import ./test_support/firmware { ram_start }
 import ./layout { Side }
 import ./report
+import ./test_support/firmware { ram_start }
+import ./test_support/reading { between, hex_number, node_address, section }
 import ./test_support/scenes {
-  Scene, between, corrupt, has_a_seal, healthy_scene, hex_number, image_size, node_address, pick,
-  regions_over_nodes, report_on, scenes_per_seed, some_regions, survives,
+  Scene, corrupt, has_a_seal, healthy_scene, image_size, pick, regions_over_nodes, report_on,
+  scenes_per_seed, some_regions, survives,
 }
 
 test "overwriting alone never makes the findings false, and all that survives is used" (seed: u64) {
@@ -122,7 +123,7 @@ test "however the lists are tangled, each task is printed once and each repair h
     corrupt(edit scene, edit rng)
     regions = some_regions(edit rng, scene)
     text = report_on(scene.board, regions) else continue
-    rows = between(text, "\nTasks\n", "\n\n").lines()
+    rows = section(text, "Tasks").lines()
     lists = between(text, "\nTask lists\n", "\nRepaired links\n")
     members = lists.lines().filter(line => line.starts_with("    "))
     for task in examine(scene.board.after_reset(regions)).tasks {
@@ -131,7 +132,7 @@ test "however the lists are tangled, each task is printed once and each repair h
       expect members.count(line => line.words().first() == label[..]) == 1
     }
 
-    repairs = between(text, "\nRepaired links\n", "\n\n").lines().filter(line => line != "  none")
+    repairs = section(text, "Repaired links").lines().filter(line => line != "  none")
     expect repairs.size == lists.count(" repaired]")
     for line in repairs {
       [slot, "->", target, "supported", "by", support, "at", at] =

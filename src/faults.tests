@@ -1,10 +1,11 @@
 // Plants faults in generated kernels, and checks that the report doesn't miss them. It works from
 // KERNEL.md, and shares no code with the command.
 import random { Rng }
-import ./test_support/firmware { ram_start }
 import ./layout { Kind }
+import ./test_support/firmware { ram_start }
+import ./test_support/reading { between, cells, section }
 import ./test_support/scenes {
-  Scene, between, cells, healthy_scene, pick, regions_over_nodes, report_on, scenes_per_seed,
+  Scene, healthy_scene, pick, regions_over_nodes, report_on, scenes_per_seed,
 }
 
 fn Scene.get(self, word: Int) -> Int { @board.get(word) }
@@ -181,7 +182,7 @@ fn list_in_row(state: Str, pending: Str) -> Text? {
 
 fn expect_healthy_tasks(report: Str) {
   var list_of = Map<Text, Text>()
-  for row in between(report, "\nTasks\n", "\n\n").lines()[1..] {
+  for row in section(report, "Tasks").lines()[1..] {
     [label, _, _, state, _, pending] = cells(row) else panic("{row}")
     expect not state.ends_with(" ago")
     if state == "waiting" {
@@ -199,7 +200,7 @@ fn expect_healthy_tasks(report: Str) {
 
   // The tasks of a chain that isn't placed are all on one list.
   var shared: Text? = none
-  for line in between(report, "\nNot placed on any list\n", "\n\n").lines() {
+  for line in section(report, "Not placed on any list").lines() {
     if not line.starts_with("    ") { shared = none }
     list = list_of.get(line.trim().cut(' ').0) else continue
     expect shared is none or shared == list

@@ -1,7 +1,7 @@
 // These tests run the real main on a simulated machine.
 import server/scenarios { CommandResult, run_command }
 import ./test_support/firmware { Firmware, TaskState, ram_start }
-import ./test_support/scenes { between }
+import ./test_support/reading { between, section }
 
 fn run_on(image: [u8], arguments: Str) -> CommandResult {
   var result = CommandResult {}
@@ -562,14 +562,14 @@ test "--paint adds a section just after the tasks, and changes nothing else" wit
   board.paint(ram_start + 0x444, ram_start + 0x454, 0x55)
   plain = run_after_reset(board, kernel_seals)
   expect plain.exit_code == 0 and not plain.stdout.contains("Stacks")
-  section = """
+  stacks = """
     Stacks
       nav@20000130: 1,040 bytes never used
       gps@20000230: 1 byte never used
       log@20000330: 64 bytes never used
     """
   expect run_after_reset(board, kernel_seals, "--paint {each("0x55", "55", "0X055")}")
-    == CommandResult { stdout: plain.stdout.replace("Task lists\n", "{section}\n\nTask lists\n") }
+    == CommandResult { stdout: plain.stdout.replace("Task lists\n", "{stacks}\n\nTask lists\n") }
 }
 
 // Returns the exit code, the counts, what follows the repairs, and the stacks.
@@ -845,7 +845,7 @@ fn with_stale_homes() -> CommandResult {
 }
 
 test "a home stands in for a lost inbox only if the task was waiting" with scenarios {
-  expect between(with_stale_homes().stdout, "\nTasks\n", "\n\n").lines()[1..] == [
+  expect section(with_stale_homes().stdout, "Tasks").lines()[1..] == [
     "  nav@20000120        partly lost  1         ready         links+state       ?",
     "  spray@20000158      partly lost  1         ready         links+state       3 in nozzle@20000078",
     "  telemetry@20000190  partly lost  1         waiting       links+home+state  0 in radio@20000048",

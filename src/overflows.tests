@@ -2,16 +2,17 @@
 // byte. That works from KERNEL.md and README.md, and shares no code with the command.
 import random { Rng }
 import ./autopsy
-import ./test_support/firmware { Firmware, ram_start }
 import ./layout { Record }
 import ./ram { Region }
 import ./report
-import ./test_support/scenes {
-  Scene, between, corrupt, healthy_scene, image_size, pick, regions_over_nodes, report_on,
-  scenes_per_seed, some_regions,
-}
 import ./strays { Dump, Place, pointers_of, smash, stray_section }
 import ./survey
+import ./test_support/firmware { Firmware, ram_start }
+import ./test_support/reading { section }
+import ./test_support/scenes {
+  Scene, corrupt, healthy_scene, image_size, pick, regions_over_nodes, report_on, scenes_per_seed,
+  some_regions,
+}
 
 const ram_end = ram_start + image_size
 
@@ -244,7 +245,7 @@ test "an overflow that stops inside a record is found and has its suspect, whate
     for field in [44, 48] { board.set(culprit + field, limit) }
     board.paint(pick(edit rng, victims) + 4 + rng.below(33), limit, pick(edit rng, [u8(0), 0x11]))
     text = report_with_damage(board, []) else panic("a seal survives")
-    expect between(text, "\nDamage\n", "\n\n")
+    expect section(text, "Damage")
       .contains("suspect: culprit@{culprit.hex(8)}, whose stack is just above")
   }
 }

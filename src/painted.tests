@@ -2,15 +2,14 @@
 // That works from the report that's given without the option, and shares no code with the command.
 import random { Rng }
 import ./autopsy
-import ./test_support/firmware { ram_start }
 import ./overflows { damaged_dump }
 import ./ram { Region }
 import ./report
-import ./test_support/scenes {
-  between, cells, healthy_scene, hex_number, image_size, pick, scenes_per_seed, some_regions,
-}
 import ./strays { Dump }
 import ./survey
+import ./test_support/firmware { ram_start }
+import ./test_support/reading { address_in, cells, section }
+import ./test_support/scenes { healthy_scene, image_size, pick, scenes_per_seed, some_regions }
 
 const ram_end = ram_start + image_size
 const paints: List<u8> = [0, 0x55, 0xff]
@@ -44,21 +43,21 @@ fn amount_above(dump: Dump, limit: Int, paint: u8) -> Text {
 
 // Adds to the report that's given without --paint.
 fn expected_report(plain: Str, dump: Dump, paint: u8) -> Text {
-  var section = "", bare = ""
-  for row in between(plain, "\nTasks\n", "\n\n").lines()[1..] {
+  var stacks = "", bare = ""
+  for row in section(plain, "Tasks").lines()[1..] {
     label = copy cells(row)[0]
-    task = hex_number(label.last_bytes(8))
+    task = address_in(label)
     limit = dump.word(task + 44) else 0
     is_run_over = dump.word(task + 52) is some(seal) and seal != 0x7A5C_91B6 ^ (task + 52)
     amount = if is_run_over { "?" } else { amount_above(dump, limit, paint) }
-    section.add("  {label}: {amount}\n")
+    stacks.add("  {label}: {amount}\n")
     if amount == "0 bytes never used" {
       bare.add("  {label} has no paint left at its stack limit 0x{limit.hex(8)}\n")
     }
   }
 
-  if section.is_empty() { section = "  none\n" }
-  text = plain.replace("\nTask lists\n", "\nStacks\n{section}\nTask lists\n")
+  if stacks.is_empty() { stacks = "  none\n" }
+  text = plain.replace("\nTask lists\n", "\nStacks\n{stacks}\nTask lists\n")
   if bare.is_empty() { return text }
   text.replace("\nContradictions\n  none\n", "\nContradictions\n") + bare
 }
@@ -116,9 +115,9 @@ test "overwriting a healthy kernel never gives a false count or a contradiction"
     for (start, end) in regions { scene.board.paint(start, end, pick(edit rng, paints)) }
     text = report_on(Dump { board: scene.board, regions }, paint) else continue
     expect text.ends_with("\nContradictions\n  none\n")
-    for line in between(text, "\nStacks\n", "\n\n").lines() {
+    for line in section(text, "Stacks").lines() {
       (label, some(amount)) = line.cut_text(": ") else continue
-      truth = unused[hex_number(label.last_bytes(8))]
+      truth = unused[address_in(label)]
       expect amount == "?"
         or amount.starts_with("{truth} ")
         or any count in 1..=truth { amount.starts_with("at least {count} ") }
@@ -159,7 +158,7 @@ test "an overflow never gets another task accused, or gives one a false count" (
         if task != culprit { expect not is_accused } else if is_spared { expect is_accused }
       }
 
-      amount = between(text, "\nStacks\n", "\n\n").cut_text("{label}: ").1 else "?"
+      amount = section(text, "Stacks").cut_text("{label}: ").1 else "?"
       expect amount.starts_with("{truth} ") or (amount.starts_with("?") and not is_spared)
     }
   }

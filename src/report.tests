@@ -1,11 +1,11 @@
 import ./test_support/firmware { Firmware, ram_start }
+import ./test_support/reading
+
+fn report_on(ram: Ram) -> Text { write(ram, ram.overwritten, autopsy.examine(ram)) }
 
 // Returns the lines under a title, without their first indent.
 fn section(ram: Ram, title: Str) -> Text {
-  text = write(ram, ram.overwritten, autopsy.examine(ram))
-  (_, rest) = text.cut_text("\n{title}\n")
-  (body, _) = (rest else panic("there's no such section")).cut_text("\n\n")
-  body.lines().map(line => line.trim_prefix("  ")).join("\n")
+  reading.section(report_on(ram), title).lines().map(line => line.trim_prefix("  ")).join("\n")
 }
 
 test "each repair names the surviving link that supports it, and where that is" {
@@ -154,7 +154,7 @@ test "a broken queue's pending messages are its count, or else a lower limit" {
     .ends_with("  ? in queue@20000048")
 }
 
-fn last_moment(ram: Ram) -> Text { write(ram, ram.overwritten, autopsy.examine(ram)).lines()[2] }
+fn last_moment(ram: Ram) -> Text { report_on(ram).lines()[2] }
 
 test "the summary says who was running, if anything shows it" {
   var (board, tasks) = with_ready_tasks("a")

@@ -2,9 +2,10 @@
 // shares no code with the command.
 import random { Rng }
 import ./test_support/firmware { Firmware, ram_start }
+import ./test_support/reading { between }
 import ./test_support/scenes {
-  Scene, between, corrupt, healthy_scene, image_size, pick, report_on, scenes_per_seed,
-  some_regions, survives,
+  Scene, corrupt, healthy_scene, image_size, pick, report_on, scenes_per_seed, some_regions,
+  survives,
 }
 
 pub table Shape | tag: Int    | size: Int {

@@ -1,12 +1,12 @@
 // Generates kernels whose tasks' words disagree, as when a reset comes in the middle of a move, and
 // checks that the parts of the printed report agree. It shares no code with the command.
 import random { Rng }
-import ./test_support/firmware { ram_start }
-import ./test_support/scenes {
-  Scene, between, cells, healthy_scene, hex_number, node_address, pick, regions_over_nodes,
-  report_on, scenes_per_seed,
-}
 import ./strays { Dump }
+import ./test_support/firmware { ram_start }
+import ./test_support/reading { address_in, between, cells, hex_number, node_address, section }
+import ./test_support/scenes {
+  Scene, healthy_scene, pick, regions_over_nodes, report_on, scenes_per_seed,
+}
 
 const queues: List<Int> = [ram_start + 72, ram_start + 120]
 const waiters: List<Int> = queues.map(queue => queue + 32)
@@ -47,11 +47,9 @@ fn torn_dump(edit rng: Rng) -> Dump {
 // What the report shows of a task. `list` is the head that it's printed under, if any.
 data Row { label: Text, task: Int, state: Text, pending: Text, list: Int? }
 
-fn address_in(label: Str) -> Int { hex_number(label.last_bytes(8)) }
-
 fn rows_of(report: Str) -> List<Row> {
   var lists = Map<Text, Int>(), head = 0
-  for line in between(report, "\nTask lists\n", "\n\n").lines() {
+  for line in section(report, "Task lists").lines() {
     label = line.trim().cut(' ').0
     if line.starts_with("    ") {
       lists[label] = head
@@ -60,7 +58,7 @@ fn rows_of(report: Str) -> List<Row> {
     }
   }
 
-  between(report, "\nTasks\n", "\n\n").lines()[1..].map(line => {
+  section(report, "Tasks").lines()[1..].map(line => {
     [label, _, _, state, _, pending] = cells(line) else panic("{line}")
     Row { label, task: address_in(label), state, pending, list: lists.get(label) }
   })
@@ -106,7 +104,7 @@ test "a contradiction puts a task only where the report shows it" (seed: u64) {
     dump = torn_dump(edit rng)
     report = report_on(dump.board, dump.regions) else continue
     rows = rows_of(report)
-    for line in between(report, "\nContradictions\n", "\n\n").lines() {
+    for line in section(report, "Contradictions").lines() {
       if line.cut_text(" it's on ").1 is some(list) {
         expect subject_of(line, rows).list == node_address(list)
       } else if line.cut_text(" it's waiting on ").1 is some(queue) {
@@ -134,7 +132,7 @@ test "a task's list, or else its home, is reported just when its other words dis
   for _ in 0..scenes_per_seed {
     dump = torn_dump(edit rng)
     report = report_on(dump.board, dump.regions) else continue
-    lines = between(report, "\nContradictions\n", "\n\n")
+    lines = section(report, "Contradictions")
       .lines()
       .filter(
         line => [" it's on ", " its home is ", " it's waiting on "].any(

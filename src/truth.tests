@@ -2,11 +2,12 @@
 // was really there. It works from KERNEL.md and the image before the reset, and shares no code
 // with the command.
 import random { Rng }
-import ./test_support/firmware { ram_start }
 import ./layout { Kind }
+import ./test_support/firmware { ram_start }
+import ./test_support/reading { between, cells, section }
 import ./test_support/scenes {
-  Scene, between, cells, has_a_seal, healthy_scene, regions_over_nodes, report_on, scenes_per_seed,
-  some_regions, survives,
+  Scene, has_a_seal, healthy_scene, regions_over_nodes, report_on, scenes_per_seed, some_regions,
+  survives,
 }
 
 // `known` has the records that the report should know of, in order of address.
@@ -166,7 +167,7 @@ fn expect_true_last_moment(crash: Crash, line: Str) {
 
 fn expect_true_rows(crash: Crash, text: Str) {
   tasks = crash.known.filter(record => crash.kind(record) is :task)
-  lines = between(text, "\nTasks\n", "\n\n").lines()
+  lines = section(text, "Tasks").lines()
   expect lines.size == tasks.size + 1
   for at, task in tasks {
     [label, condition, priority, state, evidence, pending] =

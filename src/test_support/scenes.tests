@@ -1,10 +1,10 @@
 // Generates kernels and damage to them, for the tests that know what was really there.
 import random { Rng }
 import ../autopsy
-import ./firmware { Firmware, TaskState, ram_start }
 import ../layout { Kind }
 import ../report
 import ../survey
+import ./firmware { Firmware, TaskState, ram_start }
 
 pub const image_size = 2048
 pub const scenes_per_seed = 10
@@ -145,30 +145,4 @@ pub fn regions_over_nodes(edit rng: Rng, scene: Scene) -> List<(Int, Int)> {
 pub fn report_on(board: Firmware, regions: [(Int, Int)]) -> Text? {
   ram = board.after_reset(regions)
   report.write(ram, ram.overwritten, autopsy.examine(ram) catch survey.NoRecords {} { return none })
-}
-
-pub fn between(text: Str, start: Str, end: Str) -> Str {
-  (text.cut_text(start).1 else panic("the text has no such part")).cut_text(end).0
-}
-
-pub fn cells(row: Str) -> List<Text> {
-  row.split_text("  ").map(cell => "{cell.trim()}").filter(cell => not cell.is_empty())
-}
-
-pub fn hex_number(text: Str) -> Int { text.parse_digits(16) else panic("that isn't hex") }
-
-// Returns the address of the node that's printed as a label, such as t@20000048 or kernel.ready.
-pub fn node_address(label: Str) -> Int {
-  (record, head) = label.cut('.')
-  offsets = Map.of_pairs([
-    ("ready", 8),
-    ("sleeping", 24),
-    ("suspended", 40),
-    ("timers", 56),
-    ("messages", 16),
-    ("waiters", 32),
-    ("", 4),
-  ])
-  start = if record.cut_last('@').1 is some(digits) { hex_number(digits) } else { ram_start }
-  start + offsets[head else ""]
 }
