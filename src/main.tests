@@ -1,7 +1,7 @@
 // These tests run the real main on a simulated machine.
 import server/scenarios { CommandResult, run_command }
 import ./test_support/firmware { Firmware, TaskState, ram_start }
-import ./test_support/reading { between, section }
+import ./test_support/reading { section }
 
 fn run_on(image: [u8], arguments: Str) -> CommandResult {
   var result = CommandResult {}
@@ -178,10 +178,23 @@ test "an image with only a stray seal is refused" with scenarios {
     == refusal("none of the kernel's records survives: check --base and --overwritten")
 }
 
-// Returns the exit code, the counts, and what follows the repairs.
+// These are in every report, and most tests aren't about them.
+const routine_sections: List<Text> = [
+  "Tasks",
+  "Task lists",
+  "Pending messages",
+  "Timers",
+  "Not placed on any list",
+  "Repaired links",
+]
+
+// Returns the exit code, the counts, and each section that isn't routine, in the report's order.
 fn outline(result: CommandResult) -> Text {
-  ending = result.stdout.cut_text("\nRepaired links\n").1?.cut_text("\n\n").1 else ""
-  "exit {result.exit_code}\n{result.stdout.lines()[1]}\n{ending.trim_end()}"
+  sections = result.stdout.trim_end()
+    .split_text("\n\n")
+    .list()[1..]
+    .filter(text => not routine_sections.has(text.cut('\n').0))
+  "exit {result.exit_code}\n{result.stdout.lines()[1]}\n{sections.join("\n")}"
 }
 
 test "a stray seal gets one line, just before the contradictions" with scenarios {
@@ -274,7 +287,6 @@ test "a pointer of 0 bears nothing out, and stray seals hide no contradiction" w
     Stray seals
       0x20000080 matches a timer's opening seal
       0x20000264 matches a task's closing seal
-
     Contradictions
       nav@20000130 overflowed its stack: its stack pointer 0x200003e0 is below its limit 0x20000400
     """
@@ -323,10 +335,14 @@ fn push_frames(edit board: Firmware, start: Int, end: Int) {
   for at in start..end by 4 { board.set(at, frame[(at - start) / 4 % frame.size]) }
 }
 
+fn run_finding_damage(board: Firmware, overwritten: [(Int, Int)] = kernel_seals) -> CommandResult {
+  run_after_reset(board, overwritten, "--find-damage")
+}
+
 test "an overflow's damage is found, with what it hit and whose stack did it" with scenarios {
   var board = with_tasks(0x540, [:running, :sleeping, :ready])
   push_frames(edit board, gps_task + 28, ram_start + 0x440)
-  expect run_after_reset(board, kernel_seals, "--find-damage") == CommandResult {
+  expect run_finding_damage(board) == CommandResult {
     exit_code: 1,
     stdout: """
       RAM 0x20000000..0x20000540, overwritten 0x20000000..0x20000004, 0x20000044..0x20000048
@@ -374,22 +390,16 @@ test "an overflow's damage is found, with what it hit and whose stack did it" wi
   }
 }
 
-// Returns the exit code, the counts, the damage, and what follows the repairs.
-fn damage_outline(board: Firmware, overwritten: [(Int, Int)] = kernel_seals) -> Text {
-  result = run_after_reset(board, overwritten, "--find-damage")
-  "{outline(result)}\nDamage\n{between(result.stdout, "\nDamage\n", "\n\nTasks\n")}"
-}
-
 test "overwriting alone isn't damage" with scenarios {
   var board = with_tasks(0x540, [:running, :sleeping, :ready])
   wiped = [(ram_start, ram_start + 72), (gps_task - 1, gps_task + 32)]
   for (start, end) in wiped { board.paint(start, end, '.') }
-  expect damage_outline(board, wiped) == """
+  expect outline(run_finding_damage(board, wiped)) == """
     exit 0
     Found 3 tasks, 0 timers, 0 queues, 0 messages.
-    Contradictions
-      none
     Damage
+      none
+    Contradictions
       none
     """
 }
@@ -397,15 +407,15 @@ test "overwriting alone isn't damage" with scenarios {
 test "a task that has vanished is found by the pointers to it" with scenarios {
   var board = with_tasks(0x540, [:running, :sleeping, :ready])
   push_frames(edit board, gps_task - 4, gps_task + 56)
-  expect damage_outline(board) == """
+  expect outline(run_finding_damage(board)) == """
     exit 1
     Found 3 tasks (1 lost), 0 timers, 0 queues, 0 messages.
-    Contradictions
-      none
     Damage
       0x20000168..0x20000330
         hit: task@20000230
         suspect: any task whose stack limit is lost
+    Contradictions
+      none
     """
 }
 
@@ -413,15 +423,15 @@ test "wild pointers into different stretches are only contradictions" with scena
   var board = with_tasks(0x540, [:running, :sleeping, :ready])
   board.set(nav_task + 4, ram_start + 0x374)
   board.set(log_task + 36, ram_start + 0x420)
-  expect damage_outline(board) == """
+  expect outline(run_finding_damage(board)) == """
     exit 1
     Found 3 tasks, 0 timers, 0 queues, 0 messages.
+    Damage
+      none
     Contradictions
       log@20000330.inbox is 0x20000420, where there's no queue
       nav@20000130.next is 0x20000374, which is no node of a task list
       log@20000330.prev is nav@20000130, but nav@20000130.next is 0x20000374
-    Damage
-      none
     """
 }
 
@@ -432,17 +442,18 @@ test "a stretch runs through overwritten bytes, up to a limit that two tasks sha
   timer = board.add_timer("heartbeat", 0, 5)
   board.set(nav_task + 48, timer + 28)
   push_frames(edit board, timer + 28, ram_start + 0x420)
-  expect damage_outline(board, kernel_seals + [(ram_start + 0x380, ram_start + 0x3a0)]) == """
-    exit 1
-    Found 2 tasks, 1 timer, 0 queues, 0 messages.
-    Contradictions
-      nav@20000130 overflowed its stack: its stack pointer 0x2000035c is below its limit 0x20000400
-    Damage
-      0x2000035c..0x20000400
-        hit: heartbeat@20000340
-        suspect: nav@20000130, whose stack is just above
-        suspect: gps@20000230, whose stack is just above
-    """
+  expect outline(run_finding_damage(board, kernel_seals + [(ram_start + 0x380, ram_start + 0x3a0)]))
+    == """
+      exit 1
+      Found 2 tasks, 1 timer, 0 queues, 0 messages.
+      Damage
+        0x2000035c..0x20000400
+          hit: heartbeat@20000340
+          suspect: nav@20000130, whose stack is just above
+          suspect: gps@20000230, whose stack is just above
+      Contradictions
+        nav@20000130 overflowed its stack: its stack pointer 0x2000035c is below its limit 0x20000400
+      """
 }
 
 test "a stray seal is still listed when it's inside a damaged stretch" with scenarios {
@@ -452,18 +463,17 @@ test "a stray seal is still listed when it's inside a damaged stretch" with scen
   set_stack(edit board, gps_task, 0x58)
   push_frames(edit board, gps_task + 52, ram_start + 0x380)
   board.set(ram_start + 0x364, 0x7A5C_91B6 ^ (ram_start + 0x364))
-  expect damage_outline(board) == """
+  expect outline(run_finding_damage(board)) == """
     exit 1
     Found 2 tasks, 0 timers, 0 queues, 0 messages.
-    Stray seals
-      0x20000364 matches a task's closing seal
-
-    Contradictions
-      none
     Damage
       0x20000240..0x20000380
         hit: task@20000230
         suspect: any task whose stack limit is lost
+    Stray seals
+      0x20000364 matches a task's closing seal
+    Contradictions
+      none
     """
 }
 
@@ -473,16 +483,16 @@ test "the kernel can be hit, and a stack below a stretch is no suspect" with sce
   set_stack(edit board, gps_task, 0x300)
   board.paint(ram_start, ram_start + 8, 0)
   push_frames(edit board, gps_task - 4, gps_task + 8)
-  expect damage_outline(board, kernel_seals[1..]) == """
+  expect outline(run_finding_damage(board, kernel_seals[1..])) == """
     exit 1
     Found 2 tasks, 0 timers, 0 queues, 0 messages.
-    Contradictions
-      none
     Damage
       0x20000000..0x20000008
         hit: kernel
       0x20000200..0x20000238
         hit: gps@20000230
+    Contradictions
+      none
     """
 }
 
@@ -492,7 +502,7 @@ test "an image with only a stray seal is refused before damage is looked for" wi
   var board = Firmware.new(384)
   board.paint(ram_start, ram_start + 72, 0)
   board.set(ram_start + 0x164, 0x7A5C_91B6 ^ (ram_start + 0x164))
-  expect run_after_reset(board, [(ram_start, ram_start)], "--find-damage") == refusal(no_records)
+  expect run_finding_damage(board, [(ram_start, ram_start)]) == refusal(no_records)
 }
 
 // The two inboxes lead to a lost queue in the end, as they would if the stretch had been named.
@@ -502,14 +512,14 @@ test "a suspect goes by its limit as first read, and by the name that's left" wi
   set_stack(edit board, gps_task, 0x300)
   board.set(nav_task + 36, ram_start + 0x280)
   board.set(gps_task + 36, ram_start + 0x280)
-  expect damage_outline(board, [(gps_task + 52, gps_task + 56)]).ends_with("""
-    Damage
+  result = run_finding_damage(board, [(gps_task + 52, gps_task + 56)])
+  expect section(result.stdout, "Damage") == """
       0x20000240..0x20000300
         hit: task@20000230
         hit: queue@20000280
         suspect: task@20000230, whose stack is just above
         suspect: any task whose stack limit is lost
-    """)
+    """
 }
 
 test "a seal that was stray isn't listed once its record is found" with scenarios {
@@ -519,17 +529,17 @@ test "a seal that was stray isn't listed once its record is found" with scenario
   board.set(message, 0)
   expect run_after_reset(board, kernel_seals).stdout.contains("0x20000414 matches a message's")
   board.set(log_task + 52, 0)
-  expect damage_outline(board) == """
+  expect outline(run_finding_damage(board)) == """
     exit 1
     Found 3 tasks, 0 timers, 0 queues, 1 message.
-    Contradictions
-      none
     Damage
       0x2000034c..0x20000400
         hit: log@20000330
         hit: message@200003f0
         suspect: nav@20000130, whose stack is just above
         suspect: any task whose stack limit is lost
+    Contradictions
+      none
     """
 }
 
@@ -543,8 +553,9 @@ test "a seal becomes stray if damage takes what bore it out, and may be the last
   for at in [8, 12] { board.set(ram_start + at, nav_task + 21) }
   wiped = [(nav_task - 16, nav_task - 12), (nav_task + 36, nav_task + 40)]
   expect run_after_reset(board, wiped + kernel_seals).stdout.contains("\nFound 2 tasks,")
-  expect damage_outline(board, wiped).contains("\nStray seals\n  0x20000164 matches a task's")
-  expect run_after_reset(board, wiped + kernel_seals, "--find-damage") == refusal(no_records)
+  expect outline(run_finding_damage(board, wiped))
+    .contains("\nStray seals\n  0x20000164 matches a task's")
+  expect run_finding_damage(board, wiped + kernel_seals) == refusal(no_records)
 }
 
 // Gives a task a stack that has some paint at its limit, and then a byte that it used.
@@ -572,12 +583,6 @@ test "--paint adds a section just after the tasks, and changes nothing else" wit
     == CommandResult { stdout: plain.stdout.replace("Task lists\n", "{stacks}\n\nTask lists\n") }
 }
 
-// Returns the exit code, the counts, what follows the repairs, and the stacks.
-fn stack_outline(board: Firmware, options: Str, overwritten: [(Int, Int)] = kernel_seals) -> Text {
-  result = run_after_reset(board, overwritten, options)
-  "{outline(result)}\nStacks\n{between(result.stdout, "\nStacks\n", "\n\nTask lists\n")}"
-}
-
 test "stacks with no paint left come last, even if an overflow is reported" with scenarios {
   var board = with_tasks(0x700, [:running, :sleeping, :ready])
   paint_stack(edit board, nav_task, 0x400, 40, 0x23)
@@ -585,17 +590,17 @@ test "stacks with no paint left come last, even if an overflow is reported" with
   paint_stack(edit board, gps_task, 0x510, 0, 0x23)
   board.set(gps_task + 48, ram_start + 0x508)
   paint_stack(edit board, log_task, 0x600, 12, 0x23)
-  expect stack_outline(board, "--paint 23") == """
+  expect outline(run_after_reset(board, kernel_seals, "--paint 23")) == """
     exit 1
     Found 3 tasks, 0 timers, 0 queues, 0 messages.
-    Contradictions
-      gps@20000230 overflowed its stack: its stack pointer 0x20000508 is below its limit 0x20000510
-      nav@20000130 has no paint left at its stack limit 0x20000400
-      gps@20000230 has no paint left at its stack limit 0x20000510
     Stacks
       nav@20000130: 0 bytes never used
       gps@20000230: 0 bytes never used
       log@20000330: 12 bytes never used
+    Contradictions
+      gps@20000230 overflowed its stack: its stack pointer 0x20000508 is below its limit 0x20000510
+      nav@20000130 has no paint left at its stack limit 0x20000400
+      gps@20000230 has no paint left at its stack limit 0x20000510
     """
 }
 
@@ -606,16 +611,16 @@ test "paint may run to the image's end, and a limit may be 0 or outside it" with
   set_stack(edit board, gps_task, 0x640)
   board.set(log_task + 44, 0)
   set_stack(edit board, imu_task, 0x63f)
-  expect stack_outline(board, "--paint 55") == """
+  expect outline(run_after_reset(board, kernel_seals, "--paint 55")) == """
     exit 0
     Found 4 tasks, 0 timers, 0 queues, 0 messages.
-    Contradictions
-      none
     Stacks
       nav@20000130: at least 64 bytes never used
       gps@20000230: ?
       log@20000330: ?
       imu@20000430: at least 1 byte never used
+    Contradictions
+      none
     """
 }
 
@@ -623,13 +628,13 @@ test "the paint may be 0, and neither alignment nor the stack pointer matters" w
   var board = with_tasks(0x380, [:running])
   paint_stack(edit board, nav_task, 0x303, 35, 0)
   board.set(nav_task + 48, ram_start + 0x310)
-  expect stack_outline(board, "--paint 0") == """
+  expect outline(run_after_reset(board, kernel_seals, "--paint 0")) == """
     exit 0
     Found 1 task, 0 timers, 0 queues, 0 messages.
-    Contradictions
-      none
     Stacks
       nav@20000130: 35 bytes never used
+    Contradictions
+      none
     """
 }
 
@@ -638,14 +643,14 @@ test "a stack with no paint left is enough for exit code 1" with scenarios {
   paint_stack(edit board, nav_task, 0x302, 2, 0xa5)
   paint_stack(edit board, gps_task, 0x350, 0, 0xa5)
   expect run_after_reset(board, kernel_seals).exit_code == 0
-  expect stack_outline(board, "--paint 0xA5") == """
+  expect outline(run_after_reset(board, kernel_seals, "--paint 0xA5")) == """
     exit 1
     Found 2 tasks, 0 timers, 0 queues, 0 messages.
-    Contradictions
-      gps@20000230 has no paint left at its stack limit 0x20000350
     Stacks
       nav@20000130: 2 bytes never used
       gps@20000230: 0 bytes never used
+    Contradictions
+      gps@20000230 has no paint left at its stack limit 0x20000350
     """
 }
 
@@ -674,15 +679,15 @@ test "overwriting leaves a stack in doubt, and never without paint" with scenari
     (log_task, log_task + 56),
   ]
   for (start, end) in wiped { board.paint(start, end, each(u8(0), 0x55)) }
-  expect stack_outline(board, "--paint 55", wiped) == """
+  expect outline(run_after_reset(board, wiped, "--paint 55")) == """
     exit 0
     Found 3 tasks (1 lost), 0 timers, 0 queues, 0 messages.
-    Contradictions
-      none
     Stacks
       nav@20000130: at least 16 bytes never used
       gps@20000230: ?
       task@20000330: ?
+    Contradictions
+      none
     """
 }
 
@@ -692,15 +697,21 @@ test "paint isn't counted in a damaged stretch" with scenarios {
   paint_stack(edit board, nav_task, 0x400, 0)
   paint_stack(edit board, gps_task, 0x300, 64)
   board.set(gps_task + 52, 0)
-  expect stack_outline(board, "--paint 55").ends_with("gps@20000230: ?")
-  expect stack_outline(board, "--paint 55 --find-damage") == """
+  expect section(run_after_reset(board, kernel_seals, "--paint 55").stdout, "Stacks")
+    .ends_with("gps@20000230: ?")
+  expect outline(run_after_reset(board, kernel_seals, "--paint 55 --find-damage")) == """
     exit 1
     Found 2 tasks, 0 timers, 0 queues, 0 messages.
-    Contradictions
-      nav@20000130 has no paint left at its stack limit 0x20000400
+    Damage
+      0x2000024c..0x20000400
+        hit: gps@20000230
+        suspect: nav@20000130, whose stack is just above
+        suspect: any task whose stack limit is lost
     Stacks
       nav@20000130: 0 bytes never used
       gps@20000230: ?
+    Contradictions
+      nav@20000130 has no paint left at its stack limit 0x20000400
     """
 }
 
@@ -711,8 +722,10 @@ test "a damaged stretch can hide the count of a stack that's untouched" with sce
   paint_stack(edit board, gps_task, 0x300, 64)
   board.next_free = ram_start + 0x3d8
   board.set(board.add_free_message() + 36, 0)
-  expect stack_outline(board, "--paint 55").ends_with("gps@20000230: 64 bytes never used")
-  expect stack_outline(board, "--paint 55 --find-damage").ends_with("gps@20000230: ?")
+  expect section(run_after_reset(board, kernel_seals, "--paint 55").stdout, "Stacks")
+    .ends_with("gps@20000230: 64 bytes never used")
+  expect section(run_after_reset(board, kernel_seals, "--paint 55 --find-damage").stdout, "Stacks")
+    .ends_with("gps@20000230: ?")
 }
 
 const pool = ram_start + 0x200
@@ -737,17 +750,16 @@ fn stack_above_pool() -> Firmware {
 test "an overflow into free messages is damage, and its seal is still stray" with scenarios {
   var board = stack_above_pool()
   board.paint(pool + 56, pool + 384, 0x11)
-  expect damage_outline(board, pool_seals) == """
+  expect outline(run_finding_damage(board, pool_seals)) == """
     exit 1
     Found 1 task, 0 timers, 0 queues, 1 message.
-    Stray seals
-      0x20000228 matches a message's opening seal
-
-    Contradictions
-      none
     Damage
       0x20000228..0x20000278
         suspect: nav@20000130, whose stack is just above
+    Stray seals
+      0x20000228 matches a message's opening seal
+    Contradictions
+      none
     """
 }
 
@@ -756,16 +768,15 @@ test "a stray seal isn't damage if it's a closing one, or no limit ends its stre
   var board = stack_above_pool()
   board.paint(pool + 16, pool + 40, 0x11)
   board.paint(pool + 80, pool + 112, 0x11)
-  expect damage_outline(board, pool_seals) == """
+  expect outline(run_finding_damage(board, pool_seals)) == """
     exit 0
     Found 1 task, 0 timers, 0 queues, 1 message.
+    Damage
+      none
     Stray seals
       0x20000200 matches a message's opening seal
       0x20000274 matches a message's closing seal
-
     Contradictions
-      none
-    Damage
       none
     """
 }
@@ -789,18 +800,18 @@ test "a broken closing seal takes a task's paint count, and an opening one doesn
   paint_stack(edit board, log_task, 0x500, 0)
   board.set(log_task + 48, ram_start + 0x470)
   for seal in [gps_task + 52, log_task] { board.set(seal, 7) }
-  expect stack_outline(board, "--paint 55") == """
+  expect outline(run_after_reset(board, kernel_seals, "--paint 55")) == """
     exit 1
     Found 3 tasks, 0 timers, 0 queues, 0 messages.
+    Stacks
+      nav@20000130: 64 bytes never used
+      gps@20000230: ?
+      log@20000330: 0 bytes never used
     Contradictions
       gps@20000230 has a broken closing seal
       log@20000330 has a broken opening seal
       log@20000330 overflowed its stack: its stack pointer 0x20000470 is below its limit 0x20000500
       log@20000330 has no paint left at its stack limit 0x20000500
-    Stacks
-      nav@20000130: 64 bytes never used
-      gps@20000230: ?
-      log@20000330: 0 bytes never used
     """
 }
 
@@ -810,20 +821,21 @@ test "naming a broken closing seal as overwritten brings a stack's lines back" w
   paint_stack(edit board, gps_task, 0x500, 0)
   board.set(gps_task + 48, ram_start + 0x470)
   board.set(gps_task + 52, 7)
-  expect stack_outline(board, "--paint 55").ends_with("""
-    Contradictions
-      gps@20000230 has a broken closing seal
+  expect outline(run_after_reset(board, kernel_seals, "--paint 55")).ends_with("""
     Stacks
       nav@20000130: 64 bytes never used
       gps@20000230: ?
-    """)
-  expect stack_outline(board, "--paint 55", [(gps_task + 55, gps_task + 56)]).ends_with("""
     Contradictions
-      gps@20000230 overflowed its stack: its stack pointer 0x20000470 is below its limit 0x20000500
-      gps@20000230 has no paint left at its stack limit 0x20000500
+      gps@20000230 has a broken closing seal
+    """)
+  wiped = [(gps_task + 55, gps_task + 56)]
+  expect outline(run_after_reset(board, wiped, "--paint 55")).ends_with("""
     Stacks
       nav@20000130: 64 bytes never used
       gps@20000230: 0 bytes never used
+    Contradictions
+      gps@20000230 overflowed its stack: its stack pointer 0x20000470 is below its limit 0x20000500
+      gps@20000230 has no paint left at its stack limit 0x20000500
     """)
 }
 
