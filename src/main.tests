@@ -1,19 +1,10 @@
 // These tests run the real main on a simulated machine.
-import server/scenarios { CommandResult, run_command }
-import ./test_support/firmware { Firmware, TaskState, ram_start }
+import server/scenarios { CommandResult }
+import ./test_support/command { no_records, outline, refusal, run_after_reset, run_on }
+import ./test_support/firmware { Firmware, ram_start }
 import ./test_support/reading { section }
-
-fn run_on(image: [u8], arguments: Str) -> CommandResult {
-  var result = CommandResult {}
-  scenarios.run(main, autostart: false, files: [("ram.bin", image)], () => {
-    result = run_command(arguments)
-  })
-
-  result
-}
-
-fn refusal(message: Str) -> CommandResult {
-  CommandResult { exit_code: 2, stderr: "autopsy: {message}\n" }
+import ./test_support/usual_tasks {
+  gps_task, imu_task, kernel_record, kernel_seals, log_task, nav_task, set_stack, with_tasks,
 }
 
 test "addresses are hex, with or without 0x" with scenarios {
@@ -50,7 +41,7 @@ test "a bad base or file is refused" with scenarios {
 
 test "an image with no records is refused, as when the base is wrong" with scenarios {
   expect run_on(each(Firmware.new(256).bytes, []), "ram.bin --base 0 --overwritten 0..0")
-    == refusal("none of the kernel's records survives: check --base and --overwritten")
+    == refusal(no_records)
 }
 
 test "the exit code says whether there are contradictions" with scenarios {
@@ -111,50 +102,6 @@ test "the sample's free message isn't said to be sent when its start is wiped" w
     .contains("\nNot placed on any list\n  1 message\n    message@20000268: may be free\n\n")
 }
 
-const nav_task = ram_start + 0x130
-const gps_task = ram_start + 0x230
-const log_task = ram_start + 0x330
-const imu_task = ram_start + 0x430
-
-// A stack limit is given by how far into RAM it is.
-table UsualTask | address: Int | priority: Int | stack_limit: Int {
-  nav           | nav_task     | 7             | 0x400
-  gps           | gps_task     | 5             | 0x440
-  log           | log_task     | 1             | 0x500
-  imu           | imu_task     | 9             | 0x580
-}
-
-// Returns a healthy kernel with one of the usual tasks for each state, starting with nav.
-fn with_tasks(size: Size, states: [TaskState]) -> Firmware {
-  var board = Firmware.new(size, tick: 10_000)
-  for at, state in states {
-    task = UsualTask.all[at]
-    board.next_free = task.address
-    board.add_task(task.name, state, priority: task.priority)
-    set_stack(edit board, task.address, task.stack_limit)
-  }
-
-  board
-}
-
-fn set_stack(edit board: Firmware, task: Int, limit: Int) {
-  board.set(task + 44, ram_start + limit)
-  board.set(task + 48, ram_start + limit + 32)
-}
-
-// Regions that startup code might overwrite. Each pair is a start and an end.
-const kernel_record = (ram_start, ram_start + 72)
-
-const kernel_seals: List<(Int, Int)> = [
-  (ram_start, ram_start + 4),
-  (ram_start + 68, ram_start + 72),
-]
-
-fn run_after_reset(board: Firmware, overwritten: [(Int, Int)], more: Str = "") -> CommandResult {
-  options = overwritten.map(((start, end)) => "--overwritten {hex(start)}..{hex(end)}")
-  run_on(board.bytes, "ram.bin --base {hex(board.base)} {options.join(" ")} {more}")
-}
-
 // At 0x2006cbec, a word of 0x5a bytes equals a task's closing seal.
 test "painting a healthy kernel's spare RAM doesn't invent a task" with scenarios {
   var board = Firmware.new(512 * 1024)
@@ -175,26 +122,7 @@ test "painting a healthy kernel's spare RAM doesn't invent a task" with scenario
 
 test "an image with only a stray seal is refused" with scenarios {
   expect run_on([0x5a; 256], "ram.bin --base 2006cb00 --overwritten 2006cb00..2006cb00")
-    == refusal("none of the kernel's records survives: check --base and --overwritten")
-}
-
-// These are in every report, and most tests aren't about them.
-const routine_sections: List<Text> = [
-  "Tasks",
-  "Task lists",
-  "Pending messages",
-  "Timers",
-  "Not placed on any list",
-  "Repaired links",
-]
-
-// Returns the exit code, the counts, and each section that isn't routine, in the report's order.
-fn outline(result: CommandResult) -> Text {
-  sections = result.stdout.trim_end()
-    .split_text("\n\n")
-    .list()[1..]
-    .filter(text => not routine_sections.has(text.cut('\n').0))
-  "exit {result.exit_code}\n{result.stdout.lines()[1]}\n{sections.join("\n")}"
+    == refusal(no_records)
 }
 
 test "a stray seal gets one line, just before the contradictions" with scenarios {
@@ -495,8 +423,6 @@ test "the kernel can be hit, and a stack below a stretch is no suspect" with sce
       none
     """
 }
-
-const no_records = "none of the kernel's records survives: check --base and --overwritten"
 
 test "an image with only a stray seal is refused before damage is looked for" with scenarios {
   var board = Firmware.new(384)
