@@ -1,9 +1,9 @@
-// These tests run the real main on a simulated machine.
+// Tests the command's options, its exit codes and the sample. The tests of what it finds in an
+// image are in command_tests/.
 import server/scenarios { CommandResult }
-import ./test_support/command { no_records, outline, refusal, run_after_reset, run_on }
+import ./test_support/command { no_records, refusal, run_after_reset, run_on }
 import ./test_support/firmware { Firmware, ram_start }
-import ./test_support/reading { section }
-import ./test_support/usual_tasks { gps_task, kernel_seals, nav_task, with_tasks }
+import ./test_support/usual_tasks { kernel_seals }
 
 test "addresses are hex, with or without 0x" with scenarios {
   image = Firmware.new(256, base: 0x1000).bytes
@@ -104,86 +104,4 @@ test "only the addresses in a report depend on where RAM starts" with scenarios 
 test "the sample's free message isn't said to be sent when its start is wiped" with scenarios {
   expect run_on(sample_image, "ram.bin --overwritten 0x20000268..0x20000278").stdout
     .contains("\nNot placed on any list\n  1 message\n    message@20000268: may be free\n\n")
-}
-
-// nav and spray are ready, but their homes name radio's waiters. Only spray's inbox survives.
-fn with_stale_homes() -> CommandResult {
-  var board = Firmware.new(0x640)
-  radio = board.add_queue("radio")
-  nozzle = board.add_queue("nozzle")
-  for value in 0..3 { board.post(nozzle, value: value, age: 3 - value) }
-  nav = board.add_task("nav", :ready, inbox: nozzle)
-  spray = board.add_task("spray", :ready, inbox: nozzle)
-  telemetry = board.add_task("telemetry", :waiting, inbox: radio)
-  for task in [nav, spray] { board.set(task + 12, radio + 32) }
-  run_after_reset(board, [
-    (nav + 36, nav + 40),
-    (spray, spray + 4),
-    (telemetry + 36, telemetry + 40),
-  ])
-}
-
-test "a home stands in for a lost inbox only if the task was waiting" with scenarios {
-  expect section(with_stale_homes().stdout, "Tasks").lines()[1..] == [
-    "  nav@20000120        partly lost  1         ready         links+state       ?",
-    "  spray@20000158      partly lost  1         ready         links+state       3 in nozzle@20000078",
-    "  telemetry@20000190  partly lost  1         waiting       links+home+state  0 in radio@20000048",
-  ]
-}
-
-test "a ready task's stale home doesn't put its inbox in the wrong" with scenarios {
-  expect outline(with_stale_homes()) == """
-    exit 1
-    Found 3 tasks, 0 timers, 2 queues, 3 messages.
-    Contradictions
-      nav@20000120.home is radio@20000048.waiters, but it's on kernel.ready
-      spray@20000158.home is radio@20000048.waiters, but it's on kernel.ready
-    """
-}
-
-test "a task that's on no list is said to have a home, and not to be on it" with scenarios {
-  var board = with_tasks(0x600, [:running, :suspended])
-  for task in [nav_task, gps_task] { board.unlink(task + 4) }
-  board.set(nav_task + 12, ram_start + firmware.sleeping)
-  for at in [4, 8, 12] { board.set(gps_task + at, ram_start + firmware.ready) }
-  expect outline(run_after_reset(board, kernel_seals)) == """
-    exit 1
-    Found 2 tasks, 0 timers, 0 queues, 0 messages.
-    Contradictions
-      gps@20000230.next is kernel.ready, but kernel.ready.prev is kernel.ready
-      gps@20000230.prev is kernel.ready, but kernel.ready.next is kernel.ready
-      nav@20000130 is half linked: 2 of its next, prev and home are 0
-      nav@20000130.home is kernel.sleeping, but it isn't on that list
-      gps@20000230.home is kernel.ready, but it isn't on that list
-      kernel.current is nav@20000130, but its home is kernel.sleeping
-      nav@20000130.state is running, but its home is kernel.sleeping
-      gps@20000230.state is suspended, but its home is kernel.ready
-    """
-}
-
-const half_a_wrap = 1 << 31
-
-// A queue with a message of each age, in this order.
-fn queue_with_ages(ages: [Int]) -> Firmware {
-  var board = Firmware.new(0x240)
-  radio = board.add_queue("radio")
-  for age in ages { board.post(radio, age: age) }
-  board
-}
-
-test "messages that are out of order by exactly 2^31 ticks are a contradiction" with scenarios {
-  wiped = [(ram_start, ram_start + 4)]
-  expect outline(run_after_reset(queue_with_ages([0, half_a_wrap]), wiped)) == """
-    exit 1
-    Found 0 tasks, 0 timers, 1 queue, 2 messages.
-    Contradictions
-      message@20000078 is ahead of message@200000a0, but was sent 2,147,483,648 ticks after it
-    """
-  expect run_after_reset(queue_with_ages([half_a_wrap, 0]), wiped).exit_code == 0
-}
-
-test "without the kernel's tick, messages that are 2^31 apart may be in either order"
-    with scenarios {
-  board = queue_with_ages(each([0, half_a_wrap], [half_a_wrap, 0]))
-  expect run_after_reset(board, [(ram_start + 4, ram_start + 8)]).exit_code == 0
 }
