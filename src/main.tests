@@ -22,6 +22,11 @@ test "the overwritten region has to be named, and be inside the image" with scen
     == refusal("the region 0x00000000..0x00000008 isn't inside the image, 0x20000000..0x20000010")
 }
 
+test "a region that's given as an offset into the file is refused" with scenarios {
+  expect run_on(['.'; 512], "ram.bin --overwritten 0x118..0x15c")
+    == refusal("the region 0x00000118..0x0000015c isn't inside the image, 0x20000000..0x20000200")
+}
+
 test "a malformed region is refused" with scenarios {
   region = each("9..8", "8", "..8", "8..", "g..h", "0..100000001", "0..ffffffffffffffffff")
   expect run_on([0; 16], "ram.bin --base 0 --overwritten {region}") == refusal(

@@ -134,6 +134,35 @@ test "overwriting leaves a stack in doubt, and never without paint" with scenari
     """
 }
 
+test "with both options, the stack that has no paint left is also the suspect" with scenarios {
+  var board = with_tasks(0x680, [:running, :ready, :suspended])
+  paint_stack(edit board, gps_task, 0x500, 64)
+  paint_stack(edit board, log_task, 0x600, 64)
+  board.paint(log_task + 44, ram_start + 0x480, 0x11)
+  wiped = kernel_seals + [(ram_start + 0x510, ram_start + 0x520)]
+  result = run_after_reset(board, wiped, "--find-damage --paint 55")
+  expect outline(result, also: ["Tasks"]) == """
+    exit 1
+    Found 3 tasks, 0 timers, 0 queues, 0 messages.
+    Damage
+      0x2000034c..0x20000400
+        hit: log@20000330
+        suspect: nav@20000130, whose stack is just above
+        suspect: any task whose stack limit is lost
+    Tasks
+      task          record       priority  likely state  evidence                 pending
+      nav@20000130  whole        7         running       kernel+links+home+state  no inbox
+      gps@20000230  whole        5         ready         links+home+state         no inbox
+      log@20000330  partly lost  ?         suspended     links+home               ?
+    Stacks
+      nav@20000130: 0 bytes never used
+      gps@20000230: at least 16 bytes never used
+      log@20000330: ?
+    Contradictions
+      nav@20000130 has no paint left at its stack limit 0x20000400
+    """
+}
+
 // The damaged stretch runs from gps's state word up to nav's limit, and takes in gps's own stack.
 test "paint isn't counted in a damaged stretch" with scenarios {
   var board = with_tasks(0x540, [:running, :sleeping])

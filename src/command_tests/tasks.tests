@@ -1,7 +1,7 @@
 // Runs the command on tasks whose links, home and state word disagree or are lost.
 import server/scenarios { CommandResult }
 import ../test_support/command { outline, run_after_reset }
-import ../test_support/firmware { Firmware, ram_start }
+import ../test_support/firmware { Firmware, TaskState, ram_start }
 import ../test_support/reading { section }
 import ../test_support/usual_tasks { gps_task, kernel_seals, nav_task, with_tasks }
 
@@ -57,5 +57,55 @@ test "a task that's on no list is said to have a home, and not to be on it" with
       kernel.current is nav@20000130, but its home is kernel.sleeping
       nav@20000130.state is running, but its home is kernel.sleeping
       gps@20000230.state is suspended, but its home is kernel.ready
+    """
+}
+
+test "a task that isn't placed needs room on a list, and can count as still waiting"
+    with scenarios {
+  var board = with_tasks(0x380, [:ready, :sleeping])
+  board.next_free = ram_start + 0x300
+  imu = board.add_queue("imu", capacity: 4)
+  message = board.post(imu)
+  for task in [nav_task, gps_task] { board.unlink(task + 4) }
+  board.set(nav_task + 28, TaskState.waiting.word)
+  board.set(nav_task + 36, imu)
+
+  // Both tasks' links are lost, and so are the queue's seals, its waiters and its message.
+  wiped: List<(Int, Int)> = [
+    (nav_task + 4, nav_task + 16),
+    (gps_task + 4, gps_task + 16),
+    (imu, imu + 4),
+    (imu + 32, message + 40),
+  ]
+  result = run_after_reset(board, kernel_seals + wiped)
+  expect outline(result, also: [
+    "Tasks",
+    "Task lists",
+    "Pending messages",
+    "Not placed on any list",
+  ]) == """
+    exit 1
+    Found 2 tasks, 0 timers, 1 queue, 1 message (1 lost).
+    Tasks
+      task          record       priority  likely state                 evidence  pending
+      nav@20000130  partly lost  7         waiting                      state     1 in imu@20000300
+      gps@20000230  partly lost  5         sleeping, wakes in 10 ticks  state     no inbox
+    Task lists
+      kernel.ready: empty
+      kernel.sleeping: empty
+      kernel.suspended: empty
+      imu@20000300.waiters: 0 found, count lost
+        (gap)
+    Pending messages
+      imu@20000300.messages: 1, complete, capacity 4
+        message@20000330: lost [next repaired] [prev repaired]
+    Not placed on any list
+      1 task
+        nav@20000130
+      1 task
+        gps@20000230
+    Contradictions
+      gps@20000230 belongs on kernel.sleeping, but no gap there has room for it
+      imu@20000300 has 1 message, but 1 task is still waiting for one
     """
 }

@@ -39,11 +39,14 @@ const routine_sections: List<Text> = [
   "Repaired links",
 ]
 
-// Returns the exit code, the counts, and each section that isn't routine, in the report's order.
-pub fn outline(result: CommandResult) -> Text {
-  sections = result.stdout.trim_end()
-    .split_text("\n\n")
-    .list()[1..]
-    .filter(text => not routine_sections.has(text.cut('\n').0))
+// Returns the exit code, the counts, and the sections in the report's order. It leaves out each
+// routine one that isn't in `also`.
+pub fn outline(result: CommandResult, also: [Str] = []) -> Text {
+  parts = result.stdout.trim_end().split_text("\n\n").list()
+  sections = parts[1..].filter(text => {
+    title = text.cut('\n').0
+    also.has(title) or not routine_sections.has(title)
+  })
+
   "exit {result.exit_code}\n{result.stdout.lines()[1]}\n{sections.join("\n")}"
 }
