@@ -24,7 +24,10 @@ test "overwriting alone never makes the findings false, and all that survives is
 
     findings = examine(ram)
     expect findings.contradictions == []
-    for record in findings.records { expect scene.records[record.address].0 == record.kind }
+    for record in findings.records {
+      expect scene.records[record.address].name == record.kind.name
+    }
+
     for address in sealed {
       expect findings.records.any(record => record.address == address)
     }

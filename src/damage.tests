@@ -87,7 +87,7 @@ test "tasks that share a limit are all suspects, even at the image's end" {
 
 test "a stray opening seal damages the stretch that it begins in, if a limit ends that" {
   var board = two_tasks()
-  board.set(248, 0xE5A9_6E12 ^ 248)
+  board.set_seal(248, :message)
   limit = each(249, 251, 252, 300)
   board.set(nav + 44, limit)
   expect damage_in(board) == "184..{limit} [72]"

@@ -1,8 +1,7 @@
 // Plants faults in generated kernels, and checks that the report doesn't miss them. It works from
 // KERNEL.md, and shares no code with the command.
 import random { Rng }
-import ./layout { Kind }
-import ./test_support/firmware { ram_start }
+import ./test_support/firmware { Shape, ram_start }
 import ./test_support/reading { between, cells, section }
 import ./test_support/scenes {
   Scene, healthy_scene, pick, regions_over_nodes, report_on, scenes_per_seed,
@@ -10,12 +9,12 @@ import ./test_support/scenes {
 
 fn Scene.get(self, word: Int) -> Int { @board.get(word) }
 
-fn Scene.all_of(self, kind: Kind) -> List<Int> {
-  @records.keys().filter(record => @records[record].0 == kind)
+fn Scene.all_of(self, kind: Shape) -> List<Int> {
+  @records.keys().filter(record => @records[record] == kind)
 }
 
 // Returns the heads of the lists that records of a kind can be on.
-fn Scene.heads_for(self, kind: Kind) -> List<Int> {
+fn Scene.heads_for(self, kind: Shape) -> List<Int> {
   queues = @all_of(:queue)
   match kind {
     :task => [ram_start + 8, ram_start + 24, ram_start + 40] + queues.map(queue => queue + 32)
@@ -29,7 +28,7 @@ fn Scene.heads_for(self, kind: Kind) -> List<Int> {
 // kernel may still be healthy afterward.
 fn plant_fault(edit scene: Scene, edit rng: Rng) {
   record = pick(edit rng, scene.records.keys())
-  (kind, size) = scene.records[record]
+  kind = scene.records[record]
   heads = scene.heads_for(kind)
   if not heads.is_empty() and rng.chance(0.5) {
     scene.board.unlink(record + 4)
@@ -37,7 +36,7 @@ fn plant_fault(edit scene: Scene, edit rng: Rng) {
     if rng.chance(0.8) { return }
   }
 
-  word = record + 4 * rng.below(size / 4)
+  word = record + 4 * rng.below(kind.size / 4)
   values = [
     0,
     1 + rng.below(5),
@@ -50,11 +49,11 @@ fn plant_fault(edit scene: Scene, edit rng: Rng) {
 }
 
 // Returns the records on a list, unless its ring, its homes or its count is wrong.
-fn Scene.members(self, head: Int, kind: Kind) -> List<Int>? {
+fn Scene.members(self, head: Int, kind: Shape) -> List<Int>? {
   var members = List<Int>(), node = head
   loop {
     next = @get(node)
-    if next != head and @records.get(next - 4)?.0 != kind { return none }
+    if next != head and @records.get(next - 4) != kind { return none }
     if @get(next + 4) != node { return none }
     if next == head { break }
     if @get(next + 8) != head { return none }
@@ -66,8 +65,8 @@ fn Scene.members(self, head: Int, kind: Kind) -> List<Int>? {
 }
 
 // Whether a pointer is 0, or leads to a record of this kind.
-fn Scene.may_lead_to(self, word: Int, kind: Kind) -> Bool {
-  @get(word) == 0 or @records.get(@get(word))?.0 == kind
+fn Scene.may_lead_to(self, word: Int, kind: Shape) -> Bool {
+  @get(word) == 0 or @records.get(@get(word)) == kind
 }
 
 // How far the tick in a word is behind the kernel's.
@@ -100,26 +99,27 @@ fn Scene.is_healthy_queue(self, queue: Int) -> Bool {
     and ages.reversed().is_sorted()
 }
 
-fn Scene.is_sealed(self, record: Int, tag: Int) -> Bool {
-  [record, record + @records[record].1 - 4].all(seal => @get(seal) == tag ^ seal)
+fn Scene.is_sealed(self, record: Int) -> Bool {
+  kind = @records[record]
+  [record, record + kind.size - 4].all(seal => @get(seal) == kind.seal_at(seal))
 }
 
 // Whether a timer or a message is known only by one seal, since its other is broken, it's on no
 // list and it points at nothing.
 fn Scene.is_stray(self, record: Int) -> Bool {
-  (tag, pointer) = match @records[record].0 {
-    :timer => (0x91CC_70CA, 36)
-    :message => (0xE5A9_6E12, 16)
+  pointer = match @records[record] {
+    :timer => 36
+    :message => 16
     else => return false
   }
 
-  not @is_sealed(record, tag) and [4, 8, 12, pointer].all(at => @get(record + at) == 0)
+  not @is_sealed(record) and [4, 8, 12, pointer].all(at => @get(record + at) == 0)
 }
 
 // Whether everything that KERNEL.md says of a healthy kernel holds, leaving out what's stray.
 fn Scene.is_healthy(self) -> Bool {
   var list_of = Map<Int, Int>()
-  for kind in Kind.all {
+  for kind in Shape.all {
     for head in @heads_for(kind) {
       members = @members(head, kind) else return false
       for member in members { list_of[member] = head }
@@ -129,19 +129,14 @@ fn Scene.is_healthy(self) -> Bool {
   @records.keys().filter(record => not @is_stray(record)).all(record => {
     list = list_of.get(record)
     is_unlinked = [4, 8, 12].all(at => @get(record + at) == 0)
-    match @records[record].0 {
-      :kernel => @is_sealed(record, 0xC0DE_5EA2) and @may_lead_to(record + 20, :task)
-      :task => @is_sealed(record, 0x7A5C_91B6) and @is_healthy_task(record, list)
-      :queue => @is_sealed(record, 0xB0A7_D3DE) and @is_healthy_queue(record)
-      :timer => @is_sealed(record, 0x91CC_70CA)
-        and @may_lead_to(record + 36, :queue)
+    @is_sealed(record) and match @records[record] {
+      :kernel => @may_lead_to(record + 20, :task)
+      :task => @is_healthy_task(record, list)
+      :queue => @is_healthy_queue(record)
+      :timer => @may_lead_to(record + 36, :queue)
         and if list is none { is_unlinked } else { not @is_past(record + 28) }
-      :message => @is_sealed(record, 0xE5A9_6E12)
-        and if list is none {
-          is_unlinked and [16, 20, 24, 28].all(at => @get(record + at) == 0)
-        } else {
-          @may_lead_to(record + 16, :task)
-        }
+      :message if list is none => is_unlinked and [16, 20, 24, 28].all(at => @get(record + at) == 0)
+      :message => @may_lead_to(record + 16, :task)
     }
   })
 }

@@ -7,7 +7,7 @@ import ./ram { Region }
 import ./report
 import ./strays { Dump, Place, pointers_of, smash, stray_section }
 import ./survey
-import ./test_support/firmware { Firmware, ram_start }
+import ./test_support/firmware { Firmware, Shape, ram_start }
 import ./test_support/reading { section }
 import ./test_support/scenes {
   Scene, corrupt, healthy_scene, image_size, pick, regions_over_nodes, report_on, scenes_per_seed,
@@ -15,6 +15,7 @@ import ./test_support/scenes {
 }
 
 const ram_end = ram_start + image_size
+const chance_shapes: List<Shape> = [:task, :queue, :message]
 
 fn report_with_damage(board: Firmware, regions: [(Int, Int)]) -> Text? {
   var ram = board.after_reset(regions)
@@ -147,7 +148,7 @@ fn overflow(edit scene: Scene, edit rng: Rng) {
       value = match rng.below(6) {
         0 => pick(edit rng, scene.nodes)
         1 => somewhere(edit rng, scene)
-        2 if rng.chance(0.3) => pick(edit rng, [0x7A5C_91B6, 0xB0A7_D3DE, 0xE5A9_6E12]) ^ at
+        2 if rng.chance(0.3) => pick(edit rng, chance_shapes).seal_at(at)
         else => pick(edit rng, [0, 2, 0x31, 0x0800_1235])
       }
 
@@ -170,7 +171,7 @@ fn strand_seal(edit scene: Scene, edit rng: Rng) {
   limit = ram_end - pick(edit rng, [0, rng.below(128), rng.below(128)])
   scene.board.set(task + 44, limit)
   at = min(limit + 8 - rng.below(pick(edit rng, [16, 16, 96])), ram_end - 4) & -4
-  scene.board.set(at, pick(edit rng, [0x7A5C_91B6, 0xB0A7_D3DE, 0xE5A9_6E12]) ^ at)
+  scene.board.set_seal(at, pick(edit rng, chance_shapes))
 }
 
 pub fn damaged_dump(edit rng: Rng) -> Dump {

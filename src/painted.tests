@@ -7,7 +7,7 @@ import ./ram { Region }
 import ./report
 import ./strays { Dump }
 import ./survey
-import ./test_support/firmware { ram_start }
+import ./test_support/firmware { Shape, ram_start }
 import ./test_support/reading { address_in, cells, section }
 import ./test_support/scenes { healthy_scene, image_size, pick, scenes_per_seed, some_regions }
 
@@ -48,7 +48,7 @@ fn expected_report(plain: Str, dump: Dump, paint: u8) -> Text {
     label = copy cells(row)[0]
     task = address_in(label)
     limit = dump.word(task + 44) else 0
-    is_run_over = dump.word(task + 52) is some(seal) and seal != 0x7A5C_91B6 ^ (task + 52)
+    is_run_over = dump.word(task + 52) is some(seal) and seal != Shape.task.seal_at(task + 52)
     amount = if is_run_over { "?" } else { amount_above(dump, limit, paint) }
     stacks.add("  {label}: {amount}\n")
     if amount == "0 bytes never used" {

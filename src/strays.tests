@@ -1,19 +1,11 @@
 // Tests which seals give a record and which are stray. It works from KERNEL.md and README.md, and
 // shares no code with the command.
 import random { Rng }
-import ./test_support/firmware { Firmware, ram_start }
+import ./test_support/firmware { Firmware, Shape, ram_start }
 import ./test_support/reading { between }
 import ./test_support/scenes {
   Scene, corrupt, healthy_scene, image_size, pick, report_on, scenes_per_seed, some_regions,
   survives,
-}
-
-pub table Shape | tag: Int    | size: Int {
-  kernel        | 0xC0DE_5EA2 | 72
-  task          | 0x7A5C_91B6 | 56
-  timer         | 0x91CC_70CA | 48
-  queue         | 0xB0A7_D3DE | 48
-  message       | 0xE5A9_6E12 | 40
 }
 
 const counted: List<Shape> = [:task, :timer, :queue, :message]
@@ -48,7 +40,7 @@ test "chance seals in spare RAM add their own lines to the report, and change no
       if not rng.chance(0.2) { continue }
       place = Place { shape: pick(edit rng, counted), start: ram_start + image_size + 8 * slot }
       seal = pick(edit rng, place.seals())
-      scene.board.set(seal, place.shape.tag ^ seal)
+      scene.board.set_seal(seal, place.shape)
       lines[seal] = place.stray_line(seal)
     }
 
@@ -65,7 +57,7 @@ pub fn Dump.word(self, at: Int) -> Int? {
 }
 
 pub fn Dump.intact_seals(self, place: Place) -> List<Int> {
-  place.seals().filter(seal => @word(seal) == place.shape.tag ^ seal)
+  place.seals().filter(seal => @word(seal) == place.shape.seal_at(seal))
 }
 
 pub fn Dump.lost_seals(self, place: Place) -> Int {
@@ -151,7 +143,7 @@ pub fn smash(edit scene: Scene, edit rng: Rng) {
   share = pick(edit rng, [0.2, 0.6, 1.0])
   for record in scene.records.keys() {
     if not rng.chance(share) { continue }
-    last = record + scene.records[record].1 - 4
+    last = record + scene.records[record].size - 4
     scene.board.set(pick(edit rng, [record, last]), 0)
     for word in record + 4..last by 4 {
       if rng.chance(0.9) { scene.board.set(word, pick(edit rng, [0, 6, 0x5a5a_5a5a])) }

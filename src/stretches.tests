@@ -36,7 +36,7 @@ test "a wild pointer isn't sound, and nor is an overwritten one" {
 
 test "overwritten bytes and stray seals don't end a stretch" {
   var board = one_task()
-  board.set(136, 0xE5A9_6E12 ^ 136)
+  board.set_seal(136, :message)
   expect stretches_in(board, [(150, 160)]) == stretches_in(one_task())
 }
 

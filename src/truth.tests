@@ -2,8 +2,7 @@
 // was really there. It works from KERNEL.md and the image before the reset, and shares no code
 // with the command.
 import random { Rng }
-import ./layout { Kind }
-import ./test_support/firmware { ram_start }
+import ./test_support/firmware { Shape, ram_start }
 import ./test_support/reading { between, cells, section }
 import ./test_support/scenes {
   Scene, has_a_seal, healthy_scene, regions_over_nodes, report_on, scenes_per_seed, some_regions,
@@ -34,7 +33,7 @@ fn Crash.has_byte(self, at: Int) -> Bool { @regions.all(((start, end)) => not (s
 // What a word really held, whether or not it survives.
 fn Crash.get(self, word: Int) -> Int { @scene.board.get(word) }
 
-fn Crash.kind(self, record: Int) -> Kind { @scene.records[record].0 }
+fn Crash.kind(self, record: Int) -> Shape { @scene.records[record] }
 
 fn Crash.record_holding(self, address: Int) -> Int {
   @scene.records.keys().last_where(record => record <= address) else panic("it's before RAM")
@@ -43,7 +42,7 @@ fn Crash.record_holding(self, address: Int) -> Int {
 // Returns the addresses of the links that were really on a list, in order.
 fn Crash.links_on(self, head: Int) -> List<Int> { @scene.board.links_on(head) }
 
-fn pointer_offsets(kind: Kind) -> List<Int> {
+fn pointer_offsets(kind: Shape) -> List<Int> {
   match kind {
     :kernel => [8, 12, 20, 24, 28, 40, 44, 56, 60]
     :task | :timer => [4, 8, 12, 36]
@@ -118,7 +117,7 @@ fn Crash.label(self, record: Int) -> Text {
 }
 
 fn Crash.condition(self, record: Int) -> Str {
-  end = record + @scene.records[record].1
+  end = record + @scene.records[record].size
   if every at in record..end { @has_byte(at) } { return "whole" }
   if any at in record..end { @has_byte(at) } { "partly lost" } else { "lost" }
 }
@@ -136,7 +135,7 @@ fn Crash.time(self, word: Int) -> Text {
 }
 
 fn expect_true_summary(crash: Crash, line: Str) {
-  counts = [Kind.task, Kind.timer, Kind.queue, Kind.message].map(kind => {
+  counts = [Shape.task, Shape.timer, Shape.queue, Shape.message].map(kind => {
     records = crash.known.filter(record => crash.kind(record) == kind)
     lost = records.count(record => crash.condition(record) == "lost")
     "{records.size} {kind.name}{if records.size == 1 { "" } else { "s" }}"

@@ -159,7 +159,7 @@ test "a stray seal is still listed when it's inside a damaged stretch" with scen
   set_stack(edit board, nav_task, 0x50)
   set_stack(edit board, gps_task, 0x58)
   push_frames(edit board, gps_task + 52, ram_start + 0x380)
-  board.set(ram_start + 0x364, 0x7A5C_91B6 ^ (ram_start + 0x364))
+  board.set_seal(ram_start + 0x364, :task)
   expect outline(run_finding_damage(board)) == """
     exit 1
     Found 2 tasks, 0 timers, 0 queues, 0 messages.
@@ -196,7 +196,7 @@ test "the kernel can be hit, and a stack below a stretch is no suspect" with sce
 test "an image with only a stray seal is refused before damage is looked for" with scenarios {
   var board = Firmware.new(384)
   board.paint(ram_start, ram_start + 72, 0)
-  board.set(ram_start + 0x164, 0x7A5C_91B6 ^ (ram_start + 0x164))
+  board.set_seal(ram_start + 0x164, :task)
   expect run_finding_damage(board, [(ram_start, ram_start)]) == refusal(no_records)
 }
 
@@ -244,7 +244,7 @@ test "a seal becomes stray if damage takes what bore it out, and may be the last
   board.set(ram_start + 20, nav_task - 16)
   board.set(nav_task, 'x')
   board.set(nav_task + 28, 2)
-  board.set(nav_task + 52, 0x7A5C_91B6 ^ (nav_task + 52))
+  board.set_seal(nav_task + 52, :task)
   for at in [8, 12] { board.set(ram_start + at, nav_task + 21) }
   wiped = [(nav_task - 16, nav_task - 12), (nav_task + 36, nav_task + 40)]
   expect run_after_reset(board, wiped + kernel_seals).stdout.contains("\nFound 2 tasks,")

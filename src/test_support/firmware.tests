@@ -10,11 +10,22 @@ pub const sleeping = 24
 pub const suspended = 40
 pub const timers = 56
 
+// The kinds of record.
+pub table Shape | tag: Int    | size: Int {
+  kernel        | 0xC0DE_5EA2 | 72
+  task          | 0x7A5C_91B6 | 56
+  timer         | 0x91CC_70CA | 48
+  queue         | 0xB0A7_D3DE | 48
+  message       | 0xE5A9_6E12 | 40
+}
+
+pub fn Shape.seal_at(self, address: Int) -> Int { @tag ^ address }
+
 pub data Firmware { base: Int, bytes: List<u8>, next_free: Int }
 
 pub fn Firmware.new(size: Size, base: Int = ram_start, tick: Int = 1000) -> Firmware {
   var firmware = Firmware { base, bytes: List.filled(size, u8(0)), next_free: base }
-  _ = firmware.allocate(0xC0DE_5EA2, 72)
+  _ = firmware.allocate(:kernel)
   firmware.set(base + 4, tick)
   for head in [ready, sleeping, suspended, timers] { firmware.empty_list(base + head) }
   firmware
@@ -31,10 +42,14 @@ pub fn Firmware.paint(edit self, start: Int, end: Int, byte: u8 = 0x5a) {
   @bytes[start - @base..end - @base].fill(byte)
 }
 
-fn Firmware.allocate(edit self, tag: Int, size: Int) -> Int {
+pub fn Firmware.set_seal(edit self, address: Int, shape: Shape) {
+  @set(address, shape.seal_at(address))
+}
+
+fn Firmware.allocate(edit self, shape: Shape) -> Int {
   address = @next_free
-  @next_free += size
-  for seal in [address, address + size - 4] { @set(seal, tag ^ seal) }
+  @next_free += shape.size
+  for seal in [address, address + shape.size - 4] { @set_seal(seal, shape) }
   address
 }
 
@@ -102,7 +117,7 @@ pub fn Firmware.add_task(
   inbox: Int = 0,
   wakes_in: Int = 10,
 ) -> ignorable Int {
-  task = @allocate(0x7A5C_91B6, 56)
+  task = @allocate(:task)
   @set_name(task + 16, name)
   @set(task + 28, state.word)
   @set(task + 32, priority)
@@ -130,7 +145,7 @@ pub fn Firmware.add_timer(
   due_in: Int?,
   period: Int = 0,
 ) -> ignorable Int {
-  timer = @allocate(0x91CC_70CA, 48)
+  timer = @allocate(:timer)
   @set_name(timer + 16, name)
   @set(timer + 32, period)
   @set(timer + 36, queue)
@@ -143,7 +158,7 @@ pub fn Firmware.add_timer(
 }
 
 pub fn Firmware.add_queue(edit self, name: [u8], capacity: Int = 8) -> ignorable Int {
-  queue = @allocate(0xB0A7_D3DE, 48)
+  queue = @allocate(:queue)
   @set_name(queue + 4, name)
   @empty_list(queue + 16)
   @set(queue + 28, capacity)
@@ -151,7 +166,7 @@ pub fn Firmware.add_queue(edit self, name: [u8], capacity: Int = 8) -> ignorable
   queue
 }
 
-pub fn Firmware.add_free_message(edit self) -> ignorable Int { @allocate(0xE5A9_6E12, 40) }
+pub fn Firmware.add_free_message(edit self) -> ignorable Int { @allocate(:message) }
 
 pub fn Firmware.post(
   edit self,

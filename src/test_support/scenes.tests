@@ -1,24 +1,23 @@
 // Generates kernels and damage to them, for the tests that know what was really there.
 import random { Rng }
 import ../autopsy
-import ../layout { Kind }
 import ../report
 import ../survey
-import ./firmware { Firmware, TaskState, ram_start }
+import ./firmware { Firmware, Shape, TaskState, ram_start }
 
 pub const image_size = 2048
 pub const scenes_per_seed = 10
 
-// A healthy kernel, with the kind and size of each record by its address, and each task's state.
+// A healthy kernel, with the kind of each record by its address, and each task's state.
 pub data Scene {
   board: Firmware,
-  records: Map<Int, (Kind, Int)>,
+  records: Map<Int, Shape>,
   states: Map<Int, TaskState>,
   nodes: List<Int>,
 }
 
-fn Scene.add(edit self, address: Int, kind: Kind, nodes: [Int]) {
-  @records[address] = (kind, @board.next_free - address)
+fn Scene.add(edit self, address: Int, kind: Shape, nodes: [Int]) {
+  @records[address] = kind
   for offset in nodes { @nodes.push(address + offset) }
 }
 
@@ -38,7 +37,7 @@ pub fn healthy_scene(edit rng: Rng) -> Scene {
   var links = List<Int>()
   for _ in 0..rng.below(28) {
     scene.board.next_free += 8 * rng.below(2)
-    kind = pick(edit rng, [Kind.task, Kind.task, Kind.task, Kind.timer, Kind.message])
+    kind = pick(edit rng, [Shape.task, Shape.task, Shape.task, Shape.timer, Shape.message])
     address = match kind {
       :task => add_task(edit scene, edit rng, busy, quiet)
       :timer => add_timer(edit scene, edit rng, busy)
@@ -127,7 +126,7 @@ pub fn corrupt(edit scene: Scene, edit rng: Rng) {
 }
 
 pub fn has_a_seal(scene: Scene, regions: [(Int, Int)], record: Int) -> Bool {
-  survives(regions, record) or survives(regions, record + scene.records[record].1 - 4)
+  survives(regions, record) or survives(regions, record + scene.records[record].size - 4)
 }
 
 // Adds regions over the list nodes, so that many records lose their link and keep their fields.
