@@ -5,10 +5,14 @@ import ./autopsy
 import ./layout { Record }
 import ./ram { Region }
 import ./report
-import ./strays { Dump, Place, pointers_of, smash, stray_section }
+import ./strays { smash }
 import ./survey
+import ./test_support/dumps { Dump }
 import ./test_support/firmware { Firmware, Shape, ram_start }
 import ./test_support/reading { section }
+import ./test_support/record_model {
+  Place, found_places, pointers_of, sealed_places, stray_section,
+}
 import ./test_support/scenes {
   Scene, corrupt, healthy_scene, image_size, pick, regions_over_nodes, report_on, scenes_per_seed,
   some_regions,
@@ -23,10 +27,6 @@ fn report_with_damage(board: Firmware, regions: [(Int, Int)]) -> Text? {
   report.write(ram, regions.map(((start, end)) => Region { start, end }), findings)
 }
 
-fn is_unbroken(dump: Dump, place: Place) -> Bool {
-  dump.intact_seals(place).size + dump.lost_seals(place) == 2
-}
-
 fn stack_limit(dump: Dump, place: Place) -> Int? {
   if place.shape is :task { dump.word(place.start + 44) } else { none }
 }
@@ -37,8 +37,8 @@ fn pointer_offsets(place: Place) -> List<Int> {
 
 // Returns where each of a record's sound words starts.
 fn sound_words(dump: Dump, place: Place) -> List<Int> {
-  believed = pointer_offsets(place).filter(at => not dump.targets(place, at).is_empty())
-  words = dump.intact_seals(place) + believed.map(at => place.start + at)
+  believed = pointer_offsets(place).filter(at => not place.targets(dump, at).is_empty())
+  words = place.intact_seals(dump) + believed.map(at => place.start + at)
   if place.shape is :kernel | :message { return words }
 
   name = place.start + if place.shape is :queue { 4 } else { 16 }
@@ -53,8 +53,8 @@ fn sound_words(dump: Dump, place: Place) -> List<Int> {
 }
 
 pub fn damaged_stretches(dump: Dump) -> List<(Int, Int)> {
-  found = dump.found()
-  unbroken = found.filter(place => is_unbroken(dump, place))
+  found = found_places(dump)
+  unbroken = found.filter(place => place.is_unbroken(dump))
   limits = unbroken.filter_map(place => stack_limit(dump, place))
   sound = Set.of(found
     .flat_map(place => sound_words(dump, place))
@@ -69,15 +69,15 @@ pub fn damaged_stretches(dump: Dump) -> List<(Int, Int)> {
 
   broken = found.flat_map(
     place => place.seals()
-      .filter(seal => dump.word(seal) is not none and not dump.intact_seals(place).has(seal))
+      .filter(seal => dump.word(seal) is not none and not place.intact_seals(dump).has(seal))
   )
   misled = unbroken.flat_map(
     place => pointer_offsets(place)
-      .filter(at => dump.targets(place, at).is_empty())
+      .filter(at => place.targets(dump, at).is_empty())
       .filter_map(at => dump.word(place.start + at))
   )
-  stray_openings = dump.sealed()
-    .filter(place => not found.has(place) and dump.intact_seals(place).has(place.start))
+  stray_openings = sealed_places(dump)
+    .filter(place => not found.has(place) and place.intact_seals(dump).has(place.start))
   stretches.filter(
     ((start, end)) => broken.any(seal => start < seal + 4 and seal < end)
       or (limits.has(end) and stray_openings.any(place => start <= place.start < end))
@@ -89,8 +89,8 @@ pub fn damaged_stretches(dump: Dump) -> List<(Int, Int)> {
 fn damage_lines(first: Dump, last: Dump, stretches: [(Int, Int)]) -> List<Text> {
   ram = last.board.after_reset(last.regions)
   records = survey.find_records(ram).records
-  tasks = first.found().filter(place => place.shape is :task).sorted_by(place => place.start)
-  has_lost_limit = last.found().any(it => it.shape is :task and stack_limit(last, it) is none)
+  tasks = found_places(first).filter(place => place.shape is :task).sorted_by(place => place.start)
+  has_lost_limit = found_places(last).any(it => it.shape is :task and stack_limit(last, it) is none)
 
   var lines = List<Text>()
   for (start, end) in stretches {
@@ -102,7 +102,7 @@ fn damage_lines(first: Dump, last: Dump, stretches: [(Int, Int)]) -> List<Text> 
     }
 
     for task in tasks {
-      if not is_unbroken(first, task) or stack_limit(first, task) != end { continue }
+      if not task.is_unbroken(first) or stack_limit(first, task) != end { continue }
       label = Record { kind: :task, address: task.start }.label(ram)
       lines.push("    suspect: {label}, whose stack is just above")
     }
@@ -121,10 +121,10 @@ fn expected_report(first: Dump) -> Text? {
   stretches = damaged_stretches(first)
   last = Dump { board: first.board, regions: first.regions + stretches }
   named = try report_on(last.board, last.regions)
-  found = last.found()
-  strays = first.sealed()
+  found = found_places(last)
+  strays = sealed_places(first)
     .filter(place => not found.has(place))
-    .flat_map(place => first.intact_seals(place).map(seal => place.stray_line(seal)))
+    .flat_map(place => place.intact_seals(first).map(seal => place.stray_line(seal)))
 
   (middle, contradictions) = named.cut_text("\nContradictions\n")
   (summary, sections) = (try middle.cut('\n').1).cut_text("\nStray seals\n").0.cut_text("\nTasks\n")

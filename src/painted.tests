@@ -5,10 +5,11 @@ import ./autopsy
 import ./overflows { damaged_dump }
 import ./ram { Region }
 import ./report
-import ./strays { Dump }
 import ./survey
+import ./test_support/dumps { Dump }
 import ./test_support/firmware { Shape, ram_start }
 import ./test_support/reading { address_in, cells, section }
+import ./test_support/record_model { found_places }
 import ./test_support/scenes { healthy_scene, image_size, pick, scenes_per_seed, some_regions }
 
 const ram_end = ram_start + image_size
@@ -28,16 +29,11 @@ fn report_on(dump: Dump, paint: u8?, finds_damage: Bool = false) -> Text? {
   report.write(ram, dump.regions.map(((start, end)) => Region { start, end }), findings)
 }
 
-fn byte_at(dump: Dump, at: Int) -> u8? {
-  if dump.regions.any(((start, end)) => start <= at < end) { return none }
-  try dump.board.bytes.get(at - ram_start)
-}
-
 fn amount_above(dump: Dump, limit: Int, paint: u8) -> Text {
-  if limit == 0 or byte_at(dump, limit) is none { return "?" }
+  if limit == 0 or dump.byte(limit) is none { return "?" }
   var count = 0
-  while byte_at(dump, limit + count) == paint { count += 1 }
-  bound = if byte_at(dump, limit + count) is none { "at least " } else { "" }
+  while dump.byte(limit + count) == paint { count += 1 }
+  bound = if dump.byte(limit + count) is none { "at least " } else { "" }
   "{bound}{count.with_commas()} {if count == 1 { "byte" } else { "bytes" }} never used"
 }
 
@@ -65,7 +61,7 @@ fn expected_report(plain: Str, dump: Dump, paint: u8) -> Text {
 // Paints around the stack limits, which may be anywhere, and overwrites bytes near some of them.
 fn painted_dump(edit rng: Rng, paint: u8) -> Dump {
   var dump = damaged_dump(edit rng)
-  for task in dump.found().filter(place => place.shape is :task) {
+  for task in found_places(dump).filter(place => place.shape is :task) {
     limit = dump.word(task.start + 44) else continue
     if not (ram_start + 1 < limit < ram_end) or rng.chance(0.5) { continue }
     size = rng.below(pick(edit rng, [3, 3, 24, 24, 200]))

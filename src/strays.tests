@@ -1,29 +1,14 @@
-// Tests which seals give a record and which are stray. It works from KERNEL.md and README.md, and
-// shares no code with the command.
+// Tests which seals give a record and which are stray, on generated kernels, against record_model.
 import random { Rng }
-import ./test_support/firmware { Firmware, Shape, ram_start }
+import ./test_support/dumps { Dump }
+import ./test_support/firmware { Shape, ram_start }
 import ./test_support/reading { between }
+import ./test_support/record_model { Place, found_places, sealed_places, stray_section }
 import ./test_support/scenes {
   Scene, corrupt, healthy_scene, image_size, pick, report_on, scenes_per_seed, some_regions,
-  survives,
 }
 
 const counted: List<Shape> = [:task, :timer, :queue, :message]
-
-// Where a record may be.
-pub data Place { shape: Shape, start: Int }
-
-pub fn Place.seals(self) -> List<Int> { [@start, @start + @shape.size - 4] }
-
-pub fn Place.stray_line(self, seal: Int) -> Text {
-  end = if seal == @start { "opening" } else { "closing" }
-  "  0x{seal.hex(8)} matches a {@shape.name}'s {end} seal\n"
-}
-
-// Every address has the same width, so sorting the lines puts them in order of address.
-pub fn stray_section(lines: [Text]) -> Text {
-  if lines.is_empty() { "" } else { "\nStray seals\n{lines.sorted().join("")}" }
-}
 
 test "chance seals in spare RAM add their own lines to the report, and change nothing else" (
   seed: u64,
@@ -50,94 +35,6 @@ test "chance seals in spare RAM add their own lines to the report, and change no
   }
 }
 
-pub data Dump { board: Firmware, regions: List<(Int, Int)> }
-
-pub fn Dump.word(self, at: Int) -> Int? {
-  if at + 4 <= ram_start + image_size and survives(@regions, at) { @board.get(at) } else { none }
-}
-
-pub fn Dump.intact_seals(self, place: Place) -> List<Int> {
-  place.seals().filter(seal => @word(seal) == place.shape.seal_at(seal))
-}
-
-pub fn Dump.lost_seals(self, place: Place) -> Int {
-  place.seals().count(seal => @word(seal) is none)
-}
-
-fn Place.is_allowed(self) -> Bool {
-  if @shape is :kernel { return @start == ram_start }
-  @start % 8 == 0 and ram_start + 72 <= @start < ram_start + image_size
-}
-
-// Returns each of a record's pointers by its offset, with the kind of record that it may lead to,
-// and how far into that record.
-pub fn pointers_of(shape: Shape) -> List<(Int, Shape, Int)> {
-  match shape {
-    :kernel =>
-      [(20, Shape.task, 0)] + [8, 24, 40].flat_map(at => ring(at, :task)) + ring(56, :timer)
-    :task | :timer => [(36, Shape.queue, 0)] + link(shape)
-    :queue => ring(16, :message) + ring(32, :task)
-    :message => [(16, Shape.task, 0)] + link(shape)
-  }
-}
-
-fn heads_for(member: Shape) -> List<(Shape, Int)> {
-  match member {
-    :task => [(:kernel, 8), (:kernel, 24), (:kernel, 40), (:queue, 32)]
-    :timer => [(:kernel, 56)]
-    else => [(:queue, 16)]
-  }
-}
-
-fn ring(node: Int, member: Shape) -> List<(Int, Shape, Int)> {
-  (heads_for(member) + [(member, 4)]).flat_map(((shape, into)) => [
-    (node, shape, into),
-    (node + 4, shape, into),
-  ])
-}
-
-fn link(member: Shape) -> List<(Int, Shape, Int)> {
-  ring(4, member) + heads_for(member).map(((shape, into)) => (12, shape, into))
-}
-
-// Returns where a record's believed pointers lead, or just the one at an offset.
-pub fn Dump.targets(self, place: Place, offset: Int? = none) -> List<Place> {
-  pointers_of(place.shape)
-    .filter(((at, _, _)) => offset is none or offset == at)
-    .filter_map(((at, shape, into)) => Place { shape, start: (try @word(place.start + at)) - into })
-    .filter(
-      target => target.is_allowed()
-        and (target.shape is :kernel
-          or not @intact_seals(target).is_empty()
-          or @lost_seals(target) == 2)
-    )
-}
-
-pub fn Dump.sealed(self) -> List<Place> {
-  Shape.all
-    .flat_map(shape => List.filled_by(image_size / 8, n => Place {
-      shape,
-      start: ram_start + 8 * n,
-    }))
-    .filter(place => place.is_allowed() and not @intact_seals(place).is_empty())
-}
-
-pub fn Dump.found(self) -> List<Place> {
-  var found = @sealed().filter(
-    place => @intact_seals(place).size + @lost_seals(place) == 2
-      or not @targets(place).is_empty()
-      or (place.shape is :task and @word(place.start + 28) is some(1..=5))
-  )
-  found.push_unique(Place { shape: :kernel, start: ram_start })
-  var done = 0
-  while done < found.size {
-    for target in @targets(found[done]) { found.push_unique(target) }
-    done += 1
-  }
-
-  found
-}
-
 // Spoils one seal of some records, and most of their other words.
 pub fn smash(edit scene: Scene, edit rng: Rng) {
   share = pick(edit rng, [0.2, 0.6, 1.0])
@@ -160,8 +57,8 @@ test "however records are smashed, each seal gives a record or is listed once as
     corrupt(edit scene, edit rng)
     smash(edit scene, edit rng)
     dump = Dump { board: scene.board, regions: some_regions(edit rng, scene) }
-    found = dump.found()
-    sealed = dump.sealed()
+    found = found_places(dump)
+    sealed = sealed_places(dump)
     report = report_on(dump.board, dump.regions)
     expect (report is not none) == sealed.any(place => found.has(place))
 
@@ -170,7 +67,7 @@ test "however records are smashed, each seal gives a record or is listed once as
       == counted.map(shape => "{found.count(place => place.shape == shape)}")
     lines = sealed
       .filter(place => not found.has(place))
-      .flat_map(place => dump.intact_seals(place).map(seal => place.stray_line(seal)))
+      .flat_map(place => place.intact_seals(dump).map(seal => place.stray_line(seal)))
     expect text.contains("{stray_section(lines)}\nContradictions\n")
     expect text.contains("Stray seals") == not lines.is_empty()
   }

@@ -1,7 +1,7 @@
 // Generates kernels whose tasks' words disagree, as when a reset comes in the middle of a move, and
 // checks that the parts of the printed report agree. It shares no code with the command.
 import random { Rng }
-import ./strays { Dump }
+import ./test_support/dumps { Dump }
 import ./test_support/firmware { ram_start }
 import ./test_support/reading { address_in, between, cells, hex_number, node_address, section }
 import ./test_support/scenes {
