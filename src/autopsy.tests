@@ -2,21 +2,21 @@
 import random
 import ./details
 import ./layout { Side }
-import ./report
+import ./test_support/dumps { Dump }
 import ./test_support/firmware { ram_start }
 import ./test_support/reading { between, hex_number, node_address, section }
 import ./test_support/scenes {
-  Scene, corrupt, has_a_seal, healthy_scene, image_size, pick, regions_over_nodes, report_on,
-  scenes_per_seed, some_regions, survives,
+  Scene, corrupt, healthy_scene, image_size, pick, regions_over_nodes, scenes_per_seed,
+  some_regions,
 }
 
 test "overwriting alone never makes the findings false, and all that survives is used" (seed: u64) {
   var rng = random.new(seed)
   for _ in 0..scenes_per_seed {
     scene = healthy_scene(edit rng)
-    regions = some_regions(edit rng, scene)
-    ram = scene.board.after_reset(regions)
-    sealed = scene.records.keys().filter(record => has_a_seal(scene, regions, record))
+    dump = scene.dump(some_regions(edit rng, scene))
+    ram = dump.load()
+    sealed = scene.records.keys().filter(record => scene.has_a_seal(dump, record))
     if sealed.is_empty() {
       expect examine(ram) fails survey.NoRecords {}
       continue
@@ -32,13 +32,13 @@ test "overwriting alone never makes the findings false, and all that survives is
       expect findings.records.any(record => record.address == address)
     }
 
-    expect_true_links(scene, regions, findings.graph)
+    expect_true_links(scene, dump, findings.graph)
     expect_true_lists(scene, findings)
-    for task in findings.tasks { expect_true_state(scene, regions, task) }
+    for task in findings.tasks { expect_true_state(scene, dump, task) }
   }
 }
 
-fn expect_true_links(scene: Scene, regions: [(Int, Int)], graph: Graph) {
+fn expect_true_links(scene: Scene, dump: Dump, graph: Graph) {
   for number, links in graph.links {
     address = graph.node(number).address()
     for (side, at, back) in [(Side.next, 0, 4), (Side.prev, 4, 0)] {
@@ -46,13 +46,13 @@ fn expect_true_links(scene: Scene, regions: [(Int, Int)], graph: Graph) {
       link = links.on(side)
       if link.target() is some(target) {
         expect graph.node(target).address() == truth
-        expect (link is :repaired(_)) == not survives(regions, address + at)
+        expect (link is :repaired(_)) == not dump.survives(address + at)
       } else if truth != 0 {
-        expect not survives(regions, address + at)
+        expect not dump.survives(address + at)
 
         // The other direction is no use only if nothing shows that its record is there.
         is_known = any other in 0..graph.links.size { graph.node(other).address() == truth }
-        expect not (is_known and survives(regions, truth + back))
+        expect not (is_known and dump.survives(truth + back))
       }
     }
   }
@@ -74,11 +74,11 @@ fn expect_true_lists(scene: Scene, findings: Findings) {
   }
 }
 
-fn expect_true_state(scene: Scene, regions: [(Int, Int)], task: Task) {
+fn expect_true_state(scene: Scene, dump: Dump, task: Task) {
   truth = scene.states[task.record.address]
-  has_word = survives(regions, task.record.address + 28)
+  has_word = dump.survives(task.record.address + 28)
   match task.state {
-    :unknown => expect not has_word and not survives(regions, task.record.address + 12)
+    :unknown => expect not has_word and not dump.survives(task.record.address + 12)
     :runnable => expect truth is :ready | :running and not has_word
     else => expect task.state.name == truth.name
   }
@@ -88,13 +88,13 @@ test "one bad next or prev is always reported, and mended" (seed: u64) {
   var rng = random.new(seed)
   for _ in 0..scenes_per_seed {
     var scene = healthy_scene(edit rng)
-    expected = examine(scene.board.after_reset()).lists.by_head
+    expected = examine(scene.dump().load()).lists.by_head
     slot = pick(edit rng, scene.nodes.filter(node => scene.board.get(node) != 0)) + 4 * rng.below(2)
     value = pick(edit rng, scene.nodes + [0, 0xdead_beef])
     if value == scene.board.get(slot) { continue }
     healthy = copy scene
     scene.board.set(slot, value)
-    findings = examine(scene.board.after_reset())
+    findings = examine(scene.dump().load())
     expect not findings.contradictions.is_empty()
     for head, listing in findings.lists.by_head { expect listing.size == expected[head].size }
     expect_true_lists(healthy, findings)
@@ -105,16 +105,16 @@ test "what's in the overwritten region makes no difference to the report" (seed:
   var rng = random.new(seed)
   var scene = healthy_scene(edit rng)
   corrupt(edit scene, edit rng)
-  regions = some_regions(edit rng, scene)
+  dump = scene.dump(some_regions(edit rng, scene))
 
   // Another kernel's records are the most misleading thing that could be there.
   filler = if rng.chance(0.5) { healthy_scene(edit rng).board.bytes } else { rng.bytes(image_size) }
-  var other = copy scene.board
-  for (start, end) in regions {
-    for at in start - ram_start..end - ram_start { other.bytes[at] = filler[at] }
+  var other = copy dump
+  for (start, end) in dump.regions {
+    for at in start - ram_start..end - ram_start { other.board.bytes[at] = filler[at] }
   }
 
-  expect report_on(other, regions) == report_on(scene.board, regions)
+  expect other.report() == dump.report()
 }
 
 test "however the lists are tangled, each task is printed once and each repair has its support" (
@@ -124,13 +124,13 @@ test "however the lists are tangled, each task is printed once and each repair h
   for _ in 0..scenes_per_seed {
     var scene = healthy_scene(edit rng)
     corrupt(edit scene, edit rng)
-    regions = some_regions(edit rng, scene)
-    text = report_on(scene.board, regions) else continue
+    dump = scene.dump(some_regions(edit rng, scene))
+    text = dump.report() else continue
     rows = section(text, "Tasks").lines()
     lists = between(text, "\nTask lists\n", "\nRepaired links\n")
     members = lists.lines().filter(line => line.starts_with("    "))
-    for task in examine(scene.board.after_reset(regions)).tasks {
-      label = task.record.label(scene.board.after_reset(regions))
+    for task in examine(dump.load()).tasks {
+      label = task.record.label(dump.load())
       expect rows.count(row => row.words().first() == label[..]) == 1
       expect members.count(line => line.words().first() == label[..]) == 1
     }
@@ -142,7 +142,7 @@ test "however the lists are tangled, each task is printed once and each repair h
         line.words().list() else panic("{line}")
       (node, side) = slot.cut_last('.')
       address = hex_number(at.trim_prefix("0x"))
-      expect survives(regions, address) and scene.board.get(address) == node_address(node)
+      expect dump.survives(address) and scene.board.get(address) == node_address(node)
       expect support == "{target.trim_suffix(",")}.{if side == "next" { "prev" } else { "next" }}"
       expect address == node_address(target.trim_suffix(",")) + if side == "next" { 4 } else { 0 }
     }
@@ -180,10 +180,11 @@ test "overwriting alone never makes the report wrong about a timer or a message"
   var rng = random.new(seed)
   for _ in 0..scenes_per_seed {
     scene = healthy_scene(edit rng)
-    ram = scene.board.after_reset(regions_over_nodes(edit rng, scene))
+    dump = scene.dump(regions_over_nodes(edit rng, scene))
+    ram = dump.load()
     findings = examine(ram) catch survey.NoRecords {} { continue }
     expect findings.contradictions == []
-    text = report.write(ram, ram.overwritten, findings)
+    text = dump.report() else panic("a record was found")
     for link in timer_and_message_links(findings.graph) {
       record = findings.graph.node(link).record
       shown = printed(text, record.label(ram))
@@ -229,9 +230,10 @@ test "however the lists are tangled, only a record with no trace of its link is 
   for _ in 0..scenes_per_seed {
     var scene = healthy_scene(edit rng)
     if rng.chance(0.7) { corrupt(edit scene, edit rng) }
-    ram = scene.board.after_reset(regions_over_nodes(edit rng, scene))
+    dump = scene.dump(regions_over_nodes(edit rng, scene))
+    ram = dump.load()
     findings = examine(ram) catch survey.NoRecords {} { continue }
-    text = report.write(ram, ram.overwritten, findings)
+    text = dump.report() else panic("a record was found")
     for link in timer_and_message_links(findings.graph) {
       record = findings.graph.node(link).record
       shown = printed(text, record.label(ram))
@@ -255,6 +257,6 @@ test "an image that's cut short anywhere is still examined" {
   var board = healthy_scene(edit rng).board
   for size in reverse 0..board.next_free - ram_start {
     board.bytes.truncate(size)
-    expect (report_on(board, []) is none) == (size < 4)
+    expect (Dump { board }.report() is none) == (size < 4)
   }
 }

@@ -3,9 +3,7 @@
 import random { Rng }
 import ./test_support/firmware { Shape, ram_start }
 import ./test_support/reading { between, cells, section }
-import ./test_support/scenes {
-  Scene, healthy_scene, pick, regions_over_nodes, report_on, scenes_per_seed,
-}
+import ./test_support/scenes { Scene, healthy_scene, pick, regions_over_nodes, scenes_per_seed }
 
 fn Scene.get(self, word: Int) -> Int { @board.get(word) }
 
@@ -149,7 +147,7 @@ test "with nothing overwritten, there's a contradiction just when KERNEL.md is b
     var scene = healthy_scene(edit rng)
     expect scene.is_healthy()
     plant_fault(edit scene, edit rng)
-    report = report_on(scene.board, []) else panic("a seal survives")
+    report = scene.dump().report() else panic("a seal survives")
     expect finds_nothing(report) == scene.is_healthy()
     expect report.contains("\nStray seals\n")
       == scene.records.keys().any(record => scene.is_stray(record))
@@ -216,7 +214,7 @@ test "whatever is overwritten, a report with no contradiction reads as a healthy
   for _ in 0..scenes_per_seed {
     var scene = healthy_scene(edit rng)
     plant_fault(edit scene, edit rng)
-    report = report_on(scene.board, regions_over_nodes(edit rng, scene)) else continue
+    report = scene.dump(regions_over_nodes(edit rng, scene)).report() else continue
     if not finds_nothing(report) { continue }
     expect_healthy_tasks(report)
     expect_healthy_timers(report)

@@ -1,31 +1,22 @@
 // Tests --find-damage on generated kernels, against a slow statement of its rules that goes byte by
 // byte. That works from KERNEL.md and README.md, and shares no code with the command.
 import random { Rng }
-import ./autopsy
 import ./layout { Record }
-import ./ram { Region }
-import ./report
 import ./strays { smash }
 import ./survey
 import ./test_support/dumps { Dump }
-import ./test_support/firmware { Firmware, Shape, ram_start }
+import ./test_support/firmware { Shape, ram_start }
 import ./test_support/reading { section }
 import ./test_support/record_model {
   Place, found_places, pointers_of, sealed_places, stray_section,
 }
 import ./test_support/scenes {
-  Scene, corrupt, healthy_scene, image_size, pick, regions_over_nodes, report_on, scenes_per_seed,
+  Scene, corrupt, healthy_scene, image_size, pick, regions_over_nodes, scenes_per_seed,
   some_regions,
 }
 
 const ram_end = ram_start + image_size
 const chance_shapes: List<Shape> = [:task, :queue, :message]
-
-fn report_with_damage(board: Firmware, regions: [(Int, Int)]) -> Text? {
-  var ram = board.after_reset(regions)
-  findings = autopsy.examine_with_damage(edit ram) catch survey.NoRecords {} { return none }
-  report.write(ram, regions.map(((start, end)) => Region { start, end }), findings)
-}
 
 fn stack_limit(dump: Dump, place: Place) -> Int? {
   if place.shape is :task { dump.word(place.start + 44) } else { none }
@@ -87,7 +78,7 @@ pub fn damaged_stretches(dump: Dump) -> List<(Int, Int)> {
 
 // Returns the lines of "Damage". Only the labels are the command's, since they're tested elsewhere.
 fn damage_lines(first: Dump, last: Dump, stretches: [(Int, Int)]) -> List<Text> {
-  ram = last.board.after_reset(last.regions)
+  ram = last.load()
   records = survey.find_records(ram).records
   tasks = found_places(first).filter(place => place.shape is :task).sorted_by(place => place.start)
   has_lost_limit = found_places(last).any(it => it.shape is :task and stack_limit(last, it) is none)
@@ -117,10 +108,10 @@ fn damage_lines(first: Dump, last: Dump, stretches: [(Int, Int)]) -> List<Text> 
 
 // Starts from the report that's given when the damaged stretches are named.
 fn expected_report(first: Dump) -> Text? {
-  heading = (try report_on(first.board, first.regions)).cut('\n').0
+  heading = (try first.report()).cut('\n').0
   stretches = damaged_stretches(first)
   last = Dump { board: first.board, regions: first.regions + stretches }
-  named = try report_on(last.board, last.regions)
+  named = try last.report()
   found = found_places(last)
   strays = sealed_places(first)
     .filter(place => not found.has(place))
@@ -181,7 +172,7 @@ pub fn damaged_dump(edit rng: Rng) -> Dump {
   for _ in 0..rng.below(3) { mislead(edit scene, edit rng) }
   overflow(edit scene, edit rng)
   for _ in 0..rng.below(3) { strand_seal(edit scene, edit rng) }
-  Dump { board: scene.board, regions: some_regions(edit rng, scene) }
+  scene.dump(some_regions(edit rng, scene))
 }
 
 test "the report is as if the damage had been named, with its own section and every stray" (
@@ -190,7 +181,7 @@ test "the report is as if the damage had been named, with its own section and ev
   var rng = random.new(seed)
   for _ in 0..3 {
     dump = damaged_dump(edit rng)
-    expect report_with_damage(dump.board, dump.regions) == expected_report(dump)
+    expect dump.report(finds_damage: true) == expected_report(dump)
   }
 }
 
@@ -198,23 +189,21 @@ test "overwriting alone never shows as damage" (seed: u64) {
   var rng = random.new(seed)
   for _ in 0..scenes_per_seed {
     scene = healthy_scene(edit rng)
-    regions = regions_over_nodes(edit rng, scene)
-    expect report_with_damage(scene.board, regions) == report_on(scene.board, regions)
-      .map(text => text.replace("\nTasks\n", "\nDamage\n  none\n\nTasks\n"))
+    dump = scene.dump(regions_over_nodes(edit rng, scene))
+    expect dump.report(finds_damage: true)
+      == dump.report().map(text => text.replace("\nTasks\n", "\nDamage\n  none\n\nTasks\n"))
   }
 }
 
 test "what's in overwritten bytes never moves a stretch or picks a suspect" (seed: u64) {
   var rng = random.new(seed)
   dump = damaged_dump(edit rng)
-  var other = damaged_dump(edit rng).board
+  var other = Dump { ..dump, board: damaged_dump(edit rng).board }
   for at, byte in dump.board.bytes {
-    if not dump.regions.any(((start, end)) => start <= ram_start + at < end) {
-      other.bytes[at] = byte
-    }
+    if dump.survives(ram_start + at, 1) { other.board.bytes[at] = byte }
   }
 
-  expect report_with_damage(other, dump.regions) == report_with_damage(dump.board, dump.regions)
+  expect other.report(finds_damage: true) == dump.report(finds_damage: true)
 }
 
 // This goes by what really happened, and not by the rule for damage.
@@ -245,7 +234,7 @@ test "an overflow that stops inside a record is found and has its suspect, whate
     limit = board.next_free + 8 * rng.below(3)
     for field in [44, 48] { board.set(culprit + field, limit) }
     board.paint(pick(edit rng, victims) + 4 + rng.below(33), limit, pick(edit rng, [u8(0), 0x11]))
-    text = report_with_damage(board, []) else panic("a seal survives")
+    text = Dump { board }.report(finds_damage: true) else panic("a seal survives")
     expect section(text, "Damage")
       .contains("suspect: culprit@{culprit.hex(8)}, whose stack is just above")
   }

@@ -1,11 +1,7 @@
 // Tests --paint on generated kernels, against a slow statement of its rules that goes byte by byte.
 // That works from the report that's given without the option, and shares no code with the command.
 import random { Rng }
-import ./autopsy
 import ./overflows { damaged_dump }
-import ./ram { Region }
-import ./report
-import ./survey
 import ./test_support/dumps { Dump }
 import ./test_support/firmware { Shape, ram_start }
 import ./test_support/reading { address_in, cells, section }
@@ -14,20 +10,6 @@ import ./test_support/scenes { healthy_scene, image_size, pick, scenes_per_seed,
 
 const ram_end = ram_start + image_size
 const paints: List<u8> = [0, 0x55, 0xff]
-
-fn report_on(dump: Dump, paint: u8?, finds_damage: Bool = false) -> Text? {
-  var ram = dump.board.after_reset(dump.regions)
-  var findings = (if finds_damage {
-    autopsy.examine_with_damage(edit ram)
-  } else {
-    autopsy.examine(ram)
-  }) catch survey.NoRecords {} {
-    return none
-  }
-
-  if paint is some(byte) { findings.add_stacks(ram, byte) }
-  report.write(ram, dump.regions.map(((start, end)) => Region { start, end }), findings)
-}
 
 fn amount_above(dump: Dump, limit: Int, paint: u8) -> Text {
   if limit == 0 or dump.byte(limit) is none { return "?" }
@@ -78,8 +60,8 @@ test "the report gains a line for each task and the bare stacks, and nothing els
   for _ in 0..3 {
     paint = pick(edit rng, paints)
     dump = painted_dump(edit rng, paint)
-    expect report_on(dump, paint)
-      == report_on(dump, none).map(plain => expected_report(plain, dump, paint))
+    expect dump.report(paint: paint)
+      == dump.report().map(plain => expected_report(plain, dump, paint))
   }
 }
 
@@ -87,9 +69,9 @@ test "with --find-damage, paint is counted as if the damage had been named" (see
   var rng = random.new(seed)
   paint = pick(edit rng, paints)
   dump = painted_dump(edit rng, paint)
-  plain = report_on(dump, none, true) else return
+  plain = dump.report(finds_damage: true) else return
   named = Dump { ..dump, regions: dump.regions + overflows.damaged_stretches(dump) }
-  expect report_on(dump, paint, true) == expected_report(plain, named, paint)
+  expect dump.report(finds_damage: true, paint: paint) == expected_report(plain, named, paint)
 }
 
 test "overwriting a healthy kernel never gives a false count or a contradiction" (seed: u64) {
@@ -109,7 +91,7 @@ test "overwriting a healthy kernel never gives a false count or a contradiction"
     }
 
     for (start, end) in regions { scene.board.paint(start, end, pick(edit rng, paints)) }
-    text = report_on(Dump { board: scene.board, regions }, paint) else continue
+    text = scene.dump(regions).report(paint: paint) else continue
     expect text.ends_with("\nContradictions\n  none\n")
     for line in section(text, "Stacks").lines() {
       (label, some(amount)) = line.cut_text(": ") else continue
@@ -145,7 +127,7 @@ test "an overflow never gets another task accused, or gives one a false count" (
     for at in lowest..scene.board.next_free by 4 { scene.board.set(at, pick(edit rng, rubbish)) }
 
     finds_damage = rng.chance(0.3)
-    text = report_on(Dump { board: scene.board, regions: [] }, 0x55, finds_damage) else continue
+    text = scene.dump().report(finds_damage, paint: 0x55) else continue
     for task, truth in unused {
       label = "@{task.hex(8)}"
       is_spared = task + 56 <= lowest and not finds_damage

@@ -1,11 +1,10 @@
 // Tests which seals give a record and which are stray, on generated kernels, against record_model.
 import random { Rng }
-import ./test_support/dumps { Dump }
 import ./test_support/firmware { Shape, ram_start }
 import ./test_support/reading { between }
 import ./test_support/record_model { Place, found_places, sealed_places, stray_section }
 import ./test_support/scenes {
-  Scene, corrupt, healthy_scene, image_size, pick, report_on, scenes_per_seed, some_regions,
+  Scene, corrupt, healthy_scene, image_size, pick, scenes_per_seed, some_regions,
 }
 
 const counted: List<Shape> = [:task, :timer, :queue, :message]
@@ -18,7 +17,7 @@ test "chance seals in spare RAM add their own lines to the report, and change no
     var scene = healthy_scene(edit rng)
     regions = some_regions(edit rng, scene)
     scene.board.bytes.grow_by(256, pick(edit rng, [u8(0), 0x5a, 0xa5, 0xff]))
-    before = report_on(scene.board, regions)
+    before = scene.dump(regions).report()
 
     var lines = Map<Int, Text>()
     for slot in 0..24 {
@@ -30,7 +29,7 @@ test "chance seals in spare RAM add their own lines to the report, and change no
     }
 
     title = "\nContradictions\n"
-    expect report_on(scene.board, regions)
+    expect scene.dump(regions).report()
       == before.map(text => text.replace(title, stray_section(lines.values()) + title))
   }
 }
@@ -56,10 +55,10 @@ test "however records are smashed, each seal gives a record or is listed once as
     var scene = healthy_scene(edit rng)
     corrupt(edit scene, edit rng)
     smash(edit scene, edit rng)
-    dump = Dump { board: scene.board, regions: some_regions(edit rng, scene) }
+    dump = scene.dump(some_regions(edit rng, scene))
     found = found_places(dump)
     sealed = sealed_places(dump)
-    report = report_on(dump.board, dump.regions)
+    report = dump.report()
     expect (report is not none) == sealed.any(place => found.has(place))
 
     text = report else continue

@@ -4,9 +4,7 @@ import random { Rng }
 import ./test_support/dumps { Dump }
 import ./test_support/firmware { ram_start }
 import ./test_support/reading { address_in, between, cells, hex_number, node_address, section }
-import ./test_support/scenes {
-  Scene, healthy_scene, pick, regions_over_nodes, report_on, scenes_per_seed,
-}
+import ./test_support/scenes { Scene, healthy_scene, pick, regions_over_nodes, scenes_per_seed }
 
 const queues: List<Int> = [ram_start + 72, ram_start + 120]
 const waiters: List<Int> = queues.map(queue => queue + 32)
@@ -41,7 +39,7 @@ fn torn_dump(edit rng: Rng) -> Dump {
 
   for (address, value) in stale { scene.board.set(address, value) }
   if rng.chance(0.5) { regions.append(regions_over_nodes(edit rng, scene)) }
-  Dump { board: scene.board, regions }
+  scene.dump(regions)
 }
 
 // What the report shows of a task. `list` is the head that it's printed under, if any.
@@ -81,7 +79,7 @@ test "a row counts the task's inbox, and only a waiting task's list stands in fo
   var rng = random.new(seed)
   for _ in 0..scenes_per_seed {
     dump = torn_dump(edit rng)
-    report = report_on(dump.board, dump.regions) else continue
+    report = dump.report() else continue
     for row in rows_of(report) {
       match inbox_of(dump, row) {
         none => expect row.pending == "?"
@@ -102,7 +100,7 @@ test "a contradiction puts a task only where the report shows it" (seed: u64) {
   var rng = random.new(seed)
   for _ in 0..scenes_per_seed {
     dump = torn_dump(edit rng)
-    report = report_on(dump.board, dump.regions) else continue
+    report = dump.report() else continue
     rows = rows_of(report)
     for line in section(report, "Contradictions").lines() {
       if line.cut_text(" it's on ").1 is some(list) {
@@ -131,7 +129,7 @@ test "a task's list, or else its home, is reported just when its other words dis
   var rng = random.new(seed)
   for _ in 0..scenes_per_seed {
     dump = torn_dump(edit rng)
-    report = report_on(dump.board, dump.regions) else continue
+    report = dump.report() else continue
     lines = section(report, "Contradictions")
       .lines()
       .filter(

@@ -1,8 +1,6 @@
 // Generates kernels and damage to them, for the tests that know what was really there.
 import random { Rng }
-import ../autopsy
-import ../report
-import ../survey
+import ./dumps { Dump }
 import ./firmware { Firmware, Shape, TaskState, ram_start }
 
 pub const image_size = 2048
@@ -19,6 +17,13 @@ pub data Scene {
 fn Scene.add(edit self, address: Int, kind: Shape, nodes: [Int]) {
   @records[address] = kind
   for offset in nodes { @nodes.push(address + offset) }
+}
+
+pub fn Scene.dump(self, regions: List<(Int, Int)> = []) -> Dump { Dump { board: @board, regions } }
+
+// Whether either of a record's seals survives in a dump.
+pub fn Scene.has_a_seal(self, dump: Dump, record: Int) -> Bool {
+  dump.survives(record) or dump.survives(record + @records[record].size - 4)
 }
 
 pub fn pick<T: Copy>(edit rng: Rng, items: [T]) -> T { items[rng.below(items.size)] }
@@ -103,10 +108,6 @@ pub fn some_regions(edit rng: Rng, scene: Scene) -> List<(Int, Int)> {
   })
 }
 
-pub fn survives(regions: [(Int, Int)], word: Int) -> Bool {
-  regions.all(((start, end)) => every at in word..word + 4 { not (start <= at < end) })
-}
-
 // Points some of the nodes' words at other nodes, and spoils some other words.
 pub fn corrupt(edit scene: Scene, edit rng: Rng) {
   for _ in 0..rng.below(20) {
@@ -125,10 +126,6 @@ pub fn corrupt(edit scene: Scene, edit rng: Rng) {
   }
 }
 
-pub fn has_a_seal(scene: Scene, regions: [(Int, Int)], record: Int) -> Bool {
-  survives(regions, record) or survives(regions, record + scene.records[record].size - 4)
-}
-
 // Adds regions over the list nodes, so that many records lose their link and keep their fields.
 pub fn regions_over_nodes(edit rng: Rng, scene: Scene) -> List<(Int, Int)> {
   var regions = some_regions(edit rng, scene)
@@ -139,9 +136,4 @@ pub fn regions_over_nodes(edit rng: Rng, scene: Scene) -> List<(Int, Int)> {
   }
 
   regions
-}
-
-pub fn report_on(board: Firmware, regions: [(Int, Int)]) -> Text? {
-  ram = board.after_reset(regions)
-  report.write(ram, ram.overwritten, autopsy.examine(ram) catch survey.NoRecords {} { return none })
 }
