@@ -6,9 +6,9 @@ import ./test_support/dumps { Dump }
 import ./test_support/firmware { ram_start }
 import ./test_support/reading { between, hex_number, node_address, section }
 import ./test_support/scenes {
-  Scene, corrupt, healthy_scene, image_size, pick, regions_over_nodes, scenes_per_seed,
-  some_regions,
+  Scene, healthy_scene, image_size, pick, regions_over_nodes, scenes_per_seed, some_regions,
 }
+import ./test_support/smashing { corrupt }
 
 test "overwriting alone never makes the findings false, and all that survives is used" (seed: u64) {
   var rng = random.new(seed)

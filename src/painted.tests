@@ -1,14 +1,14 @@
 // Tests --paint on generated kernels, against a slow statement of its rules that goes byte by byte.
 // That works from the report that's given without the option, and shares no code with the command.
 import random { Rng }
-import ./overflows { damaged_dump }
+import ./test_support/damage_model { damaged_stretches }
 import ./test_support/dumps { Dump }
 import ./test_support/firmware { Shape, ram_start }
 import ./test_support/reading { address_in, cells, section }
 import ./test_support/record_model { found_places }
-import ./test_support/scenes { healthy_scene, image_size, pick, scenes_per_seed, some_regions }
+import ./test_support/scenes { healthy_scene, pick, ram_end, scenes_per_seed, some_regions }
+import ./test_support/smashing { damaged_dump }
 
-const ram_end = ram_start + image_size
 const paints: List<u8> = [0, 0x55, 0xff]
 
 fn amount_above(dump: Dump, limit: Int, paint: u8) -> Text {
@@ -70,7 +70,7 @@ test "with --find-damage, paint is counted as if the damage had been named" (see
   paint = pick(edit rng, paints)
   dump = painted_dump(edit rng, paint)
   plain = dump.report(finds_damage: true) else return
-  named = Dump { ..dump, regions: dump.regions + overflows.damaged_stretches(dump) }
+  named = Dump { ..dump, regions: dump.regions + damaged_stretches(dump) }
   expect dump.report(finds_damage: true, paint: paint) == expected_report(plain, named, paint)
 }
 

@@ -3,9 +3,8 @@ import random { Rng }
 import ./test_support/firmware { Shape, ram_start }
 import ./test_support/reading { between }
 import ./test_support/record_model { Place, found_places, sealed_places, stray_section }
-import ./test_support/scenes {
-  Scene, corrupt, healthy_scene, image_size, pick, scenes_per_seed, some_regions,
-}
+import ./test_support/scenes { healthy_scene, image_size, pick, scenes_per_seed, some_regions }
+import ./test_support/smashing { corrupt, smash }
 
 const counted: List<Shape> = [:task, :timer, :queue, :message]
 
@@ -31,19 +30,6 @@ test "chance seals in spare RAM add their own lines to the report, and change no
     title = "\nContradictions\n"
     expect scene.dump(regions).report()
       == before.map(text => text.replace(title, stray_section(lines.values()) + title))
-  }
-}
-
-// Spoils one seal of some records, and most of their other words.
-pub fn smash(edit scene: Scene, edit rng: Rng) {
-  share = pick(edit rng, [0.2, 0.6, 1.0])
-  for record in scene.records.keys() {
-    if not rng.chance(share) { continue }
-    last = record + scene.records[record].size - 4
-    scene.board.set(pick(edit rng, [record, last]), 0)
-    for word in record + 4..last by 4 {
-      if rng.chance(0.9) { scene.board.set(word, pick(edit rng, [0, 6, 0x5a5a_5a5a])) }
-    }
   }
 }
 

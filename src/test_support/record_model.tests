@@ -2,7 +2,7 @@
 // and README.md, and shares no code with the command.
 import ./dumps { Dump }
 import ./firmware { Shape, ram_start }
-import ./scenes { image_size }
+import ./scenes { image_size, ram_end }
 
 // Where a record may be.
 pub data Place { shape: Shape, start: Int }
@@ -21,7 +21,7 @@ pub fn Place.is_unbroken(self, dump: Dump) -> Bool {
 
 fn Place.is_allowed(self) -> Bool {
   if @shape is :kernel { return @start == ram_start }
-  @start % 8 == 0 and ram_start + 72 <= @start < ram_start + image_size
+  @start % 8 == 0 and ram_start + 72 <= @start < ram_end
 }
 
 // Returns each of a record's pointers by its offset, with the kind of record that it may lead to,

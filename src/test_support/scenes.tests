@@ -1,9 +1,11 @@
-// Generates kernels and damage to them, for the tests that know what was really there.
+// Generates healthy kernels and regions to overwrite, for the tests that know what was really
+// there.
 import random { Rng }
 import ./dumps { Dump }
 import ./firmware { Firmware, Shape, TaskState, ram_start }
 
 pub const image_size = 2048
+pub const ram_end = ram_start + image_size
 pub const scenes_per_seed = 10
 
 // A healthy kernel, with the kind of each record by its address, and each task's state.
@@ -106,24 +108,6 @@ pub fn some_regions(edit rng: Rng, scene: Scene) -> List<(Int, Int)> {
     size = rng.below(pick(edit rng, [8, 64, 400]))
     (ram_start + start, ram_start + min(start + size, image_size))
   })
-}
-
-// Points some of the nodes' words at other nodes, and spoils some other words.
-pub fn corrupt(edit scene: Scene, edit rng: Rng) {
-  for _ in 0..rng.below(20) {
-    node = pick(edit rng, scene.nodes)
-    other = pick(edit rng, scene.nodes)
-    anywhere = ram_start + 4 * rng.below(image_size / 4)
-    match rng.below(5) {
-      0 => scene.board.set(node + 4 * rng.below(3), other)
-      1 => scene.board.set(node + 4 * rng.below(3), pick(edit rng, [0, -1, anywhere]))
-      2 => scene.board.set(anywhere, pick(edit rng, [0, -1, other, other - 4]))
-      else => {
-        scene.board.set(node, other)
-        scene.board.set(other + 4, node)
-      }
-    }
-  }
 }
 
 // Adds regions over the list nodes, so that many records lose their link and keep their fields.
