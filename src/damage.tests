@@ -1,3 +1,5 @@
+// Tests damage.stet on small images. The tests of --find-damage as a whole are in command_tests/
+// and generated_tests/.
 import ./test_support/firmware { Firmware }
 import ./survey
 

@@ -1,3 +1,5 @@
+// Tests stacks.stet on small images. The tests of --paint as a whole are in command_tests/ and
+// generated_tests/.
 import ./test_support/firmware { Firmware }
 
 const first_task = 72

@@ -2,10 +2,10 @@
 // was really there. It works from KERNEL.md and the image before the reset, and shares no code
 // with the command.
 import random { Rng }
-import ./test_support/dumps { Dump }
-import ./test_support/firmware { Shape, ram_start }
-import ./test_support/reading { between, cells, section }
-import ./test_support/scenes {
+import ../test_support/dumps { Dump }
+import ../test_support/firmware { Shape, ram_start }
+import ../test_support/reading { between, cells, section }
+import ../test_support/scenes {
   Scene, healthy_scene, regions_over_nodes, scenes_per_seed, some_regions,
 }
 

@@ -1,14 +1,14 @@
 // Tests --find-damage on generated kernels, against damage_model and against what really happened.
 import random { Rng }
-import ./layout { Record }
-import ./survey
-import ./test_support/damage_model { damaged_stretches, stack_limit }
-import ./test_support/dumps { Dump }
-import ./test_support/firmware { ram_start }
-import ./test_support/reading { section }
-import ./test_support/record_model { found_places, sealed_places, stray_section }
-import ./test_support/scenes { healthy_scene, pick, regions_over_nodes, scenes_per_seed }
-import ./test_support/smashing { damaged_dump }
+import ../layout { Record }
+import ../survey
+import ../test_support/damage_model { damaged_stretches, stack_limit }
+import ../test_support/dumps { Dump }
+import ../test_support/firmware { ram_start }
+import ../test_support/reading { section }
+import ../test_support/record_model { found_places, sealed_places, stray_section }
+import ../test_support/scenes { healthy_scene, pick, regions_over_nodes, scenes_per_seed }
+import ../test_support/smashing { damaged_dump }
 
 // Returns the lines of "Damage". Only the labels are the command's, since they're tested elsewhere.
 fn damage_lines(first: Dump, last: Dump, stretches: [(Int, Int)]) -> List<Text> {

@@ -1,10 +1,10 @@
 // Tests which seals give a record and which are stray, on generated kernels, against record_model.
 import random { Rng }
-import ./test_support/firmware { Shape, ram_start }
-import ./test_support/reading { between }
-import ./test_support/record_model { Place, found_places, sealed_places, stray_section }
-import ./test_support/scenes { healthy_scene, image_size, pick, scenes_per_seed, some_regions }
-import ./test_support/smashing { corrupt, smash }
+import ../test_support/firmware { Shape, ram_start }
+import ../test_support/reading { between }
+import ../test_support/record_model { Place, found_places, sealed_places, stray_section }
+import ../test_support/scenes { healthy_scene, image_size, pick, scenes_per_seed, some_regions }
+import ../test_support/smashing { corrupt, smash }
 
 const counted: List<Shape> = [:task, :timer, :queue, :message]
 

@@ -1,9 +1,9 @@
 // Plants faults in generated kernels, and checks that the report doesn't miss them. It works from
 // KERNEL.md, and shares no code with the command.
 import random { Rng }
-import ./test_support/firmware { Shape, ram_start }
-import ./test_support/reading { between, cells, section }
-import ./test_support/scenes { Scene, healthy_scene, pick, regions_over_nodes, scenes_per_seed }
+import ../test_support/firmware { Shape, ram_start }
+import ../test_support/reading { between, cells, section }
+import ../test_support/scenes { Scene, healthy_scene, pick, regions_over_nodes, scenes_per_seed }
 
 fn Scene.get(self, word: Int) -> Int { @board.get(word) }
 

@@ -1,10 +1,10 @@
 // Generates kernels whose tasks' words disagree, as when a reset comes in the middle of a move, and
 // checks that the parts of the printed report agree. It shares no code with the command.
 import random { Rng }
-import ./test_support/dumps { Dump }
-import ./test_support/firmware { ram_start }
-import ./test_support/reading { address_in, between, cells, hex_number, node_address, section }
-import ./test_support/scenes { Scene, healthy_scene, pick, regions_over_nodes, scenes_per_seed }
+import ../test_support/dumps { Dump }
+import ../test_support/firmware { ram_start }
+import ../test_support/reading { address_in, between, cells, hex_number, node_address, section }
+import ../test_support/scenes { Scene, healthy_scene, pick, regions_over_nodes, scenes_per_seed }
 
 const queues: List<Int> = [ram_start + 72, ram_start + 120]
 const waiters: List<Int> = queues.map(queue => queue + 32)

@@ -1,13 +1,13 @@
 // Tests --paint on generated kernels, against a slow statement of its rules that goes byte by byte.
 // That works from the report that's given without the option, and shares no code with the command.
 import random { Rng }
-import ./test_support/damage_model { damaged_stretches }
-import ./test_support/dumps { Dump }
-import ./test_support/firmware { Shape, ram_start }
-import ./test_support/reading { address_in, cells, section }
-import ./test_support/record_model { found_places }
-import ./test_support/scenes { healthy_scene, pick, ram_end, scenes_per_seed, some_regions }
-import ./test_support/smashing { damaged_dump }
+import ../test_support/damage_model { damaged_stretches }
+import ../test_support/dumps { Dump }
+import ../test_support/firmware { Shape, ram_start }
+import ../test_support/reading { address_in, cells, section }
+import ../test_support/record_model { found_places }
+import ../test_support/scenes { healthy_scene, pick, ram_end, scenes_per_seed, some_regions }
+import ../test_support/smashing { damaged_dump }
 
 const paints: List<u8> = [0, 0x55, 0xff]
 
