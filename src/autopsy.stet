@@ -119,7 +119,7 @@ pub fn examine_with_damage(edit ram: Ram) -> Findings {
   found = damage.find(ram, first.records, first.strays)
   ram.overwrite(found.map(each => each.stretch))
   findings = examine(ram)
-  strays = survey.strays_among(first.seals, findings.records)
+  strays = survey.strays_among(first.seals, Set.of(findings.records))
   Findings { ..findings, strays, damage: found }
 }
 

@@ -3,7 +3,7 @@ import ./layout { Record, SealWord }
 import ./pointers { PointerWord }
 import ./ram { Ram, Region }
 import ./regions { are_sorted, between }
-import ./stretches { has_limit, is_limit, is_stretch, is_unbroken, trusted_limit }
+import ./stretches { has_limit, is_limit, is_stretch, trusted_limit }
 import ./survey { accounts_for_seals }
 
 // A damaged stretch. Its suspects are the unbroken tasks whose stack limit is its end.
@@ -181,7 +181,7 @@ fn misled_pointers(ram: Ram, records: [Record]) -> List<PointerWord> {
   for at, record in records {
     invariant every word: PointerWord { misled.has(word) == is_misled(ram, records[..at], word) }
 
-    if not is_unbroken(ram, record) { continue }
+    if not record.is_unbroken(ram) { continue }
     words = pointers.words_of(ram, record)
     for number, word in words {
       invariant every other: PointerWord {

@@ -134,6 +134,13 @@ pub fn Record.opening_seal(self, ram: Ram) -> Seal { seal_at(ram, @kind, @addres
 
 pub fn Record.closing_seal(self, ram: Ram) -> Seal { seal_at(ram, @kind, @end() - 4) }
 
+// A seal that's lost doesn't make its record broken.
+pub fn Record.is_unbroken(self, ram: Ram) -> Bool {
+  claim result == not @has_broken_seal(ram)
+
+  @opening_seal(ram) is not :broken and @closing_seal(ram) is not :broken
+}
+
 fn seal_at(ram: Ram, kind: Kind, address: Int) -> Seal {
   word = ram.word(address) else return :lost
   if word ^ u32.wrap(address) == kind.tag { :intact } else { :broken }

@@ -113,18 +113,12 @@ proof fn gaps_are_stretches(ram: Ram, records: [Record], barriers: [Region]) {
   }
 }
 
-pub fn is_unbroken(ram: Ram, record: Record) -> Bool {
-  claim result == not record.has_broken_seal(ram)
-
-  record.opening_seal(ram) is not :broken and record.closing_seal(ram) is not :broken
-}
-
 // Returns an unbroken task's stack limit, if that survives.
 pub fn trusted_limit(ram: Ram, record: Record) -> Int? {
   claim every address: Int { (result == address) == has_limit(ram, record, address) }
   claim if result is some(limit) { limit >= 0 }
 
-  if record.kind is not :task or not is_unbroken(ram, record) { return none }
+  if record.kind is not :task or not record.is_unbroken(ram) { return none }
   Int(try record.get(ram, :stack_limit))
 }
 

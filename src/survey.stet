@@ -123,7 +123,7 @@ pub fn find_records(ram: Ram) -> Survey fails NoRecords | TooManySeals {
   follow_pointers(edit records, ram)
   if not seals.any(seal => records.has(seal.record)) { fail NoRecords {} }
   prove every record in records { is_credible(ram, record) }
-  strays = seals.filter(seal => not records.has(seal.record))
+  strays = strays_among(seals, records)
   spec found = records
   sorted = by_address(records)
   prove every record in sorted {
@@ -139,15 +139,14 @@ pub fn find_records(ram: Ram) -> Survey fails NoRecords | TooManySeals {
 }
 
 // Returns the seals that belong to none of the records.
-pub fn strays_among(seals: [SealWord], records: [Record]) -> List<SealWord> {
+pub fn strays_among(seals: [SealWord], records: Set<Record>) -> List<SealWord> {
   proved require scan.are_in_order(seals)
   claim scan.are_in_order(result)
   claim every seal: SealWord {
     result.has(seal) == (seals.has(seal) and not records.has(seal.record))
   }
 
-  found = Set.of(records)
-  seals.filter(seal => not found.has(seal.record))
+  seals.filter(seal => not records.has(seal.record))
 }
 
 proof fn sealed_records_are_seen(ram: Ram, seals: [SealWord]) {
@@ -189,8 +188,7 @@ fn needs_no_pointer_to_it(ram: Ram, record: Record) -> Bool {
   proved require record.is_sealed(ram)
   claim result == is_self_evident(ram, record)
 
-  is_broken = record.opening_seal(ram) is :broken or record.closing_seal(ram) is :broken
-  if record.kind is :kernel or not is_broken { return true }
+  if record.kind is :kernel or record.is_unbroken(ram) { return true }
   var targets = Set<Record>()
   add_targets(edit targets, ram, record)
   not targets.is_empty()
