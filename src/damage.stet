@@ -3,13 +3,15 @@ import ./layout { Record, SealWord }
 import ./pointers { PointerWord }
 import ./ram { Ram, Region }
 import ./regions { are_sorted, between }
-import ./stretches { has_limit, is_limit, is_stretch, trusted_limit }
+import ./stack_limits { has_limit }
+import ./stretches { is_limit, is_stretch }
 import ./survey { accounts_for_seals }
 
 // A damaged stretch. Its suspects are the unbroken tasks whose stack limit is its end.
 pub data Damage { stretch: Region, suspects: List<Record> }
 
-data Stack { task: Record, limit: Int }
+// An unbroken task and its stack limit. It's a suspect if a damaged stretch ends there.
+data Candidate { task: Record, limit: Int }
 
 // Whether one of a record's seals starts at this address, and survives and is wrong.
 spec fn is_broken_seal(ram: Ram, record: Record, address: Int) -> Bool {
@@ -94,7 +96,7 @@ pub fn find(ram: Ram, records: [Record], strays: [SealWord]) -> List<Damage> {
   proof pointers.each_word_is_read_one_way(ram)
   seals = broken_seals(ram, records)
   misled = misled_pointers(ram, records)
-  stacks = trusted_stacks(ram, records)
+  candidates = candidates_among(ram, records)
   all = stretches.of(ram, records)
   var found = List<Damage>()
   for at, stretch in all {
@@ -110,7 +112,7 @@ pub fn find(ram: Ram, records: [Record], strays: [SealWord]) -> List<Damage> {
       }
     }
 
-    suspects = tasks_above(stretch, stacks)
+    suspects = tasks_above(stretch, candidates)
     prove suspects.is_empty() != is_limit(ram, records, stretch.end) by {
       prove if not suspects.is_empty() {
         has_limit(ram, suspects[0], stretch.end) and records.has(suspects[0])
@@ -212,22 +214,28 @@ fn has_two_targets(stretch: Region, misled: [PointerWord]) -> Bool {
 }
 
 // They're in order of limit, and any that share one stay in the records' order.
-fn trusted_stacks(ram: Ram, records: [Record]) -> List<Stack> {
-  claim are_sorted(result, stack => stack.limit)
-  claim every stack: Stack {
-    result.has(stack) == (records.has(stack.task) and has_limit(ram, stack.task, stack.limit))
+fn candidates_among(ram: Ram, records: [Record]) -> List<Candidate> {
+  claim are_sorted(result, candidate => candidate.limit)
+  claim every candidate: Candidate {
+    result.has(candidate)
+      == (records.has(candidate.task) and has_limit(ram, candidate.task, candidate.limit))
   }
 
-  var stacks = records.filter_map(task => Stack { task, limit: try trusted_limit(ram, task) })
-  stacks.sort_by_int(stack => stack.limit)
-  stacks
+  var candidates = records.filter_map(task => Candidate {
+    task,
+    limit: try stack_limits.unless_either_seal_broken(ram, task),
+  })
+
+  candidates.sort_by_int(candidate => candidate.limit)
+  candidates
 }
 
-fn tasks_above(stretch: Region, stacks: [Stack]) -> List<Record> {
-  proved require are_sorted(stacks, stack => stack.limit)
+fn tasks_above(stretch: Region, candidates: [Candidate]) -> List<Record> {
+  proved require are_sorted(candidates, candidate => candidate.limit)
   claim every task: Record {
-    result.has(task) == stacks.has(Stack { task, limit: stretch.end })
+    result.has(task) == candidates.has(Candidate { task, limit: stretch.end })
   }
 
-  between(stacks, stretch.end, stretch.end + 1, stack => stack.limit).map(stack => stack.task)
+  between(candidates, stretch.end, stretch.end + 1, candidate => candidate.limit)
+    .map(candidate => candidate.task)
 }

@@ -1,6 +1,7 @@
 // Works out how close each stack came to its limit, from the paint that's left in it.
 import ./layout { Record }
 import ./ram { Address, Ram, Region, hex, overwriting_only_hides }
+import ./stack_limits
 
 // The paint that's left, from a stack's limit upward. There's `at_least` that much if the next byte
 // is overwritten or outside the image.
@@ -56,25 +57,14 @@ pub fn measure(ram: Ram, tasks: [Record], paint: u8) -> List<Stack> {
   claim result.map(stack => stack.task) == tasks
   claim every stack in result { stack.is_measured(ram, paint) }
 
-  ends = paint_ends(ram, tasks.filter_map(task => usable_limit(ram, task)), paint)
+  limits = tasks.filter_map(task => stack_limits.unless_uncountable(ram, task))
+  ends = paint_ends(ram, limits, paint)
   tasks.map(task => {
-    limit = usable_limit(ram, task) else return Stack { task, unused: :unknown }
+    limit = stack_limits.unless_uncountable(ram, task) else return Stack { task, unused: :unknown }
     painted = Region { start: limit, end: ends[limit] }
     is_exact = ram.survives(painted.end, 1)
     Stack { task, unused: if is_exact { :exactly(painted) } else { :at_least(painted) } }
   })
-}
-
-// Returns a task's stack limit, unless that's lost or its closing seal is broken. The limit and the
-// stack pointer lie just below that seal, so a stack that ran over it may have spoiled them.
-pub fn limit_of(ram: Ram, task: Record) -> u32? {
-  if task.closing_seal(ram) is :broken { none } else { task.get(ram, :stack_limit) }
-}
-
-// Returns the limit to count from, unless it's 0 or the byte there is lost.
-fn usable_limit(ram: Ram, task: Record) -> Address? {
-  limit = try limit_of(ram, task)
-  if limit != 0 and ram.survives(limit, 1) { Int(limit) } else { none }
 }
 
 spec fn is_paint_end(ram: Ram, limit: Int, end: Int, paint: u8) -> Bool {

@@ -7,7 +7,7 @@ import ./lists { Lists, is_filled_in }
 import ./order_checks
 import ./pointers
 import ./ram { Ram, hex }
-import ./stacks
+import ./stack_limits
 import ./states { Task }
 
 pub fn contradictions(ram: Ram, tasks: [Task], graph: Graph, lists: Lists) -> List<Text> {
@@ -101,7 +101,7 @@ fn check_stack(edit out: List<Text>, ram: Ram, task: Record) {
       and reached < lowest
       and not task.has_broken_closing_seal(ram))
 
-  limit = stacks.limit_of(ram, task) else return
+  limit = stack_limits.unless_closing_seal_broken(ram, task) else return
   pointer = task.get(ram, :stack_pointer) else return
   if pointer < limit {
     out.push(

@@ -3,6 +3,7 @@ import ./layout { Record, SealWord, name_size }
 import ./pointers { PointerWord }
 import ./ram { Ram, Region }
 import ./regions
+import ./stack_limits { has_limit }
 
 // Whether a name has 1 to 11 printable characters and then only zeros, and all of it survives.
 spec fn is_good_name(ram: Ram, start: Int) -> Bool {
@@ -35,16 +36,6 @@ pub spec fn is_sound(ram: Ram, records: [Record], address: Int) -> Bool {
   }
 }
 
-// Whether a record is an unbroken task, whose stack limit survives and is this address.
-pub spec fn has_limit(ram: Ram, record: Record, address: Int) -> Bool {
-  opaque
-
-  record.kind is :task
-    and not record.has_broken_seal(ram)
-    and ram.word(record.address + 44) is some(limit)
-    and limit == address
-}
-
 pub spec fn is_limit(ram: Ram, records: [Record], address: Int) -> Bool {
   any record in records { has_limit(ram, record, address) }
 }
@@ -72,7 +63,8 @@ pub fn of(ram: Ram, records: [Record]) -> List<Region> {
   var barriers = List<Region>()
   for record in records {
     add_sound_parts(edit barriers, ram, record)
-    if trusted_limit(ram, record) is some(limit) and limit <= ram.extent.end {
+    if stack_limits.unless_either_seal_broken(ram, record) is some(limit)
+        and limit <= ram.extent.end {
       barriers.push(Region { start: limit, end: limit })
     }
   }
@@ -111,15 +103,6 @@ proof fn gaps_are_stretches(ram: Ram, records: [Record], barriers: [Region]) {
     shared = max(barrier.start, region.start)
     prove if barrier.has(shared) { is_sound(ram, records, shared) }
   }
-}
-
-// Returns an unbroken task's stack limit, if that survives.
-pub fn trusted_limit(ram: Ram, record: Record) -> Int? {
-  claim every address: Int { (result == address) == has_limit(ram, record, address) }
-  claim if result is some(limit) { limit >= 0 }
-
-  if record.kind is not :task or not record.is_unbroken(ram) { return none }
-  Int(try record.get(ram, :stack_limit))
 }
 
 fn add_sound_parts(edit parts: List<Region>, ram: Ram, record: Record) {
