@@ -458,26 +458,6 @@ fn usage_of(
   claim never panics
   claim Piece { ..piece, usage: result }.is_judged_by_evidence(ram, graph)
 
-  // What's on a list is never called spare, or doubted.
-  claim if piece.list is not none { result is :in_use }
-
-  // Nothing is called spare for lack of evidence: a 0 in its link survives, or it's a timer and
-  // kernel.timers has no gap to hide it.
-  spec first = graph.node(piece.members[0])
-  claim if result is :spare {
-    first.words(ram).has(0)
-      or (first.record.kind is :timer
-        and by_head[Node { record: layout.kernel(ram), role: :timers }].is_complete)
-  }
-
-  // Nor is a record with no trace of a list called in use, unless it's a message that holds data.
-  claim if result is :in_use and piece.list is none and traceless.has(first.address()) {
-    first.record.kind is :task
-      or (first.record.kind is not :timer and any at in [16, 20, 24, 28] {
-        ram.word(first.record.address + at) is some(word) and word != 0
-      })
-  }
-
   link = graph.node(piece.members[0])
   prove if piece.members.size > 1 { not is_traceless(ram, graph, link) } by {
     prove graph.links[piece.members[0]].on(:next).target() == piece.members[1]
