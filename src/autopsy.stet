@@ -3,9 +3,10 @@ import ./damage { Damage }
 import ./graph { Graph }
 import ./healthy
 import ./layout { Record, SealWord }
-import ./lists { Lists, holds_data }
+import ./lists { Lists }
 import ./ram { Ram }
 import ./scan
+import ./spares { holds_data, is_judged_by_evidence }
 import ./stacks { Stack }
 import ./state_checks
 import ./states { Task }
@@ -35,7 +36,7 @@ pub spec fn Findings.fit_together(self, ram: Ram) -> Bool {
     and @graph.has_all_heads(ram)
     and @graph.is_supported(ram)
     and @lists.covers(@graph)
-    and (every piece in @lists.pieces { piece.is_judged_by_evidence(ram, @graph) })
+    and (every piece in @lists.pieces { is_judged_by_evidence(piece, ram, @graph) })
     and every task in @tasks {
       task.record.kind is :task and @records.has(task.record) and task.witnesses.are_in(@graph)
     }

@@ -242,7 +242,7 @@ test "however the lists are tangled, only a record with no trace of its link is 
         expect shown == expected
       } else if piece.list is not none {
         expect shown == :listed(details_of(ram, record))
-      } else if piece.is_unlinked(ram, findings.graph)
+      } else if spares.is_unlinked(piece, ram, findings.graph)
           and (record.kind is :timer or is_blank(ram, record)) {
         expect shown == if record.kind is :timer { :stopped } else { :nowhere }
       } else {

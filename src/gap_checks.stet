@@ -6,6 +6,7 @@ import ./layout { Node, Record, Role }
 import ./lists { Lists, Piece }
 import ./pointers
 import ./ram { Ram }
+import ./spares
 import ./states { Witnesses }
 
 // The links that aren't placed, but can only be in the gaps of one list, by that list's head.
@@ -34,7 +35,7 @@ pub fn check(edit out: List<Text>, ram: Ram, graph: Graph, lists: Lists) -> Hidd
 // Whether a piece isn't placed, and has no surviving home for structure_checks to go by.
 fn is_unchecked(ram: Ram, graph: Graph, piece: Piece) -> Bool {
   piece.list is none
-    and not piece.is_unlinked(ram, graph)
+    and not spares.is_unlinked(piece, ram, graph)
     and piece.members.all(
       member => ram.word(graph.node(member).address() + layout.home_offset) is none
     )

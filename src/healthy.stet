@@ -4,8 +4,9 @@ part proofs/healthy
 
 import ./graph { Graph }
 import ./layout { Node, Side }
-import ./lists { Lists, is_pointed_at }
+import ./lists { Lists }
 import ./ram { Ram }
+import ./spares { is_pointed_at }
 
 // Whether a word is lost, or else has this value.
 spec fn may_be(ram: Ram, address: Int, value: Int) -> Bool {
@@ -16,7 +17,7 @@ spec fn may_be(ram: Ram, address: Int, value: Int) -> Bool {
 // no next or prev led to it, and a free message's fields were 0.
 spec fn was_spare(ram: Ram, graph: Graph, link: Node) -> Bool {
   (link.role is :timer_link
-      or (link.role is :message_link and not lists.holds_data(ram, link.record)))
+      or (link.role is :message_link and not spares.holds_data(ram, link.record)))
     and may_be(ram, link.address(), 0)
     and may_be(ram, link.address() + 4, 0)
     and may_be(ram, link.address() + 8, 0)

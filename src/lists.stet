@@ -3,12 +3,10 @@ part proofs/rings
 
 import ./chains
 import ./graph { Graph }
-import ./layout { Field, Node, Record, Side }
+import ./layout { Node, Side }
 import ./pointers
 import ./ram { Ram }
-
-// A free message or a stopped timer is spare. A record is unsettled if the image can't tell.
-pub type Usage = in_use | spare | unsettled
+import ./spares { Usage, is_judged_by_evidence }
 
 // An unbroken chain of links. `after` and `before` are the heads that its ends reach, if they do.
 // `list` is the head of the list that it belongs to, and `namers` counts the homes that say so.
@@ -89,39 +87,6 @@ pub spec fn Piece.is_placed_by_evidence(self, ram: Ram, graph: Graph) -> Bool {
   }
 }
 
-// Whether a link's words are all lost, and no surviving next or prev holds its address.
-pub spec fn is_traceless(ram: Ram, graph: Graph, link: Node) -> Bool {
-  ram.word(link.address()) is none
-    and ram.word(link.address() + 4) is none
-    and ram.word(link.address() + 8) is none
-    and not is_pointed_at(ram, graph, link.address(), graph.links.size)
-}
-
-// Whether the next or prev of one of the first `count` nodes survives, and holds an address.
-pub spec fn is_pointed_at(ram: Ram, graph: Graph, address: Int, count: Int) -> Bool {
-  any number in 0..min(count, graph.links.size) {
-    (ram.word(graph.node(number).address()) is some(next) and next == address)
-      or (ram.word(graph.node(number).address() + 4) is some(prev) and prev == address)
-  }
-}
-
-// Whether a message's sender, sent, code or value survives and isn't 0.
-pub spec fn holds_data(ram: Ram, message: Record) -> Bool {
-  any at in [16, 20, 24, 28] { ram.word(message.address + at) is some(word) and word != 0 }
-}
-
-// Whether a piece's usage is the one that the image gives evidence for.
-pub spec fn Piece.is_judged_by_evidence(self, ram: Ram, graph: Graph) -> Bool {
-  link = graph.node(@members[0])
-  kind = link.record.kind
-  timers_close = graph.ring_closes(Node { record: layout.kernel(ram), role: :timers })
-  if @list is not none or kind is :task or @members.size > 1 { return @usage is :in_use }
-  if kind is :message and holds_data(ram, link.record) { return @usage is :in_use }
-  if @is_floating() and says_unlinked(ram, link) { return @usage is :spare }
-  if not is_traceless(ram, graph, link) { return @usage is :in_use }
-  @usage == if kind is :timer and timers_close { :spare } else { :unsettled }
-}
-
 // Whether the graph's nodes can be looked up here.
 pub spec fn Lists.covers(self, graph: Graph) -> Bool {
   has_each_head(@by_head, graph) and @has_each_link_once(graph)
@@ -131,7 +96,7 @@ pub spec fn Lists.are_built_from(self, ram: Ram, graph: Graph) -> Bool {
   @covers(graph) and @knows_complete_lists(graph) and every piece in @pieces {
     piece.is_from(graph)
       and piece.is_placed_by_evidence(ram, graph)
-      and piece.is_judged_by_evidence(ram, graph)
+      and is_judged_by_evidence(piece, ram, graph)
   }
 }
 
@@ -143,17 +108,19 @@ pub fn Lists.of(ram: Ram, graph: Graph) -> Lists {
   var pieces = pieces_of(graph)
   piece_numbers = number_members(pieces, graph)
   var by_head = empty_listings(graph, pieces)
-  traceless = traceless_links(ram, graph)
+  timers = Node { record: layout.kernel(ram), role: :timers }
+  timers_close = by_head[timers].is_complete
+  traceless = spares.traceless_links(ram, graph)
   for at, edit piece in pieces {
     invariant every each in pieces[..at] {
       if each.list is some(head) { by_head.has(head) }
     }
 
     invariant every each in pieces[..at] { each.is_placed_by_evidence(ram, graph) }
-    invariant every each in pieces[..at] { each.is_judged_by_evidence(ram, graph) }
+    invariant every each in pieces[..at] { is_judged_by_evidence(each, ram, graph) }
 
     place(edit piece, ram, graph, by_head)
-    piece.usage = usage_of(piece, ram, graph, by_head, traceless)
+    piece.usage = spares.usage_of(piece, ram, graph, timers_close, traceless)
   }
 
   prove every piece in pieces { piece.is_from(graph) }
@@ -391,97 +358,6 @@ fn place(edit piece: Piece, ram: Ram, graph: Graph, by_head: Map<Node, Listing>)
   }
 }
 
-spec fn finds_traceless(addresses: Set<Int>, ram: Ram, graph: Graph) -> Bool {
-  every number in 0..graph.links.size {
-    link = graph.node(number)
-    if link.role is :timer_link | :message_link {
-      addresses.has(link.address()) == is_traceless(ram, graph, link)
-    }
-  }
-}
-
-// Returns the addresses of the timers' and messages' links whose words are all lost, and which no
-// surviving next or prev points at. The mended links won't do, as they leave out disputed pointers.
-fn traceless_links(ram: Ram, graph: Graph) -> Set<Int> {
-  claim never panics
-  claim finds_traceless(result, ram, graph)
-
-  var links = Set<Int>()
-  for number in 0..graph.links.size {
-    invariant every address in links {
-      every at in [0, 4, 8] { ram.word(address + at) is none }
-    }
-
-    invariant every done in 0..number {
-      node = graph.node(done)
-      if node.role is :timer_link | :message_link and is_traceless(ram, graph, node) {
-        links.has(node.address())
-      }
-    }
-
-    node = graph.node(number)
-    if node.role is :timer_link | :message_link and node.words(ram).all(word => word is none) {
-      links.add(node.address())
-    }
-  }
-
-  if links.is_empty() { return links }
-  spec lost = links
-  for number in 0..graph.links.size {
-    invariant every address: Int {
-      links.has(address) == (lost.has(address) and not is_pointed_at(ram, graph, address, number))
-    }
-
-    node = graph.node(number)
-    if ram.word(node.address() + Side.next.offset) is some(target) {
-      links.swap_remove(Int(target))
-    }
-
-    if ram.word(node.address() + Side.prev.offset) is some(target) {
-      links.swap_remove(Int(target))
-    }
-  }
-
-  links
-}
-
-fn usage_of(
-  piece: Piece,
-  ram: Ram,
-  graph: Graph,
-  by_head: Map<Node, Listing>,
-  traceless: Set<Int>,
-) -> Usage {
-  proved require piece.is_from(graph) and graph.has_all_heads(ram) and has_each_head(by_head, graph)
-  proved require every head, listing in by_head { listing.is_complete == graph.ring_closes(head) }
-  proved require graph.is_supported(ram) and finds_traceless(traceless, ram, graph)
-  claim never panics
-  claim Piece { ..piece, usage: result }.is_judged_by_evidence(ram, graph)
-
-  link = graph.node(piece.members[0])
-  prove if piece.members.size > 1 { not is_traceless(ram, graph, link) } by {
-    prove graph.links[piece.members[0]].on(:next).target() == piece.members[1]
-  }
-
-  if piece.list is not none or link.record.kind is :task { return :in_use }
-
-  // A stopped timer's fields can look like an armed one's, but a free message's are all 0.
-  if link.record.kind is :message and is_filled_in(ram, link.record) { return :in_use }
-  if piece.is_unlinked(ram, graph) { return :spare }
-  if not traceless.has(link.address()) { return :in_use }
-  timers = by_head[Node { record: layout.kernel(ram), role: :timers }]
-  if link.record.kind is :timer and timers.is_complete { :spare } else { :unsettled }
-}
-
-pub fn is_filled_in(ram: Ram, message: Record) -> Bool {
-  require message.kind is :message
-  claim result == holds_data(ram, message)
-
-  Field.all.any(
-    field => field.owner is :message and message.get(ram, field) is some(word) and word != 0
-  )
-}
-
 // The number of the piece that a node is in, or none if it's a head or no node.
 pub spec fn Lists.piece_number(self, node: Int) -> Int? {
   if 0 <= node < @piece_numbers.size { @piece_numbers[node] } else { none }
@@ -503,20 +379,4 @@ pub fn Lists.least_size(self, ram: Ram, head: Node) -> Int {
   } else {
     listing.size
   }
-}
-
-// Whether some of a link's next, prev and home survives, and all that does is 0.
-pub spec fn says_unlinked(ram: Ram, link: Node) -> Bool {
-  (any at in [0, 4, 8] { ram.word(link.address() + at) is not none })
-    and every at in [0, 4, 8] { (ram.word(link.address() + at) else 0) == 0 }
-}
-
-// Whether a piece is just a link that says it's on no list, with nothing to say otherwise.
-pub fn Piece.is_unlinked(self, ram: Ram, graph: Graph) -> Bool {
-  claim result
-    == (@members.size == 1 and @is_floating() and says_unlinked(ram, graph.node(@members[0])))
-
-  if @members.size > 1 or not @is_floating() { return false }
-  words = graph.node(@members[0]).words(ram)
-  words.has(0) and words.all(word => word is none or word == 0)
 }

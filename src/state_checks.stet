@@ -3,10 +3,11 @@ import ./details
 import ./gap_checks { Hidden }
 import ./graph { Graph }
 import ./layout { Field, Node, Record }
-import ./lists { Lists, is_filled_in }
+import ./lists { Lists }
 import ./order_checks
 import ./pointers
 import ./ram { Ram, hex }
+import ./spares
 import ./stack_limits
 import ./states { Task }
 
@@ -31,7 +32,7 @@ pub fn contradictions(ram: Ram, tasks: [Task], graph: Graph, lists: Lists) -> Li
   }
 
   for piece in lists.pieces {
-    is_unlinked = piece.is_unlinked(ram, graph)
+    is_unlinked = spares.is_unlinked(piece, ram, graph)
     for member in piece.members {
       record = graph.node(member).record
       match record.kind {
@@ -40,7 +41,7 @@ pub fn contradictions(ram: Ram, tasks: [Task], graph: Graph, lists: Lists) -> Li
           out.push("{record.label(ram)} is on no list, but its fields aren't 0 as a free one's are")
         }
         :timer if piece.is_on_some_list() => check_not_overdue(edit out, ram, record, :due)
-        :message if piece.is_on_some_list() or is_filled_in(ram, record) =>
+        :message if piece.is_on_some_list() or spares.is_filled_in(ram, record) =>
           check_sent(edit out, ram, record)
         else => {}
       }

@@ -5,6 +5,7 @@ import ./lists { Listing, Lists, Piece }
 import ./mend { Slot }
 import ./pointers
 import ./ram { Ram, hex }
+import ./spares
 
 // `records` has to be in order of address.
 pub fn contradictions(ram: Ram, records: [Record], graph: Graph, lists: Lists) -> List<Text> {
@@ -104,7 +105,7 @@ fn check_piece(edit out: List<Text>, ram: Ram, graph: Graph, piece: Piece) {
     out.push("{start.label(ram)} runs into {end.label(ram)}")
   }
 
-  if piece.is_unlinked(ram, graph) { return }
+  if spares.is_unlinked(piece, ram, graph) { return }
   for member in piece.members {
     check_membership(edit out, ram, graph.node(member), piece.list)
   }

@@ -91,7 +91,7 @@ proof fn armed_is_never_spare(ram: Ram, graph: Graph, all: Lists, links: [Int], 
   timers = Node { record: layout.kernel(ram), role: :timers }
   link = graph.node(number)
   prove every members: List<Int> {
-    if graph.is_ring(timers, members) { not lists.is_traceless(ram, graph, link) }
+    if graph.is_ring(timers, members) { not spares.is_traceless(ram, graph, link) }
   } by {
     closed_ring_is_true(ram, graph, timers, links, members)
     if links.find(link.address()) is some(at) {
