@@ -8,6 +8,7 @@ import ./layout { Kind, Node, Record, SealWord, Side }
 import ./lists { Piece }
 import ./mend { Slot }
 import ./pages { Page }
+import ./pending
 import ./pointers
 import ./ram { Ram, Region, hex }
 import ./regions
@@ -202,26 +203,23 @@ fn state_text(ram: Ram, task: Task) -> Text {
   task.state.text
 }
 
-// A task can only wait on its inbox, so a lost inbox is known if the task was waiting.
 fn pending_text(ram: Ram, findings: Findings, task: Task) -> Text {
   proved require findings.fit_together(ram) and findings.tasks.has(task)
   claim never panics
 
-  // A task that wasn't waiting gets a count only from an inbox that survives.
+  // A task that wasn't waiting is shown a count only from an inbox that survives.
   claim if task.state is not :waiting
       and pointers.follow(ram, task.record, :inbox) is :lost | :wild(_) {
     result == "?"
   }
 
-  inbox = pointers.follow(ram, task.record, :inbox)
-  if inbox is :null { return "no inbox" }
-  queue = inbox.target() else task.awaited_queue() else return "?"
-  head = Node { record: queue, role: :messages }
-  least = findings.lists.least_size(ram, head)
-  is_exact =
-    findings.lists.by_head[head].is_complete or (head.count(ram) is some(count) and count == least)
-  amount = if is_exact { "{least}" } else if least > 0 { "at least {least}" } else { "?" }
-  "{amount} in {queue.label(ram)}"
+  match pending.of(ram, findings, task) {
+    :no_inbox => "no inbox"
+    :unknown_inbox => "?"
+    :exactly(count, queue) => "{count} in {queue.label(ram)}"
+    :at_least(0, queue) => "? in {queue.label(ram)}"
+    :at_least(count, queue) => "at least {count} in {queue.label(ram)}"
+  }
 }
 
 fn add_stacks(edit out: Page, ram: Ram, measured: [Stack]) {
