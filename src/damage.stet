@@ -1,5 +1,5 @@
-// Finds the stretches that are damaged, and the tasks whose stacks may have done it.
-import ./layout { Record, SealWord }
+// Finds the stretches that are damaged, what they hit, and the tasks whose stacks may have done it.
+import ./layout { Kind, Record, SealWord }
 import ./pointers { PointerWord }
 import ./ram { Ram, Region }
 import ./regions { are_sorted, between }
@@ -131,6 +131,24 @@ pub fn find(ram: Ram, records: [Record], strays: [SealWord]) -> List<Damage> {
   }
 
   found
+}
+
+// Returns those that have a byte in a stretch. No record is larger than the kernel's.
+pub fn records_hit(stretch: Region, records: [Record]) -> List<Record> {
+  proved require survey.are_by_address(records)
+  claim every record: Record {
+    result.has(record)
+      == (records.has(record) and record.address < stretch.end and stretch.start < record.end())
+  }
+
+  between(records, stretch.start - Kind.kernel.size, stretch.end, record => record.address)
+    .filter(record => record.end() > stretch.start)
+}
+
+// Whether some task has no surviving stack limit, and so could be behind any damage. Like the hits,
+// this goes by the records that are found once the damage is treated as overwritten.
+pub fn has_lost_limit(ram: Ram, records: [Record]) -> Bool {
+  records.any(record => record.kind is :task and record.get(ram, :stack_limit) is none)
 }
 
 // Returns their addresses, in order.

@@ -11,7 +11,6 @@ import ./pages { Page }
 import ./pending
 import ./pointers
 import ./ram { Ram, Region, hex }
-import ./regions
 import ./stacks { Stack }
 import ./states { Task }
 import ./survey
@@ -128,30 +127,17 @@ fn add_last_moment(edit out: Page, ram: Ram, tasks: [Task]) {
 fn add_damage(edit out: Page, ram: Ram, records: [Record], found: [Damage]) {
   proved require survey.are_by_address(records)
 
-  has_lost_limit =
-    records.any(record => record.kind is :task and record.get(ram, :stack_limit) is none)
-  for damage in found {
-    out.add("  {damage.stretch}\n")
-    for record in records_in(damage.stretch, records) { out.add("    hit: {record.label(ram)}\n") }
-    for task in damage.suspects {
+  has_lost_limit = damage.has_lost_limit(ram, records)
+  for Damage { stretch, suspects } in found {
+    out.add("  {stretch}\n")
+    for record in damage.records_hit(stretch, records) { out.add("    hit: {record.label(ram)}\n") }
+
+    for task in suspects {
       out.add("    suspect: {task.label(ram)}, whose stack is just above\n")
     }
 
     if has_lost_limit { out.add("    suspect: any task whose stack limit is lost\n") }
   }
-}
-
-// Returns those that have a byte in a stretch. No record is larger than the kernel's.
-fn records_in(stretch: Region, records: [Record]) -> List<Record> {
-  proved require survey.are_by_address(records)
-  claim every record: Record {
-    result.has(record)
-      == (records.has(record) and record.address < stretch.end and stretch.start < record.end())
-  }
-
-  regions
-    .between(records, stretch.start - Kind.kernel.size, stretch.end, record => record.address)
-    .filter(record => record.end() > stretch.start)
 }
 
 fn add_tasks(edit out: Page, ram: Ram, findings: Findings) {
