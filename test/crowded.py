@@ -2,30 +2,21 @@
 # Runs the built program on about the most records that an image can seem to hold: every word is a
 # seal, so they all overlap, and every pointer is wild. The proofs say that this ends, but not when.
 # To try another size by hand: PROGRAM=... test/crowded.py KIBIBYTES
-import os, struct, subprocess, sys, time
+import struct, sys
+from harness import MESSAGE, TASK, run, section
 
 size = int(sys.argv[1] if sys.argv[1:] else 512) << 10
-TASK, MESSAGE = 0x7A5C91B6, 0xE5A96E12
 
 
 def run_on(tag_at):
     with open("ram.bin", "wb") as image:
         image.write(b"".join(struct.pack("<I", tag_at(at) ^ at) for at in range(0, size, 4)))
 
-    started = time.time()
-    command = [os.environ["PROGRAM"], "ram.bin", "--base", "0", "--overwritten", "0..48"]
-    run = subprocess.run(command, stdout=subprocess.PIPE, text=True, timeout=120)
-    print(f"{size >> 10} KiB of seals took {time.time() - started:.2f} s")
-    assert run.returncode == 1, run.returncode
-    return run.stdout
+    return run(f"{size >> 10} KiB of seals", exit_code=1, overwritten=[(0, 72)], timeout=120).stdout
 
 
 def addresses(lines):
     return sorted(int(line.split()[0].rstrip(":").rsplit("@", 1)[1], 16) for line in lines)
-
-
-def section(report, title):
-    return report.split(f"\n{title}\n")[1].split("\n\n")[0].splitlines()
 
 
 def check_records(report, tasks, messages):
