@@ -206,7 +206,7 @@ fn is_blank(ram: Ram, message: Record) -> Bool {
   [16, 20, 24, 28].all(at => (ram.word(message.address + at) else 0) == 0)
 }
 
-// Where the README's rules put a record with no trace of its link, or none if there is a trace.
+// Where the rules in NOTES.md put a record with no trace of its link, or none if there is a trace.
 fn without_trace(ram: Ram, findings: Findings, text: Str, record: Record) -> Printed? {
   if [4, 8, 12].any(at => ram.word(record.address + at) is not none) { return none }
   for number in 0..findings.graph.links.size {

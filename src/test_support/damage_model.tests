@@ -1,5 +1,5 @@
 // A slow statement of which stretches are damaged, which goes byte by byte. It works from KERNEL.md
-// and README.md, and shares no code with the command.
+// and NOTES.md, and shares no code with the command.
 import ./dumps { Dump }
 import ./firmware { ram_start }
 import ./record_model { Place, found_places, pointers_of, sealed_places }

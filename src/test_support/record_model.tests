@@ -1,5 +1,5 @@
 // A slow statement of which records are found, and which seals are stray. It works from KERNEL.md
-// and README.md, and shares no code with the command.
+// and NOTES.md, and shares no code with the command.
 import ./dumps { Dump }
 import ./firmware { Shape, ram_start }
 import ./scenes { image_size, ram_end }
